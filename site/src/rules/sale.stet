@@ -1,0 +1,42 @@
+// What's known about a home, and what it sold for.
+
+pub type Area = Int where 1 <= it <= 100_000, "Enter a whole number from 1 to 100,000."
+pub type Age = Int where 0 <= it <= 1_000, "Enter a whole number from 0 to 1,000."
+pub type Rooms = Int where 0 <= it <= 100, "Enter a whole number from 0 to 100."
+pub type Price = Int where 1 <= it <= 999_999_999
+
+// The area is in square feet, and the age is in years.
+pub data Home { area: Area, age: Age, rooms: Rooms, neighborhood: Text }
+
+// The id is the sale's place in the analyst's list, counting from 1. The price is in dollars.
+pub data Sale { key id: Int, home: Home, price: Price }
+
+pub table Feature | label: Str {
+  area            | "Floor area"
+  age             | "Age"
+  rooms           | "Rooms"
+  neighborhood    | "Neighborhood"
+}
+
+pub spec fn price_sum(sales: [Sale]) -> Int { sales.sum(sale => sale.price) }
+
+pub fn total_price(sales: [Sale]) -> Int {
+  claim result == price_sum(sales)
+
+  sales.sum(sale => Int(sale.price))
+}
+
+// The average price, to the nearest dollar.
+pub fn average_price(sales: [Sale]) -> Int {
+  require sales.size > 0
+  claim 2 * (result * sales.size - price_sum(sales)).abs() <= sales.size
+
+  (2 * total_price(sales) + sales.size) / (2 * sales.size)
+}
+
+// The names of the sales' neighborhoods, in alphabetical order and without repeats.
+pub fn neighborhoods(sales: [Sale]) -> List<Text> {
+  var names = List<Text>()
+  for name in Set.of(sales.map(sale => sale.home.neighborhood)) { names.push(name) }
+  names.sorted()
+}

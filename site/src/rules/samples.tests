@@ -1,0 +1,47 @@
+// Sales for the tests of the rules.
+import ./sale { Age, Area, Home, Price, Rooms, Sale }
+
+pub fn numbered(rows: [(Area, Age, Rooms, Str, Price)]) -> List<Sale> {
+  var sales = List<Sale>()
+  for i, (area, age, rooms, neighborhood, price) in rows {
+    sales.push(Sale { id: i + 1, home: Home { area, age, rooms, neighborhood }, price })
+  }
+
+  sales
+}
+
+// These are few enough to work through by hand. Area matters most, and then the neighborhood of a
+// small home and the age of a large one.
+pub fn eight_sales() -> List<Sale> {
+  numbered([
+    (2_000, 50, 5, "Park", 500_000),
+    (1_000, 10, 3, "Mill", 100_000),
+    (2_200, 5, 4, "Mill", 700_000),
+    (1_100, 40, 4, "Park", 200_000),
+    (2_400, 60, 4, "Mill", 520_000),
+    (1_200, 30, 4, "Mill", 120_000),
+    (2_600, 15, 5, "Park", 720_000),
+    (1_300, 20, 3, "Park", 220_000),
+  ])
+}
+
+// A generated sale has few values to choose from, so that ties are common.
+pub type Few = Int where 1 <= it <= 6
+pub data Sketch { area: Few, age: Few, rooms: Few, neighborhood: Few, price: Few }
+
+pub fn from_sketches(sketches: [Sketch]) -> List<Sale> {
+  var sales = List<Sale>()
+  for i, sketch in sketches {
+    neighborhood = "Ward {sketch.neighborhood}"
+    home = Home { area: sketch.area * 500, age: sketch.age, rooms: sketch.rooms, neighborhood }
+    sales.push(Sale { id: i + 1, home, price: sketch.price * sketch.price * 10_000 })
+  }
+
+  sales
+}
+
+// The textbook's definition, which shares nothing with the sweep's shortcut.
+pub fn squared_error(sales: [Sale]) -> F64 {
+  average = sales.sum(sold => F64(sold.price)) / F64(sales.size)
+  sales.sum(sold => (F64(sold.price) - average) * (F64(sold.price) - average))
+}
