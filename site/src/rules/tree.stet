@@ -1,0 +1,135 @@
+// The whole tree is grown at once. Each step of growing or pruning then shows a part of it, which
+// is given by the set of forks that are open. The claims here hold for any such set, so no order of
+// growing, pruning and going back can break them.
+import ./sale { Home, Sale }
+import ./split { MinLeaf, Split, is_best, is_settled }
+
+// The most questions that a home may be asked. Any deeper, and the tree couldn't be read.
+pub type Depth = Int where 1 <= it <= 7
+
+pub data Limits { min_leaf: MinLeaf, max_depth: Depth }
+
+// The root's id is 1, and the children of n are 2n and 2n + 1.
+pub type NodeId = Int
+
+pub const root_id: NodeId = 1
+
+// The sales that reach one place in the tree, and the price that they suggest.
+pub type Group {
+  pub readonly id: NodeId,
+  pub readonly depth: Int,
+  pub readonly sales: List<Sale>,
+  pub readonly price: Int,
+}
+  claim @sales.size > 0 and @price == sale.average_price(@sales)
+
+pub data Node { group: Group, end: End }
+pub type End = tip | fork(split: Split, left: Node, right: Node)
+
+pub type OpenForks = Set<NodeId>
+
+// Every group is large enough, every fork is its group's best split, and growth stops only where it
+// has to.
+pub spec fn is_well_grown(node: Node, limits: Limits) -> Bool {
+  (sales, depth) = (node.group.sales, node.group.depth)
+  sales.size >= limits.min_leaf and match node.end {
+    :tip => depth == limits.max_depth or is_settled(sales, limits.min_leaf)
+    :fork(split, left, right) => depth < limits.max_depth
+      and is_best(split, sales, limits.min_leaf)
+      and left.group.sales == sales.filter(sold => split.question.sends_left(sold.home))
+      and right.group.sales == sales.filter(sold => not split.question.sends_left(sold.home))
+      and left.group.depth == depth + 1
+      and right.group.depth == depth + 1
+      and is_well_grown(left, limits)
+      and is_well_grown(right, limits)
+  }
+}
+
+pub type Tree { pub readonly root: Node, pub readonly limits: Limits }
+  claim is_well_grown(@root, @limits)
+
+// Returns none if there are too few sales for even one leaf.
+pub fn Tree.grow(sales: [Sale], limits: Limits) -> Tree? {
+  claim (result is none) == (sales.size < limits.min_leaf)
+  claim if result is some(tree) {
+    tree.root.group.sales == sales and tree.limits == limits and tree.root.group.depth == 0
+  }
+
+  if sales.size < limits.min_leaf { return none }
+  Tree { root: grow_node(root_id, 0, sales, limits), limits }
+}
+
+fn grow_node(id: NodeId, depth: Int, sales: [Sale], limits: Limits) -> Node {
+  proved require sales.size >= limits.min_leaf and depth <= limits.max_depth
+  claim result.group.sales == sales and result.group.depth == depth
+  claim is_well_grown(result, limits)
+
+  group = Group { id, depth, sales, price: sale.average_price(sales) }
+  if depth == limits.max_depth { return Node { group, end: :tip } }
+  best = split.best_split(sales, limits.min_leaf) else return Node { group, end: :tip }
+
+  lower = sales.filter(sold => best.question.sends_left(sold.home))
+  upper = sales.filter(sold => not best.question.sends_left(sold.home))
+  left = grow_node(2 * id, depth + 1, lower, limits)
+  right = grow_node(2 * id + 1, depth + 1, upper, limits)
+  Node { group, end: :fork(best, left, right) }
+}
+
+pub spec fn is_leaf(group: Group, node: Node, open: OpenForks) -> Bool {
+  match node.end {
+    :fork(_, left, right) if open.has(node.group.id) =>
+      is_leaf(group, left, open) or is_leaf(group, right, open)
+    else => group == node.group
+  }
+}
+
+// The leaves, from left to right.
+pub fn Tree.leaves(self, open: OpenForks) -> List<Group> {
+  // No sale is lost, repeated or made up.
+  claim is_permutation(result.flat_map(leaf => leaf.sales), @root.group.sales)
+  claim every leaf in result {
+    leaf.sales.size >= @limits.min_leaf and is_leaf(leaf, @root, open)
+  }
+
+  leaves_under(@root, open, @limits)
+}
+
+fn leaves_under(node: Node, open: OpenForks, limits: Limits) -> List<Group> {
+  proved require is_well_grown(node, limits)
+  claim is_permutation(result.flat_map(leaf => leaf.sales), node.group.sales)
+  claim every leaf in result {
+    leaf.sales.size >= limits.min_leaf and is_leaf(leaf, node, open)
+  }
+
+  match node.end {
+    :fork(_, left, right) if open.has(node.group.id) =>
+      leaves_under(left, open, limits) + leaves_under(right, open, limits)
+    else => [node.group]
+  }
+}
+
+// The leaf that a home's answers lead to.
+pub fn Tree.leaf_for(self, home: Home, open: OpenForks) -> Group {
+  claim is_leaf(result, @root, open)
+
+  // The leaf that holds a sale is the one that its home would be sent to as a listing.
+  claim every sold in @root.group.sales {
+    if sold.home == home { result.sales.has(sold) }
+  }
+
+  leaf_under(@root, home, open, @limits)
+}
+
+fn leaf_under(node: Node, home: Home, open: OpenForks, limits: Limits) -> Group {
+  proved require is_well_grown(node, limits)
+  claim is_leaf(result, node, open)
+  claim every sold in node.group.sales {
+    if sold.home == home { result.sales.has(sold) }
+  }
+
+  match node.end {
+    :fork(best, left, right) if open.has(node.group.id) =>
+      leaf_under(if best.question.sends_left(home) { left } else { right }, home, open, limits)
+    else => node.group
+  }
+}
