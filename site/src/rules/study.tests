@@ -1,0 +1,38 @@
+import ./samples { Sketch, eight_sales, from_sketches }
+
+fn holding(held_percent: Percent, draw: Int = 1) -> Settings {
+  Settings { limits: Limits { min_leaf: 1, max_depth: 4 }, held_percent, draw }
+}
+
+test "the share that's held aside is rounded to the nearest sale" {
+  expect held_ids(200, holding(25)).size == 50
+  expect held_ids(10, holding(25)).size == 3
+  expect held_ids(9, holding(25)).size == 2
+  expect held_ids(200, holding(0)).is_empty()
+  expect held_ids(0, holding(50)).is_empty()
+}
+
+test "another draw holds other sales aside" {
+  expect held_ids(200, holding(25, draw: 1)) != held_ids(200, holding(25, draw: 2))
+}
+
+test "the minimum size counts only the sales that are used for growing" {
+  settings = Settings { ..holding(50), limits: Limits { min_leaf: 5, max_depth: 4 } }
+  expect Study.of(eight_sales(), settings) is none
+  expect Study.of(eight_sales(), Settings { ..settings, held_percent: 25 })?.held_aside.size == 2
+}
+
+test "wild sales that are held aside change nothing" (sketches: List<Sketch>, draw: u8) {
+  (sales, settings) = (from_sketches(sketches), holding(40, draw: draw))
+  first = Study.of(sales, settings) else return
+
+  home = sale.Home { area: 99_999, age: 999, rooms: 99, neighborhood: "Ward 1" }
+  changed = sales.map(sold => if first.held_aside.has(sold) {
+    Sale { id: sold.id, home, price: 999_999_999 }
+  } else {
+    sold
+  })
+
+  second = Study.of(changed, settings) else panic("there are as many sales as before")
+  expect first.tree == second.tree and first.steps == second.steps
+}
