@@ -1,0 +1,98 @@
+// How numbers and questions are written on the page.
+import ./rules/axis { Axis, Question }
+import ./rules/sale { Feature, Home }
+
+fn whole(amount: F64) -> Int { amount.round().to_int() else panic("an amount is finite") }
+
+pub fn dollars(amount: Int) -> Text {
+  if amount < 0 { "−${(-amount).with_commas()}" } else { "${amount.with_commas()}" }
+}
+
+pub fn about_dollars(amount: F64) -> Text { dollars(whole(amount)) }
+
+// A few digits, for a label that has little room.
+pub fn short_dollars(amount: F64) -> Text {
+  if amount >= 999_500.0 { return "${without_zeros(amount / 1_000_000.0, 2)}M" }
+  if amount >= 1_000.0 {
+    return "${without_zeros(amount / 1_000.0, if amount < 10_000.0 { 1 } else { 0 })}k"
+  }
+
+  about_dollars(amount)
+}
+
+fn without_zeros(number: F64, places: u8) -> Text {
+  digits = number.to_fixed(places)
+  if places > 0 and digits.ends_with("0") { without_zeros(number, places - 1) } else { digits }
+}
+
+expect short_dollars(412_499.0) == "$412k" and short_dollars(999_700.0) == "$1M"
+expect short_dollars(1_250_000.0) == "$1.25M" and short_dollars(20_000_000.0) == "$20M"
+expect short_dollars(2_500.0) == "$2.5k" and short_dollars(350.0) == "$350"
+
+pub fn sales(count: Int) -> Text { count.with_noun("sale", "sales") }
+
+pub fn leaves(count: Int) -> Text { count.with_noun("leaf", "leaves") }
+
+fn measure(feature: Feature, amount: Int) -> Text {
+  match feature {
+    :area => "{amount.with_commas()} sq ft"
+    :age => amount.with_noun("year", "years")
+    else => amount.with_noun("room", "rooms")
+  }
+}
+
+// What a home has for one feature, as in "1,650 sq ft".
+pub fn trait_of(home: Home, feature: Feature) -> Text {
+  if feature is :neighborhood { return home.neighborhood }
+  measure(feature, Axis { feature }.position(home))
+}
+
+fn cheaper_side(question: Question) -> [Text] {
+  question.axis.neighborhoods[..question.threshold + 1]
+}
+
+// A question in full, without its question mark.
+pub fn condition(question: Question) -> Text {
+  amount = measure(question.axis.feature, question.threshold)
+  match question.axis.feature {
+    :area => "{amount} or less"
+    :age => "{amount} old or newer"
+    :rooms => "{amount} or fewer"
+    :neighborhood => "in {any_of(cheaper_side(question))}"
+  }
+}
+
+fn any_of(names: [Text]) -> Text {
+  match names.size {
+    1 => names[0]
+    2..=4 => "{names[..names.size - 1].join(", ")} or {names[names.size - 1]}"
+    else => "{names[..3].join(", ")} or {names.size - 3} others"
+  }
+}
+
+expect any_of(["A"]) == "A" and any_of(["A", "B", "C"]) == "A, B or C"
+expect any_of(["A", "B", "C", "D", "E"]) == "A, B, C or 2 others"
+
+// A question that's short enough to hang on a branch.
+pub fn short_condition(question: Question) -> Text {
+  if question.axis.feature is not :neighborhood {
+    return "≤ {measure(question.axis.feature, question.threshold)}"
+  }
+
+  names = cheaper_side(question)
+  first = shortened(names[0], 12)
+  if names.size == 1 { first } else { "{first} +{names.size - 1}" }
+}
+
+pub fn shortened(name: Str, most: Size) -> Text {
+  if name.char_count() <= most { return name }
+
+  var start = ""
+  for letter in name.chars {
+    if start.char_count() + 1 < most { start.push_char(letter) }
+  }
+
+  "{start.trim()}…"
+}
+
+expect shortened("Côte-des-Neiges", 6) == "Côte-…" and shortened("Côte", 4) == "Côte"
