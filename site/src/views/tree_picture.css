@@ -1,0 +1,43 @@
+svg { display: block; width: 100%; }
+
+.moves { transition: transform 0.7s var(--settle); }
+
+.branch {
+  fill: none;
+  stroke: var(--bark);
+  stroke-linecap: round;
+  transition: d 0.7s var(--settle), opacity 0.7s, stroke 0.3s;
+}
+.branch.hidden { opacity: 0; }
+
+.soil { fill: var(--grass); }
+
+.dot { fill: var(--price-color); pointer-events: none; }
+
+.joint { animation: appear 0.7s both; text-anchor: middle; font-size: 11px; }
+.joint text { fill: var(--foreground); }
+
+.leaf circle {
+  fill: color-mix(in oklab, var(--price-color) 20%, var(--card));
+  stroke: color-mix(in oklab, var(--price-color) 70%, var(--card));
+}
+.leaf text {
+  font-size: 12px;
+  font-weight: 700;
+  paint-order: stroke;
+  stroke: var(--card);
+  stroke-width: 3px;
+}
+
+.fork rect { fill: var(--card); stroke: var(--bark); }
+
+.ramp {
+  display: inline-block;
+  width: 5rem;
+  height: 0.55rem;
+  margin-inline: 0.4rem;
+  border-radius: 1rem;
+  background: linear-gradient(to right in oklch, var(--cheap), var(--middling), var(--dear));
+}
+
+@keyframes appear { from { opacity: 0; } }

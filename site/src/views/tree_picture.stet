@@ -1,0 +1,87 @@
+// The tree, with a dot for each sale in the leaf where it sits.
+import extra/zoomable { Zoomable }
+import ../drawing/layout { Layout, Limb }
+import ../drawing/scale { Scale }
+import ../player
+import ../rules/tree { Tree }
+import ../words
+
+const width = 960.0
+const height = 440.0
+const ground = 424.0
+const largest_zoom = 2.0
+
+pub view TreePicture(grown: Tree) {
+  live plan = layout.lay_out(grown, player.now.open)
+  live tints = scale.price_tints(grown.root.group.sales)
+
+  // The picture draws back as the tree grows, so that all of it is always in view.
+  live zoom = min(
+    largest_zoom,
+    min((width - 24.0) / (@plan.right - @plan.left), (ground - 10.0) / @plan.height),
+  )
+  live trunk_x = width / 2.0 - @zoom * (@plan.left + @plan.right) / 2.0
+
+  <Zoomable label="The tree" class="orchard">
+    <svg viewBox="0 0 {width} {height}" role="group" aria-label="Forks and leaves">
+      <g class="moves" style.transform="translate({@trunk_x}px, {ground}px) scale({@zoom})">
+        for limb in @plan.limbs { <Branch limb={limb}/> }
+        <ellipse class="soil" cx="0" cy="14" rx="150" ry="20"/>
+        for limb in @plan.limbs { <Joint limb={limb} tint={@tints.tint(limb.price)}/> }
+        for dot in @plan.dots {
+          <circle
+            class="dot moves tinted"
+            r="3.3"
+            style.--tint={@tints.tint(dot.price)}
+            style.transform="translate({dot.at.x}px, {dot.at.y}px)"
+          />
+        }
+      </g>
+    </svg>
+  </Zoomable>
+  <Legend tints={@tints} sales_per_dot={@plan.sales_per_dot}/>
+}
+
+view Branch(limb: Limb) {
+  (from, to) = (limb.from, limb.to)
+  rise = to.y - from.y
+
+  <path
+    class="branch"
+    class.hidden={limb.look is :hidden}
+    stroke-width={limb.thickness}
+    d="M {from.x} {from.y} C {from.x} {from.y + 0.55 * rise} {to.x} {from.y + 0.35 * rise} {to.x} {to.y}"
+  />
+}
+
+view Joint(limb: Limb, tint: F64) {
+  <g class="moves" style.transform="translate({limb.to.x}px, {limb.to.y}px)">
+    match limb.look {
+      :leaf(radius) => <g class="joint leaf tinted" style.--tint={tint}>
+        <circle r={radius}/>
+        <text y={-radius - 5.0}>{words.short_dollars(F64(limb.price))}</text>
+      </g>
+      :fork(label, _, room) => <g class="joint fork">
+        <rect x={-room / 2.0} y="-10" width={room} height="20" rx="10"/>
+        <text y="3.8">{label}</text>
+      </g>
+      :hidden => {}
+    }
+  </g>
+}
+
+view Legend(tints: Scale, sales_per_dot: Int) {
+  <p class="legend">
+    <span>
+      if sales_per_dot == 1 {
+        "Each dot is a sale:"
+      } else {
+        "One sale in {sales_per_dot} is drawn:"
+      }
+      " {words.short_dollars(tints.low)}"
+      <span class="ramp" role="img" aria-label="to"></span>
+      {words.short_dollars(tints.high)}
+    </span>
+    <span>"At each fork, yes goes left and no goes right."</span>
+  </p>
+}
