@@ -1,0 +1,149 @@
+// Reads the sales that an analyst pastes from a spreadsheet or a CSV file.
+import csv
+import unicode
+import ./sale { Age, Area, Home, Price, Rooms, Sale }
+import ./typed_number
+
+// The page grows the whole tree before it draws, and with more sales than this it would seem to
+// hang.
+pub const most_sales = 10_000
+
+// These are in the order that rows with no header are taken to have. If a header has several of a
+// column's names, the one that's listed first wins.
+table Column   | label: Str     | names: Str {
+  area         | "floor area"   | "floorarea livingarea squarefeet sqft sqftliving areasqft grlivarea size area"
+  age          | "age"          | "age ageyears ageinyears houseage buildingage yearsold"
+  rooms        | "rooms"        | "rooms totalrooms numberofrooms bedrooms beds"
+  neighborhood | "neighborhood" | "neighborhood neighbourhood district suburb location zipcode zip"
+  price        | "price"        | "saleprice soldprice sellingprice closeprice soldfor price"
+}
+
+pub data Problem { line: Int, reason: Text }
+
+// `rounded` counts the sales that had a fraction of a room, a year or a square foot.
+pub data Reading { sales: List<Sale> = [], skipped: List<Problem> = [], rounded: Int = 0 }
+
+// Why none of the text can be used.
+pub data Unreadable { reason: Text }
+
+data BadRow { reason: Text }
+
+// Where each Column is in a row, and how many cells a row may have.
+data Header { positions: List<Size>, width: Size }
+
+pub fn read(text: Str) -> Reading fails Unreadable {
+  rows = rows_of(text)
+  (_, first_row) = rows.first() else return Reading {}
+  named = header_in(first_row)
+  header = named else Header { positions: [0, 1, 2, 3, 4], width: 5 }
+
+  var reading = Reading {}, spellings = Map<Text, Text>()
+  for (line, cells) in rows[if named is none { 0 } else { 1 }..] {
+    var sold = read_sale(reading.sales.size + 1, cells, header) catch problem {
+      reading.skipped.push(Problem { line, reason: problem.reason })
+      continue
+    }
+
+    // "Old Town" and "old town" are one neighborhood, which is spelled as it first was.
+    name = sold.home.neighborhood
+    sold.home.neighborhood = spellings.get_or_insert(unicode.name_key(name), name)
+    reading.sales.push(sold)
+    if has_fraction(cells, header) { reading.rounded += 1 }
+  }
+
+  if reading.sales.size > most_sales {
+    fail Unreadable {
+      reason: "That's {reading.sales.size.with_commas()} sales, and the page takes up to {most_sales.with_commas()}.",
+    }
+  }
+
+  reading
+}
+
+// The rows that have something in them, each with its line number.
+fn rows_of(text: Str) -> List<(Int, List<Text>)> fails Unreadable {
+  separator = csv.guess_separator(text)
+  repaired =
+    csv.repair(text, separator, csv.Leniency { quotes: :allow_stray, trim_around_quotes: true })
+  var reader = csv.reader(repaired, separator), rows = List<(Int, List<Text>)>()
+  loop {
+    has_row = reader.next() catch problem {
+      fail Unreadable { reason: "Line {problem.line} can't be read: {problem.kind.message()}." }
+    }
+
+    if not has_row { return rows }
+
+    cells = reader.row.map(cell => Text(unicode.trim(cell)))
+    if cells.any(cell => not cell.is_empty()) { rows.push((reader.line, cells)) }
+  }
+}
+
+// Returns none if the row is a sale and not a header.
+fn header_in(cells: [Text]) -> Header? fails Unreadable {
+  if cells.any(cell => typed_number.read(cell) is not none) and cells.count(is_column_name) < 2 {
+    return none
+  }
+
+  names = cells.map(plain_name)
+  var positions = List<Size>()
+  for column in Column.all {
+    found = column.names.words().list().filter_map(name => names.find(name)).first()
+      else fail Unreadable { reason: "The first row has no column called “{column.label}”." }
+    positions.push(found)
+  }
+
+  Header { positions, width: cells.size }
+}
+
+fn is_column_name(cell: Str) -> Bool {
+  Column.all.any(column => column.names.words().list().has(plain_name(cell)))
+}
+
+// "Floor area (sq ft)" becomes "floorarea".
+fn plain_name(cell: Str) -> Text {
+  (name, _) = cell.cut('(')
+  name.lower_ascii().bytes.filter(byte => byte is 'a'..='z').utf8_lossy()
+}
+
+fn Header.cell(self, cells: [Text], column: Column) -> Text {
+  cells.get(@positions[Int(column)]) else ""
+}
+
+fn read_sale(id: Int, cells: [Text], header: Header) -> Sale fails BadRow {
+  // An extra cell usually means that a price such as 412,000 was cut in two.
+  if cells.size > header.width {
+    fail BadRow {
+      reason: "It has {cells.size} cells, and should have {header.width}. Put quotes round any number that has a comma.",
+    }
+  }
+
+  area = Area.of(whole_number(cells, header, :area)) else fail out_of_range(:area, "1 to 100,000")
+  age = Age.of(whole_number(cells, header, :age)) else fail out_of_range(:age, "0 to 1,000 years")
+  rooms = Rooms.of(whole_number(cells, header, :rooms)) else fail out_of_range(:rooms, "0 to 100")
+  neighborhood = filled_cell(cells, header, :neighborhood)
+  price = Price.of(whole_number(cells, header, :price))
+    else fail out_of_range(:price, "$1 to $999,999,999")
+  Sale { id, home: Home { area, age, rooms, neighborhood }, price }
+}
+
+fn filled_cell(cells: [Text], header: Header, column: Column) -> Text fails BadRow {
+  cell = header.cell(cells, column)
+  if cell.is_empty() { fail BadRow { reason: "It has no {column.label}." } }
+  cell
+}
+
+fn whole_number(cells: [Text], header: Header, column: Column) -> Int fails BadRow {
+  cell = filled_cell(cells, header, column)
+  typed_number.read(cell)?.round().to_int()
+    else fail BadRow { reason: "Its {column.label}, “{cell}”, can't be read as a number." }
+}
+
+fn out_of_range(column: Column, range: Str) -> BadRow {
+  BadRow { reason: "The {column.label} should be from {range}." }
+}
+
+fn has_fraction(cells: [Text], header: Header) -> Bool {
+  [Column.area, Column.age, Column.rooms].any(column => {
+    typed_number.read(header.cell(cells, column)) is some(number) and number != number.round()
+  })
+}

@@ -1,0 +1,66 @@
+import ./samples { Sketch, from_sketches, numbered }
+
+test "columns are found by name, in any order, among others" {
+  text = "Address\tList price\tSale Price ($)\tBeds\tNeighbourhood\tSq. Ft.\tAge (years)\r\n1 Elm St, Apt 2\t$1\t$412,000\t3\t Old Town \t1,450\t32\r\n"
+  expect read(text) == Reading { sales: numbered([(1_450, 32, 3, "Old Town", 412_000)]) }
+}
+
+test "rows with no header are area, age, rooms, neighborhood and price" {
+  separator = each(",", ", ", ";", "\t")
+  text = "1450,32,3,Old Town,412000\n\n,,,,\n900,0,2,02139,250k".replace(",", separator)
+  expected = numbered([(1_450, 32, 3, "Old Town", 412_000), (900, 0, 2, "02139", 250_000)])
+  expect read(text) == Reading { sales: expected }
+}
+
+test "a bad row is skipped, with its line and the reason" {
+  reading = read("""
+    area,age,rooms,neighborhood,price
+    1450,32,3,Mill,412,000
+
+    1450,1985,3,Mill,412000
+    1450,32,three,Mill,412000
+    1450,32,3,,412000
+    1450,32,3,Mill
+    1450,32,3,Mill,0
+    1450,32,3,Mill,99999999999999999999999
+    1450,32,3,Mill,"412,000"
+    """)
+  expect reading.sales == numbered([(1_450, 32, 3, "Mill", 412_000)])
+  expect reading.skipped.map(problem => "{problem.line}: {problem.reason}") == [
+    "2: It has 6 cells, and should have 5. Put quotes round any number that has a comma.",
+    "4: The age should be from 0 to 1,000 years.",
+    "5: Its rooms, “three”, can't be read as a number.",
+    "6: It has no neighborhood.",
+    "7: It has no price.",
+    "8: The price should be from $1 to $999,999,999.",
+    "9: Its price, “99999999999999999999999”, can't be read as a number.",
+  ]
+}
+
+test "a neighborhood is the same whatever its case, and fractions are rounded and counted" {
+  expect read("85.5,3,2,Côte,100\n90,3,2.0,CÔTE,100.25")
+    == Reading { sales: numbered([(86, 3, 2, "Côte", 100), (90, 3, 2, "Côte", 100)]), rounded: 1 }
+}
+
+test "a missing column, an open quote or too many sales stops everything" {
+  expect read("area,year built,rooms,neighborhood,price") fails Unreadable {
+    reason: "The first row has no column called “age”.",
+  }
+
+  expect read("1,2,3,\"Mill,5\n1,2,3,Mill,5") fails Unreadable { .. }
+  expect read("1,2,3,Mill,5\n".repeat(most_sales)).sales.size == most_sales
+  expect read("1,2,3,Mill,5\n".repeat(most_sales + 1)) fails Unreadable { .. }
+  expect read(" \n") == Reading {}
+}
+
+test "sales that are written out read back the same" (sketches: List<Sketch>) {
+  sales = from_sketches(sketches)
+  lines = sales.map(
+    sold => "\"{sold.price.with_commas()}\",{sold.home.neighborhood},{sold.home.rooms},{sold.home.age},{sold.home.area}\n"
+  )
+  expect read("price,neighborhood,rooms,age,area\n" + lines.join("")) == Reading { sales }
+}
+
+test "no text makes it panic" (text: Text) {
+  _ = read(text) catch _ { return }
+}
