@@ -14,7 +14,7 @@
   --settle: cubic-bezier(0.3, 0, 0.2, 1);
 }
 
-body { background: var(--paper); }
+html, body { background: var(--paper); }
 
 main {
   display: grid;
@@ -34,8 +34,8 @@ main {
   );
 }
 
-.masthead { display: flex; flex-wrap: wrap; align-items: center; justify-content: space-between; gap: 0.5rem 1rem; }
-.masthead hgroup { display: flex; flex-wrap: wrap; align-items: baseline; gap: 0.1rem 1rem; }
+.masthead { display: flex; flex-wrap: wrap; align-items: center; gap: 0.5rem 1rem; }
+.masthead hgroup { margin-inline-end: auto; }
 .masthead h1 { font-size: 1.6rem; }
 .masthead h1 svg { margin-inline-end: 0.4rem; color: var(--primary-text); }
 .masthead p { margin: 0; color: var(--muted-foreground); }

@@ -1,16 +1,17 @@
 import icons { Icon }
+import widgets/tooltips
 import ./inputs
 import ./views/controls { Controls }
+import ./views/sales_dialog { SalesDialog }
+import ./views/settings_bar { SettingsBar }
 import ./views/tree_picture { TreePicture }
+import ./words
+
+var is_choosing_sales = false
 
 view Page() {
   <main>
-    <header class="masthead">
-      <hgroup>
-        <h1><Icon name={icons.tree_deciduous}/>"Growing a Price Tree"</h1>
-        <p>"See how past sales turn into a suggested price, one question at a time."</p>
-      </hgroup>
-    </header>
+    <Masthead/>
     if inputs.current is some(study) {
       <div class="transport"><Controls/></div>
       <div class="stage">
@@ -18,6 +19,41 @@ view Page() {
           <TreePicture grown={study.tree}/>
         </section>
       </div>
+    } else {
+      <TooFewSales/>
     }
+    if @is_choosing_sales { <SalesDialog on.close={@is_choosing_sales = false}/> }
+    <tooltips.Tooltips/>
   </main>
+}
+
+view Masthead() {
+  count = inputs.sales.size
+  origin = if inputs.source is :town(_) {
+    "{count} made-up sales"
+  } else {
+    "your {words.sales(count)}"
+  }
+
+  <header class="masthead">
+    <hgroup>
+      <h1><Icon name={icons.tree_deciduous}/>"Growing a Price Tree"</h1>
+      <p>"How a listing gets its suggested price, from {origin}."</p>
+    </hgroup>
+    <SettingsBar/>
+    <button on.click={@is_choosing_sales = true}>
+      <Icon name={icons.clipboard_paste}/>"Change the sales"
+    </button>
+  </header>
+}
+
+view TooFewSales() {
+  <section class="panel empty" role="alert">
+    <Icon name={icons.sprout}/>
+    <h2>"There aren't enough sales to grow a tree"</h2>
+    <p>
+      "The smallest leaf needs {words.sales(inputs.settings.limits.min_leaf)} that aren't held aside. "
+      "Make it smaller, hold fewer aside, or paste more sales."
+    </p>
+  </section>
 }

@@ -1,7 +1,13 @@
-// The sales and the settings, and the study that follows from them.
+// The sales and the settings, which this browser remembers, and the study that follows from them.
+import json { Json }
+import storage
 import ./rules/made_up
+import ./rules/pasted
 import ./rules/study { Settings, Study }
 import ./rules/tree { Limits }
+
+pub type Source = town(seed: Int) | paste(text: Text)
+Source is Json
 
 // This town was chosen because its tree shows plainly why pruning helps.
 const first_town = 18
@@ -12,8 +18,31 @@ const usual_settings = Settings {
   draw: 1,
 }
 
-pub live sales = made_up.sales(first_town)
-pub live settings = usual_settings
+live saved_source = storage.slot("price-tree-sales", Source.town(first_town))
+live saved_settings = storage.slot("price-tree-settings", usual_settings)
+
+pub live source = @saved_source.value
+pub live settings = @saved_settings.value
+
+pub live sales = match @source {
+  :town(seed) => made_up.sales(seed)
+  // Only text that has been read is saved, so this fails only if it's been changed by hand.
+  :paste(text) => pasted.read(text).sales catch _ { [] }
+}
 
 // This is none if there are too few sales for even one leaf.
 pub live current = Study.of(@sales, @settings)
+
+pub fn use_pasted(text: Str) { @saved_source.set(:paste(text)) }
+
+pub fn make_up_town() { @saved_source.set(:town(Random.below(1_000_000_000))) }
+
+pub fn set_limits(limits: Limits) { @saved_settings.set(Settings { ..@settings, limits }) }
+
+pub fn hold_aside(held_percent: study.Percent) {
+  @saved_settings.set(Settings { ..@settings, held_percent })
+}
+
+pub fn draw_again() {
+  @saved_settings.set(Settings { ..@settings, draw: Random.below(1_000_000_000) })
+}

@@ -1,4 +1,5 @@
 // Holds some sales aside, and grows a tree from the rest.
+import json { Json }
 import random
 import ./history { Step }
 import ./sale { Sale }
@@ -8,6 +9,7 @@ pub type Percent = Int where 0 <= it <= 50
 
 // `draw` seeds the lottery that picks the sales to hold aside.
 pub data Settings { limits: Limits, held_percent: Percent, draw: Int }
+pub Settings is Json
 
 // The lottery sees only how many sales there are, and nothing about them.
 pub fn held_ids(count: Size, settings: Settings) -> Set<Int> {

@@ -1,6 +1,7 @@
 // The whole tree is grown at once. Each step of growing or pruning then shows a part of it, which
 // is given by the set of forks that are open. The claims here hold for any such set, so no order of
 // growing, pruning and going back can break them.
+import json { Json }
 import ./sale { Home, Sale }
 import ./split { MinLeaf, Split, is_best, is_settled }
 
@@ -8,6 +9,7 @@ import ./split { MinLeaf, Split, is_best, is_settled }
 pub type Depth = Int where 1 <= it <= 7
 
 pub data Limits { min_leaf: MinLeaf, max_depth: Depth }
+pub Limits is Json
 
 // The root's id is 1, and the children of n are 2n and 2n + 1.
 pub type NodeId = Int

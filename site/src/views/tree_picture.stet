@@ -7,8 +7,8 @@ import ../rules/tree { Tree }
 import ../words
 
 const width = 960.0
-const height = 440.0
-const ground = 424.0
+const height = 400.0
+const ground = 386.0
 const largest_zoom = 2.0
 
 pub view TreePicture(grown: Tree) {

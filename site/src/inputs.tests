@@ -1,0 +1,96 @@
+import test_tabs { css, open_tab }
+import ./visits {
+  eight_rows, leaf_prices, open_eight_sales, paste_sales, set_smallest_leaf, step_forward,
+}
+
+with test_tabs
+
+test "pasted sales grow their own tree, and are still there after a reload" {
+  tab = open_eight_sales()
+  tab.reload()
+  expect tab.is_visible("How a listing gets its suggested price, from your 8 sales.")
+  expect leaf_prices(tab) == ["$385k"]
+  step_forward(tab, 3)
+  expect tab.texts(css(".fork text")) == ["≤ 1,650 sq ft", "Mill", "≤ 32 years"]
+  expect leaf_prices(tab) == ["$110k", "$210k", "$710k", "$510k"]
+  tab.click("Change the sales")
+  expect tab.value("Your sales") == eight_rows
+}
+
+test "bad rows are listed, and a paste that's canceled is kept but not used" {
+  tab = open_tab("/")
+  tab.click("Change the sales")
+  expect tab.is_disabled("Use these sales")
+  tab.type("Your sales", "900.5,1,3,Mill,5000\n" + "900,1,3,Mill,\n".repeat(7))
+  expect tab.texts(css(".report p"))
+    == ["Found 1 sale. In 1, a fraction is rounded to a whole number. 7 rows will be left out:"]
+  problems = tab.texts(css(".report li"))
+  expect problems[0] == "Line 2: It has no price." and problems[5..] == ["And 2 more."]
+
+  tab.press("escape")
+  expect tab.count(css(".dot")) == 150
+  tab.click("Change the sales")
+  expect not tab.is_disabled("Use 1 sale")
+  tab.type("Your sales", "area,age,rooms,price\n900,1,3,5000")
+  expect tab.is_visible("The first row has no column called “neighborhood”.")
+  expect tab.is_disabled("Use these sales")
+}
+
+test "a file can be dropped, unless it isn't text" {
+  tab = open_tab("/")
+  tab.add_file("sales.csv", "text/csv", eight_rows.bytes)
+  tab.add_file("sales.xlsx", "application/zip", [0xff, 0xfe, 0x80])
+  tab.click("Change the sales")
+  tab.drop_files("Your sales", ["sales.xlsx"])
+  expect tab.has_text(css(".report"), "isn't plain text")
+  tab.drop_files("Your sales", ["sales.csv"])
+  expect tab.texts(css(".report p")) == ["Found 8 sales."]
+}
+
+test "new settings regrow a tree that had started, and new sales start over" {
+  tab = open_eight_sales()
+  step_forward(tab, 1)
+  set_smallest_leaf(tab, "1")
+  expect leaf_prices(tab).size == 8
+  tab.type("Most questions", "1")
+  expect leaf_prices(tab) == ["$160k", "$610k"]
+
+  tab.click("Change the sales")
+  tab.click("Make up a town")
+  expect leaf_prices(tab).size == 1 and tab.count(css(".dot")) == 200
+}
+
+test "a smallest leaf that makes no sense is turned down, and one that's too large is explained" {
+  tab = open_eight_sales()
+  set_smallest_leaf(tab, each("0", "-3", "2.5", ""))
+  step_forward(tab, 3)
+  expect leaf_prices(tab).size == 4
+
+  set_smallest_leaf(tab, "9")
+  expect tab.has_text(css(".empty"), "The smallest leaf needs 9 sales that aren't held aside.")
+  set_smallest_leaf(tab, "8")
+  expect leaf_prices(tab) == ["$385k"] and tab.is_disabled(css(".next"))
+}
+
+test "holding other sales aside changes the tree, and not how many it has" {
+  tab = open_tab("/")
+  step_forward(tab, 1)
+  tab.type("Most questions", "2")
+  before = leaf_prices(tab)
+  tab.click("Hold other sales aside")
+  expect leaf_prices(tab) != before and tab.count(css(".dot")) == 150
+}
+
+test "sales that are pasted in another tab start this one over" {
+  (first, second) = (open_tab("/"), open_tab("/"))
+  step_forward(first, 5)
+  paste_sales(second, eight_rows)
+  expect leaf_prices(first).size == 1 and first.count(css(".dot")) == 6
+}
+
+test "sales can be used even if they can't be saved" {
+  tab = open_tab("/")
+  tab.set_storage_full(true)
+  paste_sales(tab, eight_rows)
+  expect tab.count(css(".dot")) == 6
+}

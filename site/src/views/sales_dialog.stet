@@ -1,0 +1,117 @@
+// Where the analyst pastes her own sales, or asks for made-up ones.
+import icons { Icon }
+import uploads
+import widgets/dialog
+import ../inputs
+import ../rules/pasted { Reading }
+import ../words
+
+const example =
+  "area,age,rooms,neighborhood,price\n1450,32,5,Old Town,412000\n2100,8,7,Lakeside,789500"
+
+const most_problems_shown = 5
+
+type Outcome = read(Reading) | unreadable(reason: Text)
+
+// This outlasts the dialog, so that a stray click outside it doesn't lose a long paste.
+var draft = ""
+
+task follow_saved_text {
+  restart on inputs.source
+
+  if inputs.source is :paste(text) { @draft = text }
+}
+
+fn outcome_of(text: Str) -> Outcome {
+  :read(pasted.read(text) catch problem { return :unreadable(problem.reason) })
+}
+
+pub view SalesDialog(on.close) {
+  var file_problem = ""
+  live outcome = outcome_of(@draft)
+  live usable = if @outcome is :read(reading) { reading.sales.size } else { 0 }
+
+  action open_file(file: File) {
+    restart if running
+
+    text = await Files.read_text(file)
+    @file_problem = if text is none {
+      "That file isn't plain text. Save it as CSV (UTF-8), or paste its cells."
+    } else {
+      ""
+    }
+
+    if text is some(contents) { @draft = contents }
+  }
+
+  fn use_draft() {
+    inputs.use_pasted(@draft)
+    on.close()
+  }
+
+  fn make_up_town() {
+    inputs.make_up_town()
+    on.close()
+  }
+
+  <dialog.Dialog class="sales-dialog" aria-label="Past sales" on.close={on.close()}>
+    <h2>"Past sales"</h2>
+    <p class="muted">
+      "Paste cells from a spreadsheet, or CSV. Each sale needs a floor area in square feet, an age in years, a number of rooms, a neighborhood and a price in dollars. "
+      "With a header row, they can be in any order. Your sales stay in this browser."
+    </p>
+    <uploads.DropZone on.files={if value.first() is some(file) { open_file(file) }}>
+      <textarea
+        aria-label="Your sales"
+        autofocus
+        spellcheck="false"
+        placeholder={example}
+        value={edit @draft}
+        on.input={@file_problem = ""}
+      ></textarea>
+    </uploads.DropZone>
+    <div class="report" role="status">
+      if not @file_problem.is_empty() { <p class="danger">{@file_problem}</p> }
+      match @outcome {
+        :read(reading) => if not @draft.is_blank() { <Report reading={reading}/> }
+        :unreadable(reason) => <p class="danger">{reason}</p>
+      }
+    </div>
+    <footer>
+      <uploads.FileButton
+        accept=".csv,.tsv,.txt"
+        multiple={false}
+        on.files={if value.first() is some(file) { open_file(file) }}
+      >
+        <Icon name={icons.file_up}/>"Open a file"
+      </uploads.FileButton>
+      <button on.click={make_up_town()}><Icon name={icons.dices}/>"Make up a town"</button>
+      <button class="ghost cancel" on.click={on.close()}>"Cancel"</button>
+      <button class="primary" disabled={@usable == 0} on.click={use_draft()}>
+        if @usable == 0 { "Use these sales" } else { "Use {words.sales(@usable)}" }
+      </button>
+    </footer>
+  </dialog.Dialog>
+}
+
+view Report(reading: Reading) {
+  skipped = reading.skipped
+
+  <p>
+    "Found {words.sales(reading.sales.size)}."
+    if reading.rounded > 0 {
+      " In {reading.rounded.with_commas()}, a fraction is rounded to a whole number."
+    }
+    if not skipped.is_empty() { " {skipped.size.with_noun("row", "rows")} will be left out:" }
+  </p>
+  if not skipped.is_empty() {
+    <ul class="danger">
+      for problem in skipped[..min(skipped.size, most_problems_shown)] key problem.line {
+        <li>"Line {problem.line}: {problem.reason}"</li>
+      }
+      if skipped.size > most_problems_shown {
+        <li>"And {(skipped.size - most_problems_shown).with_commas()} more."</li>
+      }
+    </ul>
+  }
+}

@@ -1,0 +1,42 @@
+// Ways to begin a page test, with sales that are few enough to work through by hand.
+import test_tabs { BrowserTab, css, open_tab }
+
+// With leaves of two, these grow into
+//   area ≤ 1,650?  yes: in Mill?     yes $110,000, no $210,000
+//                  no:  age ≤ 32?    yes $710,000, no $510,000
+pub const eight_rows = """
+  area,age,rooms,neighborhood,price
+  2000,50,5,Park,500000
+  1000,10,3,Mill,100000
+  2200,5,4,Mill,700000
+  1100,40,4,Park,200000
+  2400,60,4,Mill,520000
+  1200,30,4,Mill,120000
+  2600,15,5,Park,720000
+  1300,20,3,Park,220000
+  """
+
+pub fn paste_sales(tab: BrowserTab, text: Str) {
+  tab.click("Change the sales")
+  tab.type("Your sales", text)
+  tab.click(css("dialog .primary"))
+}
+
+pub fn set_smallest_leaf(tab: BrowserTab, size: Str) {
+  tab.type("Smallest leaf", size)
+  tab.press("enter")
+}
+
+pub fn open_eight_sales() -> BrowserTab {
+  tab = open_tab("/")
+  paste_sales(tab, eight_rows)
+  tab.type("Held aside", "0")
+  set_smallest_leaf(tab, "2")
+  tab
+}
+
+pub fn step_forward(tab: BrowserTab, times: Int) {
+  for _ in 0..times { tab.click(css(".next")) }
+}
+
+pub fn leaf_prices(tab: BrowserTab) -> List<Text> { tab.texts(css(".leaf text")) }
