@@ -8,6 +8,7 @@
   --bark: light-dark(#8a6f55, #8f7a63);
   --grass: light-dark(#c5d8ab, #35472f);
   --sky: light-dark(#edf5f4, #1a2426);
+  --held: light-dark(#7c3aad, #c9a0f0);
   --cheap: oklch(0.58 0.11 215);
   --middling: oklch(0.76 0.16 120);
   --dear: oklch(0.62 0.2 35);
@@ -47,6 +48,9 @@ main {
   border-radius: 0.9rem;
   background: var(--card);
 }
+
+.panel h2 { margin: 0; font-size: 1.1rem; }
+.panel h2 small { color: var(--muted-foreground); font: 400 0.85rem var(--font-sans); }
 
 .stage { display: grid; grid-template-columns: minmax(0, 5fr) minmax(19rem, 2fr); gap: 0.75rem; }
 

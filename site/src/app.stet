@@ -2,6 +2,7 @@ import icons { Icon }
 import widgets/tooltips
 import ./inputs
 import ./views/controls { Controls }
+import ./views/error_panel { ErrorPanel }
 import ./views/sales_dialog { SalesDialog }
 import ./views/settings_bar { SettingsBar }
 import ./views/tree_picture { TreePicture }
@@ -13,11 +14,12 @@ view Page() {
   <main>
     <Masthead/>
     if inputs.current is some(study) {
-      <div class="transport"><Controls/></div>
+      <Controls study={study}/>
       <div class="stage">
         <section class="panel tree-panel" aria-label="Tree">
           <TreePicture grown={study.tree}/>
         </section>
+        <ErrorPanel study={study}/>
       </div>
     } else {
       <TooFewSales/>

@@ -3,6 +3,7 @@ import json { Json }
 import storage
 import ./rules/made_up
 import ./rules/pasted
+import ./rules/score
 import ./rules/study { Settings, Study }
 import ./rules/tree { Limits }
 
@@ -32,6 +33,9 @@ pub live sales = match @source {
 
 // This is none if there are too few sales for even one leaf.
 pub live current = Study.of(@sales, @settings)
+
+pub live scores = if @current is some(current) { score.scores(current) } else { [] }
+pub live best_step = score.best_step(@scores)
 
 pub fn use_pasted(text: Str) { @saved_source.set(:paste(text)) }
 

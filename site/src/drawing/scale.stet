@@ -27,3 +27,34 @@ test "a scale with no width puts everything in the middle" {
   expect Scale { low: 10.0, high: 20.0, start: 100.0, end: 0.0 }.at(12.5) == 75.0
   expect Scale { low: 10.0, high: 10.0, start: 100.0, end: 0.0 }.at(10.0) == 50.0
 }
+
+// Round amounts, evenly spaced, from at or below `low` to at or above `high`. There are at least
+// two.
+pub fn round_ticks(low: F64, high: F64, most_gaps: Int) -> List<F64> {
+  var power = 1.0
+  loop {
+    for factor in [1.0, 2.0, 5.0] {
+      spacing = factor * power
+      first = (low / spacing).floor()
+      gaps = ((high / spacing).ceil() - first).to_int_clamped(1, most_gaps + 1)
+      if gaps <= most_gaps {
+        return List.filled_by(gaps + 1, i => (first + F64(i)) * spacing)
+      }
+    }
+
+    power *= 10.0
+  }
+}
+
+expect round_ticks(61_000.0, 223_000.0, 4) == [50_000.0, 100_000.0, 150_000.0, 200_000.0, 250_000.0]
+expect round_ticks(0.0, 0.0, 4) == [0.0, 1.0]
+
+// A scale that runs from the first tick to the last.
+pub fn Scale.across(ticks: [F64], start: F64, end: F64) -> Scale {
+  Scale { low: ticks[0], high: ticks[ticks.size - 1], start, end }
+}
+
+// The points of an SVG polyline.
+pub fn polyline(points: [(F64, F64)]) -> Text {
+  points.map(((x, y)) => "{x.to_fixed(1)},{y.to_fixed(1)}").join(" ")
+}

@@ -140,3 +140,10 @@ fn leaf_under(node: Node, home: Home, open: OpenForks, limits: Limits) -> Group 
     else => node.group
   }
 }
+
+pub fn Tree.node(self, id: NodeId) -> read Node {
+  if id <= root_id { return @root }
+
+  :fork(_, left, right) = @node(id / 2).end else panic("the tree has no such node")
+  if id % 2 == 0 { left } else { right }
+}

@@ -1,4 +1,18 @@
-.controls { display: flex; align-items: center; gap: 0.5rem; }
+.controls {
+  position: sticky;
+  top: 0;
+  z-index: 2;
+  display: flex;
+  flex-wrap: wrap;
+  align-items: center;
+  gap: 0.4rem 0.5rem;
+  margin-block: -0.4rem;
+  padding-block: 0.4rem;
+  background: var(--paper);
+}
 
 /* The label changes, and the button shouldn't move out from under the pointer. */
 .next { width: 10.5rem; }
+
+.caption { display: grid; flex: 1 1 20rem; margin: 0 0 0 0.5rem; line-height: 1.3; }
+.caption strong { color: var(--primary-text); font-size: 0.8rem; }

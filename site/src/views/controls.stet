@@ -1,8 +1,12 @@
-// The buttons that step through growing and pruning.
+// The buttons that step through growing and pruning, and what the last step did.
 import icons { Icon }
 import ../player
+import ../rules/study { Study }
+import ../story
 
-pub view Controls() {
+pub view Controls(study: Study) {
+  caption = story.caption(study, min(player.step, player.last_step))
+
   <div class="controls">
     <button
       class="icon"
@@ -23,5 +27,8 @@ pub view Controls() {
         else => { <Icon name={icons.rotate_ccw}/> "Start again" }
       }
     </button>
+    <p class="caption" role="status">
+      <strong>{caption.title}</strong><span>{caption.detail}</span>
+    </p>
   </div>
 }

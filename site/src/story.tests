@@ -1,0 +1,25 @@
+import test_tabs { BrowserTab, css }
+import ./visits { leaf_prices, open_eight_sales, step_forward }
+
+with test_tabs
+
+fn caption_of(tab: BrowserTab) -> Text { tab.texts(css(".caption > *")).join(": ") }
+
+test "each step is told, from one leaf and back to it" {
+  tab = open_eight_sales()
+  expect caption_of(tab)
+    == "One leaf: Every listing gets $385,000, the average of 8 sales. Grow a split to do better."
+  tab.click("Grow a split")
+  expect caption_of(tab)
+    == "Split 1 of 3: Is it 1,650 sq ft or less? Yes for 4 sales at $160,000, and no for 4 sales at $610,000."
+  step_forward(tab, 2)
+  expect caption_of(tab)
+    == "Fully grown: Is it in Mill? Yes for 2 sales at $110,000, and no for 2 sales at $210,000."
+  tab.click("Prune a branch")
+  expect caption_of(tab)
+    == "Cut 1 of 3: The weakest branch asked “Is it in Mill?” Its 2 leaves are now one, with 4 sales at $160,000."
+  expect leaf_prices(tab) == ["$160k", "$710k", "$510k"]
+  step_forward(tab, 2)
+  tab.click("Start again")
+  expect caption_of(tab).starts_with("One leaf")
+}

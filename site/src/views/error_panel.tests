@@ -1,0 +1,51 @@
+import test_tabs { BrowserTab, css, open_tab }
+import ../visits { leaf_prices, open_eight_sales, step_forward }
+
+with test_tabs
+
+// The heights of a line's points, where the top of the picture is 0.
+fn heights(tab: BrowserTab, selector: Str) -> List<Text> {
+  points = tab.attribute(css(selector), "points") else panic("a line has points")
+  points.words().list().map(point => Text(point.cut(',').1 else ""))
+}
+
+test "the error on the sales used for growing is shown and plotted" {
+  tab = open_eight_sales()
+  expect tab.texts(css("dl .held > *")) == ["0 held aside", "Hold some aside to check the tree."]
+  expect tab.texts(css("dl .growing > *")) == ["8 used for growing", "$238,694", "before any split"]
+  step_forward(tab, 1)
+  expect tab.texts(css("dl .growing dd")) == ["$79,687", "down $159,007"]
+
+  tab.type("Step", "4")
+  expect tab.texts(css(".errors h2")) == ["Typical pricing error with 3 leaves"]
+  expect tab.texts(css("dl .growing dd")) == ["$36,742", "up $26,742"]
+
+  // The axis runs from $0 at 197 to $250,000 at 20.
+  expect heights(tab, "g.growing .so-far") == ["28.0", "140.6", "171.0", "189.9", "171.0"]
+  expect tab.count(css("g.held")) == 0 and tab.count(css(".lowest-button")) == 0
+}
+
+test "the error on the sales held aside is shown and plotted" {
+  tab = open_eight_sales()
+  tab.type("Held aside", "25")
+
+  // The first draw holds aside the sales at $520,000 and $220,000. The rest average $390,000.
+  expect tab.texts(css("dl .held > *")) == ["2 held aside", "$151,327", "before any split"]
+
+  // The split prices them at $640,000 and $140,000.
+  step_forward(tab, 1)
+  expect tab.texts(css("dl .held dd")) == ["$101,980", "down $49,347"]
+  expect tab.texts(css("dl .growing .amount")) == ["$76,594"]
+
+  // The axis runs from $50,000 at 197 to $300,000 at 20.
+  expect heights(tab, "g.held .ahead") == ["125.3", "160.2", "125.3"]
+  expect tab.is_visible("Lowest held aside: $101,980 with 2 leaves")
+}
+
+test "the first town's best tree is a pruned one, and a click goes to it" {
+  tab = open_tab("/")
+  tab.click("Lowest held aside: $103,744 with 12 leaves")
+  expect leaf_prices(tab).size == 12 and tab.texts(css("dl .held .amount")) == ["$103,744"]
+  expect tab.has_text(css(".caption"), "Cut ")
+  expect tab.attribute(css(".lowest"), "cy") == tab.attribute(css(".held .now"), "cy")
+}
