@@ -1,9 +1,11 @@
 import icons { Icon }
 import widgets/tooltips
 import ./inputs
+import ./player
 import ./views/controls { Controls }
 import ./views/error_panel { ErrorPanel }
 import ./views/sales_dialog { SalesDialog }
+import ./views/search_panel { SearchPanel }
 import ./views/settings_bar { SettingsBar }
 import ./views/tree_picture { TreePicture }
 import ./words
@@ -21,6 +23,9 @@ view Page() {
         </section>
         <ErrorPanel study={study}/>
       </div>
+      <section class="panel" aria-label="Split search">
+        <SearchPanel grown={study.tree} id={player.examined}/>
+      </section>
     } else {
       <TooFewSales/>
     }

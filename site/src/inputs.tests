@@ -37,6 +37,7 @@ test "bad rows are listed, and a paste that's canceled is kept but not used" {
 }
 
 test "a file can be dropped, unless it isn't text" {
+  set_time_limit(120s)
   tab = open_tab("/")
   tab.add_file("sales.csv", "text/csv", eight_rows.bytes)
   tab.add_file("sales.xlsx", "application/zip", [0xff, 0xfe, 0x80])

@@ -1,6 +1,7 @@
 // How numbers and questions are written on the page.
 import ./rules/axis { Axis, Question }
 import ./rules/sale { Feature, Home }
+import ./rules/tree { Turn }
 
 fn whole(amount: F64) -> Int { amount.round().to_int() else panic("an amount is finite") }
 
@@ -82,6 +83,12 @@ pub fn short_condition(question: Question) -> Text {
   names = cheaper_side(question)
   first = shortened(names[0], 12)
   if names.size == 1 { first } else { "{first} +{names.size - 1}" }
+}
+
+pub fn short_answer(turn: Turn) -> Text {
+  asked = short_condition(turn.question)
+  if turn.is_yes { return asked }
+  if asked.strip_prefix("≤") is some(amount) { ">{amount}" } else { "not {asked}" }
 }
 
 pub fn shortened(name: Str, most: Size) -> Text {

@@ -9,6 +9,8 @@ pub fn Scale.at(self, amount: F64) -> F64 {
   @start + share * (@end - @start)
 }
 
+pub fn Scale.inverse(self) -> Scale { Scale { low: @start, high: @end, start: @low, end: @high } }
+
 // Prices are colored from 0, for cheap, to 1. The extremes are left out, so that one mansion
 // doesn't make every other home the same color.
 pub fn price_tints(sales: [Sale]) -> Scale {
@@ -48,6 +50,10 @@ pub fn round_ticks(low: F64, high: F64, most_gaps: Int) -> List<F64> {
 
 expect round_ticks(61_000.0, 223_000.0, 4) == [50_000.0, 100_000.0, 150_000.0, 200_000.0, 250_000.0]
 expect round_ticks(0.0, 0.0, 4) == [0.0, 1.0]
+
+pub fn Scale.ticks_within(self, most_gaps: Int) -> List<F64> {
+  round_ticks(@low, @high, most_gaps).filter(tick => @low <= tick <= @high)
+}
 
 // A scale that runs from the first tick to the last.
 pub fn Scale.across(ticks: [F64], start: F64, end: F64) -> Scale {

@@ -2,6 +2,7 @@
 // is given by the set of forks that are open. The claims here hold for any such set, so no order of
 // growing, pruning and going back can break them.
 import json { Json }
+import ./axis { Question }
 import ./sale { Home, Sale }
 import ./split { MinLeaf, Split, is_best, is_settled }
 
@@ -146,4 +147,22 @@ pub fn Tree.node(self, id: NodeId) -> read Node {
 
   :fork(_, left, right) = @node(id / 2).end else panic("the tree has no such node")
   if id % 2 == 0 { left } else { right }
+}
+
+// A question on the way up the tree, its answer, and the price of the group that this leads to.
+pub data Turn { question: Question, is_yes: Bool, count: Size, price: Int }
+
+pub fn Tree.turns_to(self, id: NodeId) -> List<Turn> {
+  if id <= root_id { return [] }
+
+  :fork(best, _, _) = @node(id / 2).end else panic("the tree has no such node")
+  group = @node(id).group
+  @turns_to(id / 2) + [
+    Turn {
+      question: best.question,
+      is_yes: id % 2 == 0,
+      count: group.sales.size,
+      price: group.price,
+    },
+  ]
 }

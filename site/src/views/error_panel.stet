@@ -8,11 +8,11 @@ import ../rules/study { Study }
 import ../words
 
 const width = 360.0
-const height = 205.0
+const height = 190.0
 const plot_left = 44.0
 const plot_right = 352.0
 const plot_top = 20.0
-const plot_bottom = 197.0
+const plot_bottom = 180.0
 
 pub view ErrorPanel(study: Study) {
   now = inputs.scores.get(player.step) else return
@@ -80,7 +80,7 @@ view Chart(scores: [Score]) {
   live turn = @across.at(F64(player.fully_grown_step))
 
   fn go_to_pointer(event: PointerEvent) {
-    steps = Scale { low: plot_left, high: plot_right, start: 0.0, end: F64(player.last_step) }
+    steps = @across.inverse()
     player.go_to(
       steps.at(event.x * width / event.width).round().to_int_clamped(0, player.last_step)
     )

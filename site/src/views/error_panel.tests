@@ -20,8 +20,8 @@ test "the error on the sales used for growing is shown and plotted" {
   expect tab.texts(css(".errors h2")) == ["Typical pricing error with 3 leaves"]
   expect tab.texts(css("dl .growing dd")) == ["$36,742", "up $26,742"]
 
-  // The axis runs from $0 at 197 to $250,000 at 20.
-  expect heights(tab, "g.growing .so-far") == ["28.0", "140.6", "171.0", "189.9", "171.0"]
+  // The axis runs from $0 at 180 to $250,000 at 20.
+  expect heights(tab, "g.growing .so-far") == ["27.2", "129.0", "156.5", "173.6", "156.5"]
   expect tab.count(css("g.held")) == 0 and tab.count(css(".lowest-button")) == 0
 }
 
@@ -37,8 +37,8 @@ test "the error on the sales held aside is shown and plotted" {
   expect tab.texts(css("dl .held dd")) == ["$101,980", "down $49,347"]
   expect tab.texts(css("dl .growing .amount")) == ["$76,594"]
 
-  // The axis runs from $50,000 at 197 to $300,000 at 20.
-  expect heights(tab, "g.held .ahead") == ["125.3", "160.2", "125.3"]
+  // The axis runs from $50,000 at 180 to $300,000 at 20.
+  expect heights(tab, "g.held .ahead") == ["115.2", "146.7", "115.2"]
   expect tab.is_visible("Lowest held aside: $101,980 with 2 leaves")
 }
 

@@ -31,6 +31,10 @@ svg { display: block; width: 100%; }
 
 .fork rect { fill: var(--card); stroke: var(--bark); }
 
+.joint { outline: none; cursor: pointer; }
+.joint:is(:hover, [aria-pressed="true"]) :is(circle, rect) { stroke: var(--primary-text); stroke-width: 2.5; vector-effect: non-scaling-stroke; }
+.joint:focus-visible :is(circle, rect) { stroke: var(--ring); stroke-width: 4; }
+
 .ramp {
   display: inline-block;
   width: 5rem;

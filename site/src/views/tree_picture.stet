@@ -3,12 +3,12 @@ import extra/zoomable { Zoomable }
 import ../drawing/layout { Layout, Limb }
 import ../drawing/scale { Scale }
 import ../player
-import ../rules/tree { Tree }
+import ../rules/tree { NodeId, Tree }
 import ../words
 
 const width = 960.0
-const height = 400.0
-const ground = 386.0
+const height = 376.0
+const ground = 364.0
 const largest_zoom = 2.0
 
 pub view TreePicture(grown: Tree) {
@@ -55,18 +55,47 @@ view Branch(limb: Limb) {
 }
 
 view Joint(limb: Limb, tint: F64) {
+  price = "{words.sales(limb.count)} at {words.dollars(limb.price)}"
+
   <g class="moves" style.transform="translate({limb.to.x}px, {limb.to.y}px)">
     match limb.look {
-      :leaf(radius) => <g class="joint leaf tinted" style.--tint={tint}>
+      :leaf(radius) => <Handle
+        class="leaf tinted"
+        node={limb.id}
+        description={price}
+        style.--tint={tint}
+      >
         <circle r={radius}/>
         <text y={-radius - 5.0}>{words.short_dollars(F64(limb.price))}</text>
-      </g>
-      :fork(label, _, room) => <g class="joint fork">
+      </Handle>
+      :fork(label, question, room) => <Handle
+        class="fork"
+        node={limb.id}
+        description="Is it {question}?"
+      >
         <rect x={-room / 2.0} y="-10" width={room} height="20" rx="10"/>
         <text y="3.8">{label}</text>
-      </g>
+      </Handle>
       :hidden => {}
     }
+  </g>
+}
+
+// SVG has no buttons, so this stands in for one.
+view Handle(node: NodeId, description: Str, children: view(), ...g) {
+  <g
+    class="joint"
+    role="button"
+    tabindex="0"
+    aria-label={description}
+    aria-pressed={player.examined == node}
+    data-tip={description}
+    on.click={player.examine(node)}
+    on.keydown.enter={player.examine(node)}
+    on.keydown.space.prevent={player.examine(node)}
+    ...
+  >
+    children()
   </g>
 }
 

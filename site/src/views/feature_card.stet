@@ -1,0 +1,185 @@
+// One feature's search: the sales along it, a threshold that slides, and what each would gain.
+import ../drawing/plot { Mark, Plot }
+import ../drawing/scale { Scale, polyline }
+import ../player
+import ../rules/sale { Sale }
+import ../words
+
+const width = 320.0
+const height = 186.0
+const plot_left = 42.0
+const plot_right = 314.0
+const prices_top = 8.0
+const prices_bottom = 104.0
+const cuts_top = 124.0
+const cuts_bottom = 170.0
+const most_dots = 300
+
+// `tallest_cut` is shared by the four cards, so that their curves can be compared by eye.
+pub view FeatureCard(plot: Plot, sales: [Sale], tints: Scale, tallest_cut: F64, is_winner: Bool) {
+  // This is the mark that the analyst has slid the threshold to.
+  var chosen: Size? = none
+
+  live feature = plot.axis.feature
+  live shown = @chosen else plot.best else 0
+  live across = Scale {
+    low: F64(plot.lowest) - 0.5,
+    high: F64(plot.highest) + 0.5,
+    start: plot_left + 4.0,
+    end: plot_right - 4.0,
+  }
+
+  live prices = sales.map(sold => F64(sold.price))
+  live up = Scale {
+    low: @prices.min() else 0.0,
+    high: @prices.max() else 0.0,
+    start: prices_bottom,
+    end: prices_top,
+  }
+
+  task forget_choice {
+    restart on plot, player.step
+
+    @chosen = none
+  }
+
+  fn slide_to(event: PointerEvent) {
+    @chosen = plot.nearest_mark(@across.inverse().at(event.x * width / event.width))
+  }
+
+  <article class="feature {@feature.name}" class.winner={is_winner}>
+    <h3>
+      {@feature.label} if is_winner and plot.best == @shown {
+        <span class="badge success">"Best split"</span>
+      }
+    </h3>
+    <svg
+      viewBox="0 0 {width} {height}"
+      role="img"
+      aria-label="Price by {@feature.label.lower_ascii()}"
+      on.pointerdown={slide_to(event)}
+      on.pointermove={slide_to(event)}
+      on.pointerleave={if not event.touch { @chosen = none }}
+    >
+      <Scatter plot={plot} sales={sales} tints={tints} across={@across} up={@up}/>
+      <AxisLabels plot={plot} across={@across}/>
+      <Cuts marks={plot.marks} shown={@shown} across={@across} tallest={tallest_cut}/>
+      if plot.marks.get(@shown) is some(mark) { <Threshold mark={mark} across={@across} up={@up}/> }
+    </svg>
+    if plot.marks.get(@shown) is some(mark) {
+      <input
+        class="sr-only"
+        type="range"
+        aria-label="{@feature.label} threshold"
+        aria-valuetext={words.condition(plot.question(mark))}
+        min="0"
+        max={plot.marks.size - 1}
+        value={@shown}
+        on.input={@chosen = value}
+      />
+      <Readout plot={plot} mark={mark}/>
+    } else {
+      <p class="readout muted">"These sales don't differ in {@feature.label.lower_ascii()}."</p>
+    }
+  </article>
+}
+
+view Scatter(plot: Plot, sales: [Sale], tints: Scale, across: Scale, up: Scale) {
+  for i, tick in up.ticks_within(5) key i {
+    <line class="grid" x1={plot_left} x2={plot_right} y1={up.at(tick)} y2={up.at(tick)}/>
+    <text class="tick" x={plot_left - 4.0} y={up.at(tick) + 3.5}>{words.short_dollars(tick)}</text>
+  }
+  for i in 0..sales.size by sales.size.ceil_div(most_dots) {
+    sold = sales[i]
+
+    // Homes that tie are nudged apart, but never as far as a threshold.
+    nudge = 0.5 * (F64(sold.id * 37 % 101) / 100.0 - 0.5)
+    x = across.at(F64(plot.axis.position(sold.home)) + nudge)
+    <circle
+      class="sale tinted"
+      cx={x}
+      cy={up.at(F64(sold.price))}
+      r="2.5"
+      style.--tint={tints.tint(sold.price)}
+    />
+  }
+}
+
+view AxisLabels(plot: Plot, across: Scale) {
+  for (position, label) in labels(plot, across) key position {
+    <text class="label" x={across.at(F64(position))} y={height - 3.0}>{label}</text>
+  }
+}
+
+fn labels(plot: Plot, across: Scale) -> List<(Int, Text)> {
+  if plot.axis.feature is :neighborhood {
+    names = plot.axis.neighborhoods
+    letters = 56 / names.size
+    return if letters < 4 {
+      []
+    } else {
+      List.filled_by(names.size, i => (i, words.shortened(names[i], letters)))
+    }
+  }
+
+  across.ticks_within(7).filter_map(tick => tick.to_int()).map(tick => (tick, tick.with_commas()))
+}
+
+view Cuts(marks: [Mark], shown: Size, across: Scale, tallest: F64) {
+  up = Scale { low: 0.0, high: tallest, start: cuts_bottom, end: cuts_top }
+  tip_of = marks.map(mark => (across.at(mark.place()), up.at(mark.cut)))
+
+  <rect
+    class="well"
+    x={plot_left}
+    y={cuts_top - 8.0}
+    width={plot_right - plot_left}
+    height={cuts_bottom - cuts_top + 8.0}
+    rx="3"
+  />
+  <text class="tick" x={plot_left - 4.0} y={cuts_top + 3.5}>{words.short_dollars(tallest)}</text>
+  <text class="tick" x={plot_left - 4.0} y={cuts_bottom - 13.0}>"error"</text>
+  <text class="tick" x={plot_left - 4.0} y={cuts_bottom - 2.0}>"cut"</text>
+  <g class="stems" stroke-width={(120.0 / F64(marks.size + 1)).clamp(1.0, 6.0)}>
+    <path class="forbidden" d={stems(marks.filter(mark => not mark.is_permitted), across, up)}/>
+    <path class="permitted" d={stems(marks.filter(mark => mark.is_permitted), across, up)}/>
+  </g>
+  <polyline class="curve" points={polyline(tip_of)}/>
+  if tip_of.get(shown) is some((x, y)) { <circle class="tip" cx={x} cy={y} r="3.5"/> }
+}
+
+fn stems(marks: [Mark], across: Scale, up: Scale) -> Text {
+  marks
+    .map(
+      mark => "M{across.at(mark.place()).to_fixed(1)} {up.start.to_fixed(0)}V{up.at(mark.cut).to_fixed(1)}"
+    )
+    .join("")
+}
+
+// The threshold, and the price that each side of it would get.
+view Threshold(mark: Mark, across: Scale, up: Scale) {
+  x = across.at(mark.place())
+  (left, right) = (up.at(mark.trial.left.average()), up.at(mark.trial.right.average()))
+
+  <g class="threshold" class.forbidden={not mark.is_permitted}>
+    <line class="blade" x1={x} x2={x} y1="2" y2={cuts_bottom}/>
+    <line class="average" x1={plot_left} x2={x} y1={left} y2={left}/>
+    <line class="average" x1={x} x2={plot_right} y1={right} y2={right}/>
+    <rect x={x - 5.0} y={prices_bottom + 1.0} width="10" height="10" rx="3"/>
+  </g>
+}
+
+view Readout(plot: Plot, mark: Mark) {
+  (left, right) = (mark.trial.left, mark.trial.right)
+
+  <p class="readout">
+    <b>{words.short_condition(plot.question(mark))}</b>
+    if mark.is_permitted {
+      <span>"cuts error by {words.about_dollars(mark.cut)}"</span>
+    } else {
+      <span class="danger">"leaves too few sales"</span>
+    }
+    <small>"Yes: {left.count.with_commas()} at {words.short_dollars(left.average())}"</small>
+    <small>"No: {right.count.with_commas()} at {words.short_dollars(right.average())}"</small>
+  </p>
+}
