@@ -1,6 +1,8 @@
 import icons { Icon }
+import widgets/shortcuts
 import widgets/tooltips
 import ./inputs
+import ./keys
 import ./player
 import ./views/controls { Controls }
 import ./views/error_panel { ErrorPanel }
@@ -13,7 +15,7 @@ import ./words
 var is_choosing_sales = false
 
 view Page() {
-  <main>
+  <main on.keydown={keys.press(event)}>
     <Masthead/>
     if inputs.current is some(study) {
       <Controls study={study}/>
@@ -29,6 +31,7 @@ view Page() {
     } else {
       <TooFewSales/>
     }
+    <Footnotes/>
     if @is_choosing_sales { <SalesDialog on.close={@is_choosing_sales = false}/> }
     <tooltips.Tooltips/>
   </main>
@@ -63,4 +66,20 @@ view TooFewSales() {
       "Make it smaller, hold fewer aside, or paste more sales."
     </p>
   </section>
+}
+
+view Footnotes() {
+  <footer class="footnotes">
+    <p>
+      <b>"Typical error"</b>
+      " is the root of the mean squared miss, so a few large misses count for more than many small ones. "
+      "Growing can only lower it on the sales that it uses. The sales held aside show whether a split found a pattern or just luck."
+    </p>
+    <p>
+      <b>"Pruning"</b>
+      " cuts the branch that saves the least error for each leaf that it adds. "
+      "Sales held aside have no say in that, or in any split or price. If you pick a tree by their error, expect new listings to miss by a little more."
+    </p>
+    <shortcuts.Sheet commands={keys.commands}/>
+  </footer>
 }

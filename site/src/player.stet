@@ -1,9 +1,21 @@
-// Which step of growing and pruning is showing.
+// Which step of growing and pruning is showing, and the animation that leads to the next.
 import ./inputs
 import ./rules/history { Step }
+import ./rules/sale { Feature }
 import ./rules/tree { NodeId }
 
+const search_time = 3_600ms
+const shortest_search_time = 600ms
+const rest_time = 750ms
+
+// The threshold slides for this share of a search, and then rests on the winner.
+const sliding_share = 0.85
+
+// A search for a leaf's split. `progress` runs from 0 to 1.
+data Search { leaf: NodeId, progress: F64 }
+
 pub var step = 0
+var search: Search? = none
 
 // The fork or leaf that the analyst has clicked since the last step.
 var picked: NodeId? = none
@@ -11,15 +23,22 @@ var picked: NodeId? = none
 live steps = inputs.current?.steps else []
 
 pub live last_step = max(0, @steps.size - 1)
+pub live fully_grown_step = @steps.count(taken => taken.move is :split(_))
 pub live now = @steps.get(@step) else Step { move: :plant, open: Set() }
 pub live next_move = @steps.get(@step + 1)?.move
-
-pub live fully_grown_step = @steps.count(taken => taken.move is :split(_))
+pub live is_searching = @search is not none
+pub live is_playing = play.running
 
 // The fork or leaf whose search is showing.
-pub live examined = @picked else match @now.move {
+pub live examined = @search?.leaf else @picked else match @now.move {
   :plant => tree.root_id
   :split(id) | :prune(id) => id
+}
+
+// How much of a feature's axis the threshold has covered, from 0 to 1. The features take turns.
+pub fn share_searched(feature: Feature) -> F64 {
+  progress = @search?.progress else return 1.0
+  (progress / sliding_share * F64(Feature.all.size) - F64(Int(feature))).clamp(0.0, 1.0)
 }
 
 task start_over {
@@ -35,13 +54,85 @@ task regrow {
   go_to(if @step == 0 { 0 } else { @fully_grown_step })
 }
 
-pub fn go_to(wanted: Int) {
-  @step = wanted.clamp(0, @last_step)
-  @picked = none
+// Whatever the analyst does takes over from the animation.
+pub fn stop() {
+  play.stop()
+  step_once.stop()
+  @search = none
 }
 
-pub fn examine(id: NodeId) { @picked = id }
+pub fn go_to(wanted: Int) {
+  stop()
+  show(wanted)
+}
 
-pub fn forward() { go_to(@step + 1) }
+fn show(wanted: Int) {
+  @step = wanted.clamp(0, @last_step)
+  @picked = none
+  @search = none
+}
 
-pub fn back() { go_to(@step - 1) }
+pub fn examine(id: NodeId) {
+  stop()
+  @picked = id
+}
+
+// During a search, this skips to its end.
+pub fn forward() {
+  if @is_searching { return go_to(@step + 1) }
+
+  stop()
+  step_once()
+}
+
+// During a search, this only calls it off.
+pub fn back() {
+  go_to(if @is_searching { @step } else { @step - 1 })
+}
+
+pub fn play_or_pause() {
+  if @is_playing { return stop() }
+
+  if @step == @last_step { go_to(0) }
+  step_once.stop()
+  play()
+}
+
+action step_once() {
+  restart if running
+
+  await take_step(search_time)
+}
+
+// Plays until there's something to look at: the fully grown tree, its best pruning, or the end.
+action play() {
+  restart if running
+
+  loop {
+    // Each search is quicker than the last, since the idea is clear after the first few.
+    await take_step(max(shortest_search_time, search_time / (@step + 1)))
+    if @step == @fully_grown_step or @step == @last_step { return }
+    if @step > @fully_grown_step and inputs.best_step == @step { return }
+    await sleep(rest_time)
+  }
+}
+
+fn take_step(duration: Duration) {
+  if @next_move is some(:split(leaf)) { await slide_thresholds(leaf, duration) }
+  show(@step + 1)
+}
+
+fn slide_thresholds(leaf: NodeId, duration: Duration) {
+  var progress = @search?.progress else 0.0
+  @search = Search { leaf, progress }
+
+  var last_frame = await Window.next_frame()
+  while progress < 1.0 {
+    frame = await Window.next_frame()
+
+    // A hidden tab gets no frames, so a long gap counts as a short one.
+    progress += min(frame - last_frame, 250.0) / F64(duration.ms())
+    last_frame = frame
+    @search = Search { leaf, progress }
+  }
+}

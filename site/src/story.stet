@@ -24,6 +24,13 @@ pub fn caption(study: Study, step: Size) -> Caption {
   }
 }
 
+pub fn searching(leaf: Group) -> Caption {
+  Caption {
+    title: "Searching",
+    detail: "Trying every threshold on every feature, for the leaf of {priced(leaf)}.",
+  }
+}
+
 fn planted(root: Group, splits: Int) -> Caption {
   advice = if splits > 0 {
     "Grow a split to do better."

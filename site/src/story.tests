@@ -9,7 +9,7 @@ test "each step is told, from one leaf and back to it" {
   tab = open_eight_sales()
   expect caption_of(tab)
     == "One leaf: Every listing gets $385,000, the average of 8 sales. Grow a split to do better."
-  tab.click("Grow a split")
+  step_forward(tab, 1)
   expect caption_of(tab)
     == "Split 1 of 3: Is it 1,650 sq ft or less? Yes for 4 sales at $160,000, and no for 4 sales at $610,000."
   step_forward(tab, 2)

@@ -35,8 +35,12 @@ pub fn open_eight_sales() -> BrowserTab {
   tab
 }
 
+// This skips each search.
 pub fn step_forward(tab: BrowserTab, times: Int) {
-  for _ in 0..times { tab.click(css(".next")) }
+  for _ in 0..times {
+    tab.click(css(".next"))
+    if tab.is_visible("Split now") { tab.click("Split now") }
+  }
 }
 
 pub fn leaf_prices(tab: BrowserTab) -> List<Text> { tab.texts(css(".leaf text")) }

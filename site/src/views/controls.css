@@ -13,6 +13,7 @@
 
 /* The label changes, and the button shouldn't move out from under the pointer. */
 .next { width: 10.5rem; }
+.play { width: 5.75rem; }
 
 .caption { display: grid; flex: 1 1 20rem; margin: 0 0 0 0.5rem; line-height: 1.3; }
 .caption strong { color: var(--primary-text); font-size: 0.8rem; }

@@ -5,30 +5,54 @@ import ../rules/study { Study }
 import ../story
 
 pub view Controls(study: Study) {
-  caption = story.caption(study, min(player.step, player.last_step))
+  live caption = if player.is_searching {
+    story.searching(study.tree.node(player.examined).group)
+  } else {
+    story.caption(study, min(player.step, player.last_step))
+  }
 
   <div class="controls">
     <button
       class="icon"
       aria-label="Step back"
-      disabled={player.step == 0}
+      data-tip="Step back"
+      data-tip-keys="B"
+      disabled={player.step == 0 and not player.is_searching}
       on.click={player.back()}
     >
       <Icon name={icons.step_back}/>
     </button>
+    <NextButton/>
     <button
-      class="primary next"
-      on.click={if player.next_move is none { player.go_to(0) } else { player.forward() }}
+      class="play"
+      data-tip="Take the steps one after another"
+      data-tip-keys="P"
       disabled={player.last_step == 0}
+      on.click={player.play_or_pause()}
     >
-      match player.next_move {
-        some(:split(_)) => { <Icon name={icons.sprout}/> "Grow a split" }
-        some(:prune(_)) => { <Icon name={icons.scissors}/> "Prune a branch" }
-        else => { <Icon name={icons.rotate_ccw}/> "Start again" }
+      if player.is_playing {
+        <Icon name={icons.pause}/>"Pause"
+      } else {
+        <Icon name={icons.play}/>"Play"
       }
     </button>
-    <p class="caption" role="status">
-      <strong>{caption.title}</strong><span>{caption.detail}</span>
+    <p class="caption" role="status" aria-live={if player.is_playing { "off" } else { "polite" }}>
+      <strong>{@caption.title}</strong><span>{@caption.detail}</span>
     </p>
   </div>
+}
+
+view NextButton() {
+  <button
+    class="primary next"
+    disabled={player.last_step == 0}
+    on.click={if player.next_move is none { player.go_to(0) } else { player.forward() }}
+  >
+    match player.next_move {
+      _ if player.is_searching => { <Icon name={icons.fast_forward}/>"Split now" }
+      some(:split(_)) => { <Icon name={icons.sprout}/>"Grow a split" }
+      some(:prune(_)) => { <Icon name={icons.scissors}/>"Prune a branch" }
+      else => { <Icon name={icons.rotate_ccw}/>"Start again" }
+    }
+  </button>
 }

@@ -6,6 +6,7 @@
   transition: border-color 0.3s, box-shadow 0.3s, opacity 0.3s;
 }
 .feature.winner { border-color: var(--primary-text); box-shadow: 0 0 0 1px var(--primary-text); }
+.feature.waiting { opacity: 0.55; }
 .feature:has(input:focus-visible) { outline: 2px solid var(--ring); outline-offset: 2px; }
 
 h3 { display: flex; align-items: center; justify-content: space-between; height: 1.4rem; margin: 0; font: 600 0.9rem var(--font-sans); }

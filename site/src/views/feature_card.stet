@@ -21,7 +21,11 @@ pub view FeatureCard(plot: Plot, sales: [Sale], tints: Scale, tallest_cut: F64, 
   var chosen: Size? = none
 
   live feature = plot.axis.feature
-  live shown = @chosen else plot.best else 0
+  live searched = player.share_searched(@feature)
+
+  // The marks are plotted as the threshold passes them, and then it goes back to the best.
+  live reached = (@searched * F64(plot.marks.size)).ceil().to_int_clamped(0, plot.marks.size)
+  live shown = if @searched < 1.0 { @reached - 1 } else { @chosen else plot.best else 0 }
   live across = Scale {
     low: F64(plot.lowest) - 0.5,
     high: F64(plot.highest) + 0.5,
@@ -38,7 +42,7 @@ pub view FeatureCard(plot: Plot, sales: [Sale], tints: Scale, tallest_cut: F64, 
   }
 
   task forget_choice {
-    restart on plot, player.step
+    restart on plot, player.step, player.is_searching
 
     @chosen = none
   }
@@ -47,7 +51,11 @@ pub view FeatureCard(plot: Plot, sales: [Sale], tints: Scale, tallest_cut: F64, 
     @chosen = plot.nearest_mark(@across.inverse().at(event.x * width / event.width))
   }
 
-  <article class="feature {@feature.name}" class.winner={is_winner}>
+  <article
+    class="feature {@feature.name}"
+    class.winner={is_winner}
+    class.waiting={@searched == 0.0}
+  >
     <h3>
       {@feature.label} if is_winner and plot.best == @shown {
         <span class="badge success">"Best split"</span>
@@ -63,7 +71,13 @@ pub view FeatureCard(plot: Plot, sales: [Sale], tints: Scale, tallest_cut: F64, 
     >
       <Scatter plot={plot} sales={sales} tints={tints} across={@across} up={@up}/>
       <AxisLabels plot={plot} across={@across}/>
-      <Cuts marks={plot.marks} shown={@shown} across={@across} tallest={tallest_cut}/>
+      <Cuts
+        marks={plot.marks}
+        reached={@reached}
+        shown={@shown}
+        across={@across}
+        tallest={tallest_cut}
+      />
       if plot.marks.get(@shown) is some(mark) { <Threshold mark={mark} across={@across} up={@up}/> }
     </svg>
     if plot.marks.get(@shown) is some(mark) {
@@ -78,6 +92,8 @@ pub view FeatureCard(plot: Plot, sales: [Sale], tints: Scale, tallest_cut: F64, 
         on.input={@chosen = value}
       />
       <Readout plot={plot} mark={mark}/>
+    } else if not plot.marks.is_empty() {
+      <p class="readout muted">"Not tried yet."</p>
     } else {
       <p class="readout muted">"These sales don't differ in {@feature.label.lower_ascii()}."</p>
     }
@@ -125,9 +141,10 @@ fn labels(plot: Plot, across: Scale) -> List<(Int, Text)> {
   across.ticks_within(7).filter_map(tick => tick.to_int()).map(tick => (tick, tick.with_commas()))
 }
 
-view Cuts(marks: [Mark], shown: Size, across: Scale, tallest: F64) {
+view Cuts(marks: [Mark], reached: Size, shown: Int, across: Scale, tallest: F64) {
   up = Scale { low: 0.0, high: tallest, start: cuts_bottom, end: cuts_top }
-  tip_of = marks.map(mark => (across.at(mark.place()), up.at(mark.cut)))
+  plotted = marks[..reached]
+  tip_of = plotted.map(mark => (across.at(mark.place()), up.at(mark.cut)))
 
   <rect
     class="well"
@@ -141,8 +158,8 @@ view Cuts(marks: [Mark], shown: Size, across: Scale, tallest: F64) {
   <text class="tick" x={plot_left - 4.0} y={cuts_bottom - 13.0}>"error"</text>
   <text class="tick" x={plot_left - 4.0} y={cuts_bottom - 2.0}>"cut"</text>
   <g class="stems" stroke-width={(120.0 / F64(marks.size + 1)).clamp(1.0, 6.0)}>
-    <path class="forbidden" d={stems(marks.filter(mark => not mark.is_permitted), across, up)}/>
-    <path class="permitted" d={stems(marks.filter(mark => mark.is_permitted), across, up)}/>
+    <path class="forbidden" d={stems(plotted.filter(mark => not mark.is_permitted), across, up)}/>
+    <path class="permitted" d={stems(plotted.filter(mark => mark.is_permitted), across, up)}/>
   </g>
   <polyline class="curve" points={polyline(tip_of)}/>
   if tip_of.get(shown) is some((x, y)) { <circle class="tip" cx={x} cy={y} r="3.5"/> }

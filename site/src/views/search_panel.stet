@@ -1,6 +1,7 @@
 // The search for the best split of one fork or leaf.
 import ../drawing/plot
 import ../drawing/scale
+import ../player
 import ../rules/tree { Limits, Node, NodeId, Tree }
 import ../words
 import ./feature_card { FeatureCard }
@@ -17,6 +18,8 @@ pub view SearchPanel(grown: Tree, id: NodeId) {
   } else {
     none
   }
+
+  live is_decided = player.share_searched(:neighborhood) == 1.0
 
   <header>
     <p class="group">
@@ -35,7 +38,7 @@ pub view SearchPanel(grown: Tree, id: NodeId) {
         sales={@sales}
         tints={@tints}
         tallest_cut={@tallest_cut}
-        is_winner={@winner == each_plot.axis.feature}
+        is_winner={@is_decided and @winner == each_plot.axis.feature}
       />
     }
   </div>

@@ -35,6 +35,8 @@ svg { display: block; width: 100%; }
 .joint:is(:hover, [aria-pressed="true"]) :is(circle, rect) { stroke: var(--primary-text); stroke-width: 2.5; vector-effect: non-scaling-stroke; }
 .joint:focus-visible :is(circle, rect) { stroke: var(--ring); stroke-width: 4; }
 
+.joint.searched circle { animation: throb 0.6s ease-in-out infinite alternate; }
+
 .ramp {
   display: inline-block;
   width: 5rem;
@@ -45,3 +47,4 @@ svg { display: block; width: 100%; }
 }
 
 @keyframes appear { from { opacity: 0; } }
+@keyframes throb { to { stroke-width: 8; stroke-opacity: 0.4; } }

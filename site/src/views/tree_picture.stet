@@ -88,6 +88,7 @@ view Handle(node: NodeId, description: Str, children: view(), ...g) {
     role="button"
     tabindex="0"
     aria-label={description}
+    class.searched={player.is_searching and player.examined == node}
     aria-pressed={player.examined == node}
     data-tip={description}
     on.click={player.examine(node)}
