@@ -26,10 +26,14 @@ pub fn total_price(sales: [Sale]) -> Int {
   sales.sum(sale => Int(sale.price))
 }
 
-// The average price, to the nearest dollar.
+// Whether this is the sales' average price, to the nearest dollar.
+pub spec fn is_average(price: Int, sales: [Sale]) -> Bool {
+  2 * (price * sales.size - price_sum(sales)).abs() <= sales.size
+}
+
 pub fn average_price(sales: [Sale]) -> Int {
   require sales.size > 0
-  claim 2 * (result * sales.size - price_sum(sales)).abs() <= sales.size
+  claim is_average(result, sales)
 
   (2 * total_price(sales) + sales.size) / (2 * sales.size)
 }

@@ -29,7 +29,7 @@ pub type Group {
   pub readonly sales: List<Sale>,
   pub readonly price: Int,
 }
-  claim @sales.size > 0 and @price == sale.average_price(@sales)
+  claim @sales.size > 0 and sale.is_average(@price, @sales)
 
 pub data Node { group: Group, end: End }
 pub type End = tip | fork(split: Split, left: Node, right: Node)
@@ -118,7 +118,8 @@ fn leaves_under(node: Node, open: OpenForks, limits: Limits) -> List<Group> {
 
 // The leaf that a home's answers lead to.
 pub fn Tree.leaf_for(self, home: Home, open: OpenForks) -> Group {
-  claim is_leaf(result, @root, open)
+  claim is_leaf(result, @root, open) and result.sales.size >= @limits.min_leaf
+  claim every sold in result.sales { @root.group.sales.has(sold) }
 
   // The leaf that holds a sale is the one that its home would be sent to as a listing.
   claim every sold in @root.group.sales {
@@ -130,7 +131,8 @@ pub fn Tree.leaf_for(self, home: Home, open: OpenForks) -> Group {
 
 fn leaf_under(node: Node, home: Home, open: OpenForks, limits: Limits) -> Group {
   proved require is_well_grown(node, limits)
-  claim is_leaf(result, node, open)
+  claim is_leaf(result, node, open) and result.sales.size >= limits.min_leaf
+  claim every sold in result.sales { node.group.sales.has(sold) }
   claim every sold in node.group.sales {
     if sold.home == home { result.sales.has(sold) }
   }
