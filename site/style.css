@@ -9,6 +9,7 @@
   --grass: light-dark(#c5d8ab, #35472f);
   --sky: light-dark(#edf5f4, #1a2426);
   --held: light-dark(#7c3aad, #c9a0f0);
+  --trail: light-dark(#1d5bd0, #86b4ff);
   --cheap: oklch(0.58 0.11 215);
   --middling: oklch(0.76 0.16 120);
   --dear: oklch(0.62 0.2 35);
@@ -57,6 +58,9 @@ main {
 .tree-panel { display: grid; align-content: end; overflow: hidden; padding: 0; background: linear-gradient(var(--sky), var(--card) 85%); }
 .tree-panel .zoomable-frame { border: 0; border-radius: 0; background: none; }
 .tree-panel .legend { padding: 0.45rem 1rem; border-top: 1px solid var(--border); }
+
+.bench { padding-top: 0.1rem; }
+.bench [role="tabpanel"] { margin: 0; padding: 0.5rem 0 0; }
 
 .legend {
   display: flex;

@@ -1,11 +1,15 @@
 import icons { Icon }
 import widgets/shortcuts
+import widgets/tabs
 import widgets/tooltips
+import ./bench { Panel }
 import ./inputs
 import ./keys
 import ./player
+import ./rules/study { Study }
 import ./views/controls { Controls }
 import ./views/error_panel { ErrorPanel }
+import ./views/listing_panel { ListingPanel }
 import ./views/sales_dialog { SalesDialog }
 import ./views/search_panel { SearchPanel }
 import ./views/settings_bar { SettingsBar }
@@ -25,9 +29,7 @@ view Page() {
         </section>
         <ErrorPanel study={study}/>
       </div>
-      <section class="panel" aria-label="Split search">
-        <SearchPanel grown={study.tree} id={player.examined}/>
-      </section>
+      <Bench study={study}/>
     } else {
       <TooFewSales/>
     }
@@ -55,6 +57,26 @@ view Masthead() {
       <Icon name={icons.clipboard_paste}/>"Change the sales"
     </button>
   </header>
+}
+
+view Bench(study: Study) {
+  <section class="panel bench" aria-label="Details">
+    <tabs.Tabs
+      id="bench"
+      aria-label="Details"
+      items={Panel.all}
+      selected={bench.showing}
+      on.select={bench.show(value)}
+    >
+      view label(panel) { {panel.title} }
+    </tabs.Tabs>
+    <tabs.Panel id="bench">
+      match bench.showing {
+        :search => <SearchPanel grown={study.tree} id={player.examined}/>
+        :listing => <ListingPanel root={study.tree.root.group}/>
+      }
+    </tabs.Panel>
+  </section>
 }
 
 view TooFewSales() {

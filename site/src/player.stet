@@ -1,4 +1,5 @@
 // Which step of growing and pruning is showing, and the animation that leads to the next.
+import ./bench
 import ./inputs
 import ./rules/history { Step }
 import ./rules/sale { Feature }
@@ -75,6 +76,7 @@ fn show(wanted: Int) {
 pub fn examine(id: NodeId) {
   stop()
   @picked = id
+  bench.show(:search)
 }
 
 // During a search, this skips to its end.
@@ -117,8 +119,12 @@ action play() {
   }
 }
 
+// Nobody is kept waiting for a search that they can't see.
 fn take_step(duration: Duration) {
-  if @next_move is some(:split(leaf)) { await slide_thresholds(leaf, duration) }
+  if @next_move is some(:split(leaf)) and bench.showing is :search {
+    await slide_thresholds(leaf, duration)
+  }
+
   show(@step + 1)
 }
 

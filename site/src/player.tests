@@ -37,6 +37,7 @@ test "a search is of the leaf that will be split, and a second press ends it wit
 test "a search that's interrupted never splits anything later" {
   set_time_limit(180s)
   tab = open_eight_sales()
+  tab.set_frame_rate(4)
   step_forward(tab, 1)
   tab.click("Grow a split")
   wait(1s)

@@ -3,6 +3,9 @@ import ./rules/axis { Axis, Question }
 import ./rules/sale { Feature, Home }
 import ./rules/tree { Turn }
 
+// What the page calls a neighborhood that has had no sales. A listing there has "" for its name.
+pub const elsewhere = "Somewhere else"
+
 fn whole(amount: F64) -> Int { amount.round().to_int() else panic("an amount is finite") }
 
 pub fn dollars(amount: Int) -> Text {
@@ -44,8 +47,8 @@ fn measure(feature: Feature, amount: Int) -> Text {
 
 // What a home has for one feature, as in "1,650 sq ft".
 pub fn trait_of(home: Home, feature: Feature) -> Text {
-  if feature is :neighborhood { return home.neighborhood }
-  measure(feature, Axis { feature }.position(home))
+  if feature is not :neighborhood { return measure(feature, Axis { feature }.position(home)) }
+  if home.neighborhood.is_empty() { elsewhere } else { home.neighborhood }
 }
 
 fn cheaper_side(question: Question) -> [Text] {

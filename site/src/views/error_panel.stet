@@ -86,29 +86,34 @@ view Chart(scores: [Score]) {
     )
   }
 
-  <svg
-    viewBox="0 0 {width} {height}"
-    role="img"
-    aria-label="The error at each step"
-    on.click={go_to_pointer(event)}
-  >
-    if scores.size > 1 {
-      <rect class="pruning" x={@turn} y="0" width={plot_right - @turn} height={plot_bottom} rx="4"/>
-      <text class="phase" x={(plot_left + @turn) / 2.0} y="13">"Growing"</text>
-      <text class="phase" x={(@turn + plot_right) / 2.0} y="13">"Pruning"</text>
-    }
-    for i, tick in @ticks key i {
-      <line class="grid" x1={plot_left} x2={plot_right} y1={@up.at(tick)} y2={@up.at(tick)}/>
-      <text class="tick" x={plot_left - 6.0} y={@up.at(tick) + 3.5}>
-        {words.short_dollars(tick)}
-      </text>
-    }
-    if inputs.best_step is some(best) and @held.get(best) is some(lowest) {
-      <circle class="lowest" cx={@across.at(F64(best))} cy={@up.at(lowest)} r="7"/>
-    }
-    <Line class="growing" errors={@growing} across={@across} up={@up}/>
-    <Line class="held" errors={@held} across={@across} up={@up}/>
-  </svg>
+  // The slider does the same for a keyboard.
+  <div role="presentation" on.click={go_to_pointer(event)}>
+    <svg viewBox="0 0 {width} {height}" role="img" aria-label="The error at each step">
+      if scores.size > 1 {
+        <rect
+          class="pruning"
+          x={@turn}
+          y="0"
+          width={plot_right - @turn}
+          height={plot_bottom}
+          rx="4"
+        />
+        <text class="phase" x={(plot_left + @turn) / 2.0} y="13">"Growing"</text>
+        <text class="phase" x={(@turn + plot_right) / 2.0} y="13">"Pruning"</text>
+      }
+      for i, tick in @ticks key i {
+        <line class="grid" x1={plot_left} x2={plot_right} y1={@up.at(tick)} y2={@up.at(tick)}/>
+        <text class="tick" x={plot_left - 6.0} y={@up.at(tick) + 3.5}>
+          {words.short_dollars(tick)}
+        </text>
+      }
+      if inputs.best_step is some(best) and @held.get(best) is some(lowest) {
+        <circle class="lowest" cx={@across.at(F64(best))} cy={@up.at(lowest)} r="7"/>
+      }
+      <Line class="growing" errors={@growing} across={@across} up={@up}/>
+      <Line class="held" errors={@held} across={@across} up={@up}/>
+    </svg>
+  </div>
 }
 
 // The steps that are still to come are drawn faintly.

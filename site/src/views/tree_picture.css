@@ -10,6 +10,12 @@ svg { display: block; width: 100%; }
 }
 .branch.hidden { opacity: 0; }
 
+.branch.trail { stroke: var(--trail); }
+
+.house { color: var(--card); font-size: 14px; pointer-events: none; }
+.house > circle { fill: var(--trail); stroke: var(--card); stroke-width: 2; }
+.house :global(svg) { width: 14px; height: 14px; }
+
 .soil { fill: var(--grass); }
 
 .dot { fill: var(--price-color); pointer-events: none; }

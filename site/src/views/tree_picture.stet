@@ -1,7 +1,10 @@
 // The tree, with a dot for each sale in the leaf where it sits.
+import icons { Icon }
 import extra/zoomable { Zoomable }
-import ../drawing/layout { Layout, Limb }
+import ../bench
+import ../drawing/layout { Limb }
 import ../drawing/scale { Scale }
+import ../listing
 import ../player
 import ../rules/tree { NodeId, Tree }
 import ../words
@@ -36,6 +39,9 @@ pub view TreePicture(grown: Tree) {
             style.transform="translate({dot.at.x}px, {dot.at.y}px)"
           />
         }
+        if @plan.limbs.first_where(limb => listing.place == limb.id) is some(limb) {
+          <House limb={limb}/>
+        }
       </g>
     </svg>
   </Zoomable>
@@ -48,6 +54,7 @@ view Branch(limb: Limb) {
 
   <path
     class="branch"
+    class.trail={listing.place is some(place) and tree.is_within(place, limb.id)}
     class.hidden={limb.look is :hidden}
     stroke-width={limb.thickness}
     d="M {from.x} {from.y} C {from.x} {from.y + 0.55 * rise} {to.x} {from.y + 0.35 * rise} {to.x} {to.y}"
@@ -89,7 +96,7 @@ view Handle(node: NodeId, description: Str, children: view(), ...g) {
     tabindex="0"
     aria-label={description}
     class.searched={player.is_searching and player.examined == node}
-    aria-pressed={player.examined == node}
+    aria-pressed={bench.showing is :search and player.examined == node}
     data-tip={description}
     on.click={player.examine(node)}
     on.keydown.enter={player.examine(node)}
@@ -97,6 +104,16 @@ view Handle(node: NodeId, description: Str, children: view(), ...g) {
     ...
   >
     children()
+  </g>
+}
+
+// The listing hangs just under the fork or leaf that it has reached.
+view House(limb: Limb) {
+  drop = 7.0 + if limb.look is :leaf(radius) { radius } else { 12.0 }
+
+  <g class="house moves" style.transform="translate({limb.to.x}px, {limb.to.y + drop}px)">
+    <circle r="11"/>
+    <g transform="translate(-7 -7)"><Icon name={icons.house} width="14" height="14"/></g>
   </g>
 }
 

@@ -1,0 +1,52 @@
+// The listing that has been dropped into the tree, and how far along its path it has got.
+import ./bench
+import ./inputs
+import ./player
+import ./rules/appraisal
+import ./rules/sale { Home }
+import ./rules/tree { NodeId }
+
+const time_at_each_fork = 700ms
+
+pub var home: Home? = none
+
+// This is none once the listing has arrived, so that it then follows the tree at once.
+var turns_taken: Size? = none
+
+// The listing is priced by whichever tree is showing.
+pub live appraised = if inputs.current is some(study) and @home is some(home) {
+  appraisal.appraise(study.tree, home, player.now.open)
+} else {
+  none
+}
+
+live turn_count = @appraised?.turns.size else 0
+
+pub live turns_shown = min(@turns_taken else @turn_count, @turn_count)
+pub live has_arrived = @turns_shown == @turn_count
+
+// The node that the tree marks with a house.
+pub live place: NodeId? = if bench.showing is :listing {
+  @appraised.map(found => found.leaf.id >> (@turn_count - @turns_shown))
+} else {
+  none
+}
+
+task forget {
+  restart on inputs.source
+
+  @home = none
+}
+
+pub action drop_in(dropped: Home) {
+  restart if running
+
+  @home = dropped
+  @turns_taken = 0
+  while not @has_arrived {
+    await sleep(time_at_each_fork)
+    @turns_taken = @turns_shown + 1
+  }
+
+  @turns_taken = none
+}

@@ -1,0 +1,104 @@
+import test_tabs { BrowserTab, css, wait }
+import ./visits { open_eight_sales, paste_sales }
+
+with test_tabs
+
+fn drop_listing(tab: BrowserTab, area: Str, age: Str, neighborhood: Str) {
+  tab.click("Price a listing")
+  tab.type("Floor area (sq ft)", area)
+  tab.type("Age (years)", age)
+  tab.type("Rooms", "4")
+  tab.type("Neighborhood", neighborhood)
+  tab.click("Drop it in")
+}
+
+fn price(tab: BrowserTab) -> List<Text> { tab.texts(css(".summary strong")) }
+
+fn open_grown_tree() -> BrowserTab {
+  tab = open_eight_sales()
+  tab.type("Step", "3")
+  tab
+}
+
+test "a listing climbs a fork at a time, to its price and its comparables" {
+  tab = open_grown_tree()
+  drop_listing(tab, "2500", "12", "Park")
+  expect tab.count(css(".path li")) == 1 and price(tab).is_empty()
+  wait(800ms)
+  expect tab.count(css(".path li")) == 2 and tab.count(css(".trail")) == 2
+  wait(800ms)
+
+  expect tab.texts(css(".path span")) == [
+    "All 8 sales",
+    "Is it 1,650 sq ft or less? No, 2,500 sq ft.",
+    "Is it 32 years old or newer? Yes, 12 years.",
+  ]
+  expect tab.texts(css(".path b")) == ["$385,000", "$610,000", "$710,000"]
+  expect price(tab) == ["$710,000"] and tab.count(css(".caution")) == 0
+  expect tab.is_visible("The average of 2 comparable sales, from $700,000 to $720,000.")
+  expect tab.texts(css(".comparables td"))
+    == ["3", "Mill", "2,200", "5", "4", "$700,000", "7", "Park", "2,600", "15", "5", "$720,000"]
+
+  // The limbs are in the order trunk, left and its two, right and its two.
+  for limb in [1, 5, 6] { expect tab.count(css(".trail:nth-of-type({limb})")) == 1 }
+  expect tab.count(css(".trail")) == 3
+}
+
+test "the price follows the tree as it's grown and pruned, even while the listing is climbing" {
+  tab = open_eight_sales()
+  drop_listing(tab, "1200", "12", "Park")
+  expect price(tab) == ["$385,000"]
+  tab.click("Skip to a grown tree")
+  wait(800ms)
+  tab.type("Step", "6")
+  expect price(tab) == ["$385,000"]
+  wait(2s)
+  tab.type("Step", "2")
+  expect price(tab) == ["$160,000"]
+  tab.click("Grow a split")
+  expect price(tab) == ["$210,000"]
+}
+
+test "a second listing replaces one that's still climbing" {
+  tab = open_grown_tree()
+  drop_listing(tab, "2500", "12", "Park")
+  wait(800ms)
+  drop_listing(tab, "1000", "12", "Mill")
+  wait(5s)
+  expect price(tab) == ["$110,000"]
+}
+
+test "a listing that's unlike the sales gets a warning" {
+  tab = open_grown_tree()
+  drop_listing(tab, "400", "12", "")
+  wait(5s)
+  expect tab.has_text(css(".path"), "Is it in Mill? No sale here is from its neighborhood")
+  expect tab.texts(css(".caution"))
+    == ["Take care: this is beyond every sale that grew the tree (400 sq ft, Somewhere else)."]
+}
+
+test "a form that's half filled isn't priced, and an old price is marked as old" {
+  tab = open_grown_tree()
+  bad_area = each("", "0", "big", "1200.5")
+  drop_listing(tab, bad_area, "12", "Park")
+  wait(5s)
+  expect price(tab).is_empty()
+
+  drop_listing(tab, "2500", "12", "Park")
+  wait(5s)
+  expect tab.count(css("form .warning")) == 0
+  tab.type("Floor area (sq ft)", bad_area)
+  expect tab.is_visible("You've changed the listing. Drop it in again for its price.")
+}
+
+test "a listing is kept through a look at another panel, but not for new sales" {
+  tab = open_grown_tree()
+  drop_listing(tab, "2500", "12", "Park")
+  tab.click("Find a split")
+  expect tab.count(css(".house")) == 0
+  tab.click("Price a listing")
+  expect tab.count(css(".house")) == 1 and tab.value("Floor area (sq ft)") == "2500"
+
+  paste_sales(tab, "900,1,3,Fen,5000\n".repeat(2))
+  expect tab.count(css(".house")) == 0 and tab.value("Neighborhood") == "Fen"
+}

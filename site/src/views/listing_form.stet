@@ -1,0 +1,44 @@
+// The form for a new listing.
+import icons { Icon }
+import ../listing
+import ../rules/sale { Age, Area, Home, Rooms, Sale }
+import ../words
+
+pub view ListingForm(sales: [Sale]) {
+  var area: Area? = none
+  var age: Age? = none
+  var rooms: Rooms? = none
+  var neighborhood = ""
+
+  // The form starts with the listing that's in the tree, or else with a middling home.
+  task fill_in {
+    restart on listing.home, sales
+
+    home = listing.home else sales.sorted_by(sold => sold.price)[sales.size / 2].home
+    (@area, @age, @rooms, @neighborhood) =
+      (some(home.area), some(home.age), some(home.rooms), home.neighborhood)
+  }
+
+  live entered: Home? = if @area is some(area) and @age is some(age) and @rooms is some(rooms) {
+    Home { area, age, rooms, neighborhood: @neighborhood }
+  } else {
+    none
+  }
+
+  <form on.submit={if @entered is some(home) { listing.drop_in(home) }}>
+    <label>"Floor area (sq ft)" <input inputmode="numeric" required value={edit @area}/></label>
+    <label>"Age (years)" <input inputmode="numeric" required value={edit @age}/></label>
+    <label>"Rooms" <input inputmode="numeric" required value={edit @rooms}/></label>
+    <label>
+      "Neighborhood"
+      <select value={edit @neighborhood}>
+        for name in sale.neighborhoods(sales) { <option value={name}>{name}</option> }
+        <option value="">{words.elsewhere}</option>
+      </select>
+    </label>
+    <button class="primary"><Icon name={icons.house}/>"Drop it in"</button>
+    if listing.home is not none and @entered != listing.home {
+      <small class="warning">"You've changed the listing. Drop it in again for its price."</small>
+    }
+  </form>
+}

@@ -1,0 +1,4 @@
+.sales { font-size: 0.85rem; }
+.sales :global(:is(td, th)) { height: auto; padding-block: 0.25rem; }
+
+.pages { font-size: 0.8rem; }
