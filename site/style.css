@@ -59,7 +59,7 @@ main {
 .tree-panel .zoomable-frame { border: 0; border-radius: 0; background: none; }
 .tree-panel .legend { padding: 0.45rem 1rem; border-top: 1px solid var(--border); }
 
-.bench { padding-top: 0.1rem; }
+.bench { --background: var(--card); padding-top: 0.1rem; }
 .bench [role="tabpanel"] { margin: 0; padding: 0.5rem 0 0; }
 
 .legend {

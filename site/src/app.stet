@@ -10,6 +10,7 @@ import ./rules/study { Study }
 import ./views/controls { Controls }
 import ./views/error_panel { ErrorPanel }
 import ./views/listing_panel { ListingPanel }
+import ./views/sale_tables { AllSales }
 import ./views/sales_dialog { SalesDialog }
 import ./views/search_panel { SearchPanel }
 import ./views/settings_bar { SettingsBar }
@@ -74,6 +75,7 @@ view Bench(study: Study) {
       match bench.showing {
         :search => <SearchPanel grown={study.tree} id={player.examined}/>
         :listing => <ListingPanel root={study.tree.root.group}/>
+        :sales => <AllSales study={study}/>
       }
     </tabs.Panel>
   </section>

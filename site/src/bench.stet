@@ -3,6 +3,7 @@
 pub table Panel | title: Str {
   search        | "Find a split"
   listing       | "Price a listing"
+  sales         | "All the sales"
 }
 
 pub var showing = Panel.search

@@ -3,12 +3,15 @@ import ./bench
 import ./inputs
 import ./player
 import ./rules/appraisal
-import ./rules/sale { Home }
+import ./rules/sale { Home, Sale }
 import ./rules/tree { NodeId }
 
 const time_at_each_fork = 700ms
 
 pub var home: Home? = none
+
+// The past sale that the listing was copied from, if it was.
+pub var traced_sale: Sale? = none
 
 // This is none once the listing has arrived, so that it then follows the tree at once.
 var turns_taken: Size? = none
@@ -36,11 +39,19 @@ task forget {
   restart on inputs.source
 
   @home = none
+  @traced_sale = none
+}
+
+pub fn trace_sale(sold: Sale) {
+  @traced_sale = sold
+  bench.show(:listing)
+  drop_in(sold.home)
 }
 
 pub action drop_in(dropped: Home) {
   restart if running
 
+  if @traced_sale?.home != dropped { @traced_sale = none }
   @home = dropped
   @turns_taken = 0
   while not @has_arrived {

@@ -1,4 +1,5 @@
 // What's known about a home, and what it sold for.
+import fields
 
 pub type Area = Int where 1 <= it <= 100_000, "Enter a whole number from 1 to 100,000."
 pub type Age = Int where 0 <= it <= 1_000, "Enter a whole number from 0 to 1,000."
@@ -7,9 +8,11 @@ pub type Price = Int where 1 <= it <= 999_999_999
 
 // The area is in square feet, and the age is in years.
 pub data Home { area: Area, age: Age, rooms: Rooms, neighborhood: Text }
+pub Home is fields.Fields
 
 // The id is the sale's place in the analyst's list, counting from 1. The price is in dollars.
 pub data Sale { key id: Int, home: Home, price: Price }
+pub Sale is fields.Fields
 
 pub table Feature | label: Str {
   area            | "Floor area"

@@ -117,7 +117,7 @@ fn leaves_under(node: Node, open: OpenForks, limits: Limits) -> List<Group> {
 }
 
 // The leaf that a home's answers lead to.
-pub fn Tree.leaf_for(self, home: Home, open: OpenForks) -> Group {
+pub fn Tree.leaf_for(self, home: Home, open: OpenForks) -> read Group {
   claim is_leaf(result, @root, open) and result.sales.size >= @limits.min_leaf
   claim every sold in result.sales { @root.group.sales.has(sold) }
 
@@ -129,7 +129,7 @@ pub fn Tree.leaf_for(self, home: Home, open: OpenForks) -> Group {
   leaf_under(@root, home, open, @limits)
 }
 
-fn leaf_under(node: Node, home: Home, open: OpenForks, limits: Limits) -> Group {
+fn leaf_under(node: Node, home: Home, open: OpenForks, limits: Limits) -> read Group {
   proved require is_well_grown(node, limits)
   claim is_leaf(result, node, open) and result.sales.size >= limits.min_leaf
   claim every sold in result.sales { node.group.sales.has(sold) }

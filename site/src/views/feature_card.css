@@ -11,7 +11,7 @@
 
 h3 { display: flex; align-items: center; justify-content: space-between; height: 1.4rem; margin: 0; font: 600 0.9rem var(--font-sans); }
 
-svg { display: block; width: 100%; cursor: ew-resize; touch-action: pan-y; user-select: none; }
+svg { display: block; width: 100%; overflow: visible; cursor: ew-resize; touch-action: pan-y; user-select: none; }
 text { fill: var(--muted-foreground); font-size: 10px; }
 .tick { text-anchor: end; }
 .label { text-anchor: middle; font-size: 9.5px; }

@@ -77,6 +77,11 @@ view Verdict(found: Appraisal, home: Home) {
         }
       </p>
     </div>
+    if listing.traced_sale is some(sold) {
+      <p class="actual">
+        "This is sale {sold.id}, which went for " <b>{words.dollars(sold.price)}</b> "."
+      </p>
+    }
     if not found.unfamiliar.is_empty() {
       traits = found.unfamiliar.map(feature => words.trait_of(home, feature)).join(", ")
       <p class="caution warning">

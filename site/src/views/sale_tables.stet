@@ -1,64 +1,103 @@
 // The tables that list sales.
 import fields
+import icons { Icon }
 import extra/data_table { Column, Query, column }
+import ../listing
+import ../player
 import ../rules/sale { Sale }
+import ../rules/study { Study }
+import ../rules/tree { OpenForks }
 import ../words
 
 const comparables_per_page = 5
+const sales_per_page = 10
 
-data Row { id: Int, area: Int, age: Int, rooms: Int, neighborhood: Text, price: Int }
-Row is fields.Fields
-
-fn row_of(sold: Sale) -> Row {
-  home = sold.home
-  Row {
-    id: sold.id,
-    area: home.area,
-    age: home.age,
-    rooms: home.rooms,
-    neighborhood: home.neighborhood,
-    price: sold.price,
-  }
-}
-
-fn sale_columns() -> List<Column> {
+// The columns for a Sale that's at `path` in a row.
+fn sale_columns(path: Str) -> List<Column> {
   [
-    column("id", "Sale"),
-    column("neighborhood", "Neighborhood"),
-    column("area", "Sq ft"),
-    column("age", "Age"),
-    column("rooms", "Rooms"),
-    column("price", "Sold for"),
+    column("{path}id", "Sale"),
+    column("{path}home.neighborhood", "Neighborhood"),
+    column("{path}home.area", "Sq ft"),
+    column("{path}home.age", "Age"),
+    column("{path}home.rooms", "Rooms"),
+    column("{path}price", "Sold for"),
   ]
 }
 
-pub view Comparables(sales: [Sale]) {
+view SaleCell(sold: Sale, field: Text) {
+  match field {
+    "id" => "{sold.id}"
+    "home.neighborhood" => "{sold.home.neighborhood}"
+    "home.area" => "{sold.home.area.with_commas()}"
+    "home.age" => "{sold.home.age}"
+    "home.rooms" => "{sold.home.rooms}"
+    else => "{words.dollars(sold.price)}"
+  }
+}
+
+pub view Comparables(sales: List<Sale>) {
   var query = Query { page_size: comparables_per_page }
-  live rows = data_table.table(
-    sales.map(row_of),
-    row => "{row.id}",
-    sale_columns(),
-    @query,
-    on.query: @query = value,
-  )
+  live rows =
+    data_table.table(sales, sold => "{sold.id}", sale_columns(""), @query, on.query: @query = value)
 
   <data_table.Table
     table={@rows}
     label="Comparable sales, the most similar first"
     class="sales comparables"
     cards={false}
-    cell={Cell}
+    cell={SaleCell}
   />
   if sales.size > comparables_per_page { <data_table.Footer table={@rows} class="pages"/> }
 }
 
-view Cell(row: Row, field: Text) {
+// A sale, and what the tree that's showing would have made of it.
+data Priced { sold: Sale, use: Text, suggested: Int, miss: Int }
+Priced is fields.Fields
+
+fn priced_sales(study: Study, open: OpenForks) -> List<Priced> {
+  var rows = List<Priced>()
+  for (sales, use) in [(study.tree.root.group.sales, "Growing"), (study.held_aside, "Held aside")] {
+    for sold in sales {
+      suggested = study.tree.leaf_for(sold.home, open).price
+      rows.push(Priced { sold, use, suggested, miss: suggested - sold.price })
+    }
+  }
+
+  rows.sort_by(row => row.sold.id)
+  rows
+}
+
+pub view AllSales(study: Study) {
+  var query = Query { page_size: sales_per_page }
+  live columns = sale_columns("sold.") + [
+    column("use", "Use", filter: true),
+    column("suggested", "Tree's price"),
+    column("miss", "Miss"),
+    data_table.actions_column("Trace", width: 96),
+  ]
+  live rows = data_table.table(
+    priced_sales(study, player.now.open),
+    row => "{row.sold.id}",
+    @columns,
+    @query,
+    on.query: @query = value,
+  )
+
+  <data_table.DataTable table={@rows} label="All the sales" class="sales all" cell={PricedCell}/>
+}
+
+view PricedCell(row: Priced, field: Text) {
   match field {
-    "id" => "{row.id}"
-    "neighborhood" => "{row.neighborhood}"
-    "area" => "{row.area.with_commas()}"
-    "age" => "{row.age}"
-    "rooms" => "{row.rooms}"
-    else => "{words.dollars(row.price)}"
+    "use" => <span class="badge" class.held={row.use != "Growing"}>{row.use}</span>
+    "suggested" => "{words.dollars(row.suggested)}"
+    "miss" => "{if row.miss > 0 { "+" } else { "" }}{words.dollars(row.miss)}"
+    "actions" => <button
+      class="small ghost"
+      aria-label="Trace sale {row.sold.id}"
+      on.click={listing.trace_sale(row.sold)}
+    >
+      <Icon name={icons.route}/>"Trace"
+    </button>
+    else => <SaleCell sold={row.sold} field={field.replace("sold.", "")}/>
   }
 }

@@ -27,7 +27,9 @@ pub view SearchPanel(grown: Tree, id: NodeId) {
       for i, turn in grown.turns_to(id) key i {
         <span class="badge">{words.short_answer(turn)}</span>
       }
-      <span>"at one price miss by {words.about_dollars(plot.typical_error(@sales))}."</span>
+      <span>
+        "have a typical error of {words.about_dollars(plot.typical_error(@sales))} at one price."
+      </span>
     </p>
     <p class="verdict muted">{verdict(@node, grown.limits)}</p>
   </header>

@@ -11,7 +11,8 @@ fn height_of(tab: BrowserTab, line: Str) -> Text? {
 
 test "each feature shows its best threshold, and the best of all is marked" {
   tab = open_eight_sales()
-  expect tab.texts(css(".group > *")) == ["8 sales", "at one price miss by $238,694."]
+  expect tab.texts(css(".group > *"))
+    == ["8 sales", "have a typical error of $238,694 at one price."]
   expect readout(tab, ".winner")
     == "≤ 1,650 sq ft | cuts error by $159,007 | Yes: 4 at $160k | No: 4 at $610k"
   expect readout(tab, ".rooms")
@@ -60,7 +61,7 @@ test "a fork or a leaf can be picked, and a leaf says why it's the end" {
   step_forward(tab, 3)
   tab.click("Is it 32 years old or newer?")
   expect tab.texts(css(".group > *"))
-    == ["4 sales", "> 1,650 sq ft", "at one price miss by $100,499."]
+    == ["4 sales", "> 1,650 sq ft", "have a typical error of $100,499 at one price."]
   expect readout(tab, ".winner")
     == "≤ 32 years | cuts error by $90,499 | Yes: 2 at $710k | No: 2 at $510k"
 
