@@ -37,7 +37,7 @@ main {
 }
 
 .masthead { display: flex; flex-wrap: wrap; align-items: center; gap: 0.5rem 1rem; }
-.masthead hgroup { margin-inline-end: auto; }
+.masthead hgroup { flex: 1 1 19rem; }
 .masthead h1 { font-size: 1.6rem; }
 .masthead h1 svg { margin-inline-end: 0.4rem; color: var(--primary-text); }
 .masthead p { margin: 0; color: var(--muted-foreground); }
@@ -53,13 +53,13 @@ main {
 .panel h2 { margin: 0; font-size: 1.1rem; }
 .panel h2 small { color: var(--muted-foreground); font: 400 0.85rem var(--font-sans); }
 
-.stage { display: grid; grid-template-columns: minmax(0, 5fr) minmax(19rem, 2fr); gap: 0.75rem; }
+.stage { display: grid; grid-template-columns: minmax(0, 5fr) minmax(21rem, 2fr); gap: 0.75rem; }
 
 .tree-panel { display: grid; align-content: end; overflow: hidden; padding: 0; background: linear-gradient(var(--sky), var(--card) 85%); }
 .tree-panel .zoomable-frame { border: 0; border-radius: 0; background: none; }
 .tree-panel .legend { padding: 0.45rem 1rem; border-top: 1px solid var(--border); }
 
-.bench { --background: var(--card); padding-top: 0.1rem; }
+.bench { padding-top: 0.1rem; }
 .bench [role="tabpanel"] { margin: 0; padding: 0.5rem 0 0; }
 
 .legend {
@@ -75,6 +75,18 @@ main {
 .footnotes { display: flex; flex-wrap: wrap; gap: 0.75rem 2.5rem; padding: 0.5rem 1rem; color: var(--muted-foreground); font-size: 0.85rem; }
 .footnotes p { flex: 1 1 20rem; margin: 0; }
 .footnotes .shortcuts { flex: 0 1 11rem; margin: 0; }
+
+/* In one column, the search comes straight after the tree that it's about. */
+@media (max-width: 62rem) {
+  main { padding-inline: 0.75rem; }
+  .stage { display: contents; }
+  .errors, .footnotes { order: 1; }
+}
+
+@media (max-width: 40rem) {
+  .panel:not(.tree-panel) { padding-inline: 0.7rem; }
+  .footnotes .shortcuts { display: none; }
+}
 
 @media (prefers-reduced-motion: reduce) {
   *, ::before, ::after { animation: none !important; transition: none !important; }

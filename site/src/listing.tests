@@ -37,7 +37,7 @@ test "a listing climbs a fork at a time, to its price and its comparables" {
   expect price(tab) == ["$710,000"] and tab.count(css(".caution")) == 0
   expect tab.is_visible("The average of 2 comparable sales, from $700,000 to $720,000.")
   expect tab.texts(css(".comparables td"))
-    == ["3", "Mill", "2,200", "5", "4", "$700,000", "7", "Park", "2,600", "15", "5", "$720,000"]
+    == ["3", "$700,000", "Mill", "2,200", "5", "4", "7", "$720,000", "Park", "2,600", "15", "5"]
 
   // The limbs are in the order trunk, left and its two, right and its two.
   for limb in [1, 5, 6] { expect tab.count(css(".trail:nth-of-type({limb})")) == 1 }

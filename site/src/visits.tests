@@ -18,7 +18,9 @@ pub const eight_rows = """
 
 pub fn paste_sales(tab: BrowserTab, text: Str) {
   tab.click("Change the sales")
-  tab.type("Your sales", text)
+  tab.click("Your sales")
+  tab.press("ctrl+a")
+  tab.paste("Your sales", text)
   tab.click(css("dialog .primary"))
 }
 

@@ -42,6 +42,7 @@ pub data Layout {
   dots: List<Dot> = [],
   left: F64,
   right: F64,
+  rise: F64,
   height: F64 = 0.0,
   sales_per_dot: Int,
 }
@@ -52,7 +53,8 @@ data Span { left: F64, right: F64 }
 // `spread` is how far each of the node's children is to the side of it.
 data Shape { spread: F64 = 0.0, outline: List<Span>, look: Look }
 
-pub fn lay_out(grown: Tree, open: OpenForks) -> Layout {
+// `aspect` is the height of the space that the tree has, divided by its width.
+pub fn lay_out(grown: Tree, open: OpenForks, aspect: F64) -> Layout {
   total = grown.root.group.sales.size
   sales_per_dot = total.ceil_div(most_dots)
   var shapes = Map<NodeId, Shape>()
@@ -60,9 +62,12 @@ pub fn lay_out(grown: Tree, open: OpenForks) -> Layout {
 
   left = outline.map(span => span.left).min() else 0.0
   right = outline.map(span => span.right).max() else 0.0
-  var layout = Layout { left, right, sales_per_dot }
+
+  // A very wide tree has its levels drawn further apart, so that it still fills the space.
+  rise = max(level_height, (aspect * (right - left) - trunk_height) / F64(outline.size))
+  var layout = Layout { left, right, rise, sales_per_dot }
   foot = Point { x: 0.0, y: 0.0 }
-  layout.place(grown.root, foot, Point { ..foot, y: -trunk_height }, shapes, total)
+  layout.place(grown.root, foot, Point { ..foot, y: -max(trunk_height, 0.7 * rise) }, shapes, total)
 
   // The dots keep one order, since moving an element in the page would cut its animation short.
   layout.dots.sort_by(dot => dot.id)
@@ -160,7 +165,7 @@ fn Layout.place(
   }
 
   :fork(_, left, right) = node.end else return
-  y = if shape.look is :fork(..) { to.y - level_height } else { to.y }
+  y = if shape.look is :fork(..) { to.y - @rise } else { to.y }
   @place(left, to, Point { x: to.x - shape.spread, y }, shapes, total)
   @place(right, to, Point { x: to.x + shape.spread, y }, shapes, total)
 }

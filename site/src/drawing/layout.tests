@@ -22,9 +22,10 @@ fn overlap(a: (Point, Point), b: (Point, Point)) -> Bool {
 
 test "at every step, nothing overlaps or sticks out, and each sale is a dot in its leaf" {
   sales = made_up.sales(each(0..4))
+  aspect = each(0.1, 0.8)
   grown = Tree.grow(sales, Limits { min_leaf: 3, max_depth: 6 }) else panic("there are enough")
   for step in history.steps(grown) {
-    layout = lay_out(grown, step.open)
+    layout = lay_out(grown, step.open, aspect)
     boxes = layout.limbs.filter_map(box_of)
     expect boxes.size == 2 * step.open.size + 1
     expect boxes.all(box => boxes.count(other => overlap(box, other)) == 1)

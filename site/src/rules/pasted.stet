@@ -113,7 +113,7 @@ fn read_sale(id: Int, cells: [Text], header: Header) -> Sale fails BadRow {
   // An extra cell usually means that a price such as 412,000 was cut in two.
   if cells.size > header.width {
     fail BadRow {
-      reason: "It has {cells.size} cells, and should have {header.width}. Put quotes round any number that has a comma.",
+      reason: "It has {cells.size} cells, and should have {header.width}. Put quotes around any number that has a comma.",
     }
   }
 

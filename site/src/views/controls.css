@@ -17,3 +17,9 @@
 
 .caption { display: grid; flex: 1 1 20rem; margin: 0 0 0 0.5rem; line-height: 1.3; }
 .caption strong { color: var(--primary-text); font-size: 0.8rem; }
+
+/* There's room for the longest caption, so that the tree doesn't jump at each step. */
+@media (max-width: 40rem) {
+  .next { flex: 1; }
+  .caption { align-content: start; min-height: 4.4rem; margin: 0; font-size: 0.85rem; }
+}

@@ -8,7 +8,7 @@ pub view Controls(study: Study) {
   live caption = if player.is_searching {
     story.searching(study.tree.node(player.examined).group)
   } else {
-    story.caption(study, min(player.step, player.last_step))
+    story.caption(study, player.step)
   }
 
   <div class="controls">

@@ -24,5 +24,5 @@ polyline { fill: none; stroke: var(--line); stroke-width: 2.25; stroke-linejoin:
 /* The thumb lines up with the step that it's under. */
 input { display: block; width: calc(85.5% + 1rem); margin: 0 0 0 calc(12.2% - 0.5rem); }
 
-.lowest-button { height: auto; min-height: 1.9rem; white-space: normal; }
+.lowest-button { height: auto; min-height: 1.9rem; padding-inline: 0.4rem; white-space: normal; }
 .lowest-button :global(svg) { color: var(--held); }

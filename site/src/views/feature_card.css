@@ -1,4 +1,5 @@
 .feature {
+  container-type: inline-size;
   position: relative;
   padding: 0.5rem 0.6rem;
   border: 1px solid var(--border);
@@ -38,8 +39,8 @@ text { fill: var(--muted-foreground); font-size: 10px; }
   gap: 0 0.5rem;
   min-height: 2.4rem;
   margin: 0.15rem 0 0;
-  font-size: 0.85rem;
+  font-size: min(0.85rem, 5cqi);
   font-variant-numeric: tabular-nums;
 }
 .readout > :nth-child(even) { text-align: end; }
-.readout small { color: var(--muted-foreground); }
+.readout small { font-size: 0.95em; color: var(--muted-foreground); }

@@ -115,7 +115,7 @@ view Scatter(plot: Plot, sales: [Sale], tints: Scale, across: Scale, up: Scale) 
       class="sale tinted"
       cx={x}
       cy={up.at(F64(sold.price))}
-      r="2.5"
+      r={if sales.size < 40 { 3.5 } else { 2.5 }}
       style.--tint={tints.tint(sold.price)}
     />
   }

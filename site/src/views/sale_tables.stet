@@ -13,14 +13,12 @@ const comparables_per_page = 5
 const sales_per_page = 10
 
 // The columns for a Sale that's at `path` in a row.
-fn sale_columns(path: Str) -> List<Column> {
+fn home_columns(path: Str) -> List<Column> {
   [
-    column("{path}id", "Sale"),
     column("{path}home.neighborhood", "Neighborhood"),
     column("{path}home.area", "Sq ft"),
     column("{path}home.age", "Age"),
     column("{path}home.rooms", "Rooms"),
-    column("{path}price", "Sold for"),
   ]
 }
 
@@ -37,8 +35,9 @@ view SaleCell(sold: Sale, field: Text) {
 
 pub view Comparables(sales: List<Sale>) {
   var query = Query { page_size: comparables_per_page }
+  live columns = [column("id", "Sale"), column("price", "Sold for")] + home_columns("")
   live rows =
-    data_table.table(sales, sold => "{sold.id}", sale_columns(""), @query, on.query: @query = value)
+    data_table.table(sales, sold => "{sold.id}", @columns, @query, on.query: @query = value)
 
   <data_table.Table
     table={@rows}
@@ -69,7 +68,8 @@ fn priced_sales(study: Study, open: OpenForks) -> List<Priced> {
 
 pub view AllSales(study: Study) {
   var query = Query { page_size: sales_per_page }
-  live columns = sale_columns("sold.") + [
+  live columns = [column("sold.id", "Sale")] + home_columns("sold.") + [
+    column("sold.price", "Sold for"),
     column("use", "Use", filter: true),
     column("suggested", "Tree's price"),
     column("miss", "Miss"),

@@ -48,7 +48,7 @@ pub view SearchPanel(grown: Tree, id: NodeId) {
 
 fn verdict(node: Node, limits: Limits) -> Text {
   if node.end is :fork(_, _, _) {
-    return "Slide across a chart to try any threshold, or pick a fork or a leaf in the tree."
+    return "Slide across a chart, or pick a fork or a leaf above. Gray bars would leave too few sales."
   }
 
   if node.group.depth == limits.max_depth {

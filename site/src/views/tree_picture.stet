@@ -9,24 +9,39 @@ import ../player
 import ../rules/tree { NodeId, Tree }
 import ../words
 
-const width = 960.0
 const height = 376.0
 const ground = 364.0
 const largest_zoom = 2.0
 
+var window_width = 0
+
+// A small window gets a narrower picture, so that a young tree isn't tiny between empty margins.
+live width = match @window_width {
+  0..=639 => 440.0
+  640..=1_199 => 780.0
+  else => 960.0
+}
+
+task follow_window {
+  loop {
+    @window_width = Window.size().0
+    await Window.wait_for(["resize"])
+  }
+}
+
 pub view TreePicture(grown: Tree) {
-  live plan = layout.lay_out(grown, player.now.open)
+  live plan = layout.lay_out(grown, player.now.open, ground / @width)
   live tints = scale.price_tints(grown.root.group.sales)
 
   // The picture draws back as the tree grows, so that all of it is always in view.
   live zoom = min(
     largest_zoom,
-    min((width - 24.0) / (@plan.right - @plan.left), (ground - 10.0) / @plan.height),
+    min((@width - 24.0) / (@plan.right - @plan.left), (ground - 10.0) / @plan.height),
   )
-  live trunk_x = width / 2.0 - @zoom * (@plan.left + @plan.right) / 2.0
+  live trunk_x = @width / 2.0 - @zoom * (@plan.left + @plan.right) / 2.0
 
   <Zoomable label="The tree" class="orchard">
-    <svg viewBox="0 0 {width} {height}" role="group" aria-label="Forks and leaves">
+    <svg viewBox="0 0 {@width} {height}" role="group" aria-label="Forks and leaves">
       <g class="moves" style.transform="translate({@trunk_x}px, {ground}px) scale({@zoom})">
         for limb in @plan.limbs { <Branch limb={limb}/> }
         <ellipse class="soil" cx="0" cy="14" rx="150" ry="20"/>
