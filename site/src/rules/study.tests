@@ -1,3 +1,4 @@
+import ./pasted
 import ./samples { Sketch, eight_sales, from_sketches }
 
 fn holding(held_percent: Percent, draw: Int = 1) -> Settings {
@@ -35,4 +36,20 @@ test "wild sales that are held aside change nothing" (sketches: List<Sketch>, dr
 
   second = Study.of(changed, settings) else panic("there are as many sales as before")
   expect first.tree == second.tree and first.steps == second.steps
+}
+
+// A neighborhood is spelled as it first was, and that may have been in a sale that's held aside.
+test "the spelling in a sale that's held aside doesn't settle a tie" {
+  settings = holding(25, draw: 4)
+  expect held_ids(5, settings) == Set.of([1])
+
+  rest = ",1\n9,1,1,Bay,100\n9,1,1,Fen,100\n9,1,1,Ash,50\n9,1,1,Mill,900"
+  lefts = ["Bay", "bay"].map(spelling => {
+    sales = pasted.read("9,1,1,{spelling}{rest}").sales
+    in_pairs = Settings { ..settings, limits: Limits { min_leaf: 2, max_depth: 1 } }
+    grown = Study.of(sales, in_pairs) else panic("there are enough sales")
+    grown.tree.leaves(Set.of([1]))[0].sales.map(sold => sold.id)
+  })
+
+  expect lefts == [[2, 4], [2, 4]]
 }
