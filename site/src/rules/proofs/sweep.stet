@@ -42,9 +42,7 @@ proof fn divides_at(sales: [Sale], lined_up: [Sale], axis: Axis, threshold: Int,
     == price_sum(sales) - price_sum(lined_up[..count])
 
   (first, rest) = (lined_up[..count], lined_up[count..])
-  filter_all(first, sold => axis.position(sold.home) <= threshold)
   filter_none(rest, sold => axis.position(sold.home) <= threshold)
-  filter_join(first, rest, sold => axis.position(sold.home) <= threshold)
   prove left_of(lined_up, axis, threshold) == first
   prove right_of(lined_up, axis, threshold) == rest
   prove is_permutation(left_of(lined_up, axis, threshold), left_of(sales, axis, threshold))
