@@ -1,5 +1,5 @@
 import test_tabs { BrowserTab, css }
-import ./visits { leaf_prices, open_eight_sales, step_forward }
+import ./visits { leaf_prices, open_eight_sales, paste_sales, step_forward }
 
 with test_tabs
 
@@ -22,4 +22,15 @@ test "each step is told, from one leaf and back to it" {
   step_forward(tab, 2)
   tab.click("Start again")
   expect caption_of(tab).starts_with("One leaf")
+}
+
+test "a cut that takes several forks counts all their leaves" {
+  tab = open_eight_sales()
+  paste_sales(
+    tab,
+    "100,1,3,Mill,100\n100,2,3,Mill,900\n200,1,3,Mill,910\n200,2,3,Mill,110\n".repeat(2),
+  )
+  step_forward(tab, 4)
+  expect caption_of(tab)
+    == "Cut 1 of 1: The weakest branch asked “Is it 150 sq ft or less?” Its 4 leaves are now one, with 8 sales at $505."
 }

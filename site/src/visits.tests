@@ -46,3 +46,8 @@ pub fn step_forward(tab: BrowserTab, times: Int) {
 }
 
 pub fn leaf_prices(tab: BrowserTab) -> List<Text> { tab.texts(css(".leaf text")) }
+
+// A number in an attribute of a drawing, to the nearest whole one.
+pub fn coordinate(tab: BrowserTab, target: Str, name: Str) -> Text? {
+  tab.attribute(target, name)?.to_float()?.to_fixed(0)
+}

@@ -1,4 +1,4 @@
-import test_tabs { BrowserTab, css, open_tab }
+import test_tabs { BrowserTab, css, open_tab, role }
 import ../visits { leaf_prices, open_eight_sales, step_forward }
 
 with test_tabs
@@ -22,6 +22,8 @@ test "the error on the sales used for growing is shown and plotted" {
 
   // The axis runs from $0 at 180 to $250,000 at 20.
   expect heights(tab, "g.growing .so-far") == ["27.2", "129.0", "156.5", "173.6", "156.5"]
+  expect tab.texts(css(".errors .tick")) == ["$0", "$50k", "$100k", "$150k", "$200k", "$250k"]
+  expect tab.attribute(css(".errors .tick", text: "$0"), "y") == "183.5"
   expect tab.count(css("g.held")) == 0 and tab.count(css(".lowest-button")) == 0
 }
 
@@ -48,4 +50,15 @@ test "the first town's best tree is a pruned one, and a click goes to it" {
   expect leaf_prices(tab).size == 12 and tab.texts(css("dl .held .amount")) == ["$103,744"]
   expect tab.has_text(css(".caption"), "Cut ")
   expect tab.attribute(css(".lowest"), "cy") == tab.attribute(css(".held .now"), "cy")
+}
+
+test "a click on the chart goes to the nearest step" {
+  set_time_limit(120s)
+  tab = open_eight_sales()
+
+  // The seven steps run from 44 to 352, so the fifth is at 249.
+  tab.point_at(role(:img, "The error at each step"), 240.0, 100.0)
+  tab.pointer_down()
+  tab.pointer_up()
+  expect tab.value("Step") == "4"
 }

@@ -1,5 +1,5 @@
 import test_tabs { BrowserTab, css, role }
-import ../visits { open_eight_sales, paste_sales, step_forward }
+import ../visits { coordinate, open_eight_sales, paste_sales, step_forward }
 
 with test_tabs
 
@@ -33,6 +33,19 @@ test "the curve is drawn from the gains, with forbidden thresholds apart" {
   // The sides average $160,000 and $460,000, on an axis from $100,000 at 104 to $720,000 at 8.
   expect height_of(tab, ".rooms .average:nth-of-type(2)") == "94.7"
   expect height_of(tab, ".rooms .average:nth-of-type(3)") == "48.3"
+}
+
+test "a sale is plotted by its feature and its price, in line with the labels" {
+  tab = open_eight_sales()
+
+  // The first sale is 2,000 sq ft, of 1,000 to 2,600, and $500,000, of $100,000 to $720,000.
+  first_sale = css(".area .sale:nth-of-type(1)")
+  expect coordinate(tab, first_sale, "cx") == "211" and coordinate(tab, first_sale, "cy") == "42"
+  expect coordinate(tab, css(".area .label", text: "2,000"), "x") == "211"
+  expect coordinate(tab, css(".neighborhood .label", text: "Mill"), "x") == "112"
+
+  // A label's baseline is 3.5 below its line, which is at 57.5.
+  expect coordinate(tab, css(".area .tick", text: "$400k"), "y") == "61"
 }
 
 test "sliding a threshold shows what it would do, and changes nothing in the tree" {

@@ -1,0 +1,39 @@
+import test_tabs { BrowserTab, css, wait }
+import ../visits { open_eight_sales }
+
+with test_tabs
+
+fn style_of(tab: BrowserTab, selector: Str) -> Text {
+  tab.attribute(css(selector), "style") else panic("it has no style")
+}
+
+// How far to the right of the trunk an element is.
+fn offset(tab: BrowserTab, selector: Str) -> F64 {
+  style = style_of(tab, selector)
+  (_, some(rest)) = style.cut('(') else panic("it has no translation")
+  rest.cut('p').0.to_float() else panic("its translation has another form")
+}
+
+fn dot(sale_id: Int) -> Text { ".dot:nth-of-type({sale_id})" }
+
+test "a sale's dot has its price's color, and goes left for yes" {
+  tab = open_eight_sales()
+  tab.type("Step", "1")
+  expect tab.has_text(css(".legend"), "Each dot is a sale: $100k")
+    and tab.has_text(css(".legend"), "$720k")
+
+  // Sale 1 went for $500,000, which is 400 / 620 of the way from the cheapest to the dearest.
+  expect style_of(tab, dot(1)).contains("--tint: 0.65;")
+    and style_of(tab, dot(7)).contains("--tint: 1;")
+  for id in 1..=8 { expect (offset(tab, dot(id)) < 0.0) == (id % 2 == 0) }
+}
+
+test "the house starts at the trunk, and ends under the listing's leaf" {
+  tab = open_eight_sales()
+  tab.type("Step", "3")
+  tab.click("All the sales")
+  tab.click("Trace sale 4")
+  expect offset(tab, ".house") == 0.0
+  wait(2s)
+  expect offset(tab, ".house") == offset(tab, "g:has(> [aria-label='2 sales at $210,000'])")
+}
