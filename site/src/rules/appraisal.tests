@@ -9,8 +9,8 @@ fn appraised(home: Home, open: [Int]) -> Appraisal {
 
 test "a listing's answers lead to its price" {
   found = appraised(Home { area: 2_100, age: 10, rooms: 4, neighborhood: "Park" }, [1, 2, 3])
-  expect found.turns.map(turn => (turn.question.threshold, turn.is_yes, turn.count, turn.price))
-    == [(1_650, false, 4, 610_000), (32, true, 2, 710_000)]
+  expect found.turns.map(turn => (turn.question.threshold, turn.is_yes, turn.price))
+    == [(1_650, false, 610_000), (32, true, 710_000)]
   expect found.leaf.price == 710_000 and found.unfamiliar.is_empty()
 }
 

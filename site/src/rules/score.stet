@@ -1,7 +1,7 @@
 // How far a tree's prices are from the real ones, at each step.
 import ./sale { Sale }
 import ./study { Study }
-import ./tree { Node, NodeId, OpenForks }
+import ./tree { Group, Node, NodeId }
 
 // An error is the root of the mean squared miss, in dollars. `held_aside` is none if no sale is.
 pub data Score { leaves: Int, growing: F64, held_aside: F64? }
@@ -11,16 +11,21 @@ pub fn scores(study: Study) -> List<Score> {
   root = study.tree.root
   growing = squared_misses(root, root.group.sales)
   held = squared_misses(root, study.held_aside)
+  held_count = study.held_aside.size
 
-  study.steps.map(step => Score {
-    leaves: step.open.size + 1,
-    growing: (total_over_leaves(root, step.open, growing) / F64(root.group.sales.size)).sqrt(),
-    held_aside: if study.held_aside.is_empty() {
-      none
-    } else {
-      (total_over_leaves(root, step.open, held) / F64(study.held_aside.size)).sqrt()
-    },
+  study.steps.map(step => {
+    leaves = study.tree.leaves(step.open)
+    Score {
+      leaves: leaves.size,
+      growing: typical_error(leaves, growing, root.group.sales.size),
+      held_aside: if held_count == 0 { none } else { typical_error(leaves, held, held_count) },
+    }
   })
+}
+
+fn typical_error(leaves: [Group], misses: Map<NodeId, F64>, sale_count: Size) -> F64 {
+  total = leaves.sum(leaf => misses.get(leaf.id) else panic("every node has been measured"))
+  (total / F64(sale_count)).sqrt()
 }
 
 // The step with the lowest error on the sales held aside. A tie goes to the smaller tree, and then
@@ -57,12 +62,4 @@ fn add_misses(edit misses: Map<NodeId, F64>, node: Node, sales: [Sale]) {
   :fork(split, left, right) = node.end else return
   add_misses(edit misses, left, sales.filter(sold => split.question.sends_left(sold.home)))
   add_misses(edit misses, right, sales.filter(sold => not split.question.sends_left(sold.home)))
-}
-
-fn total_over_leaves(node: Node, open: OpenForks, misses: Map<NodeId, F64>) -> F64 {
-  match node.end {
-    :fork(_, left, right) if open.has(node.group.id) =>
-      total_over_leaves(left, open, misses) + total_over_leaves(right, open, misses)
-    else => misses.get(node.group.id) else panic("every node has been measured")
-  }
 }

@@ -1,7 +1,7 @@
 import ./samples { Sketch, eight_sales, from_sketches }
 import ./split
 import ./study { Percent, Settings }
-import ./tree { Limits }
+import ./tree { Limits, OpenForks }
 
 fn study_of(sales: [Sale], min_leaf: split.MinLeaf, held_percent: Percent) -> Study? {
   Study.of(sales, Settings { limits: Limits { min_leaf, max_depth: 5 }, held_percent, draw: 1 })
@@ -27,7 +27,7 @@ test "a score is what pricing each sale as a listing would give" (sketches: List
   grown = study_of(from_sketches(sketches), 1, 40) else return
   for i, score in scores(grown) {
     open = grown.steps[i].open
-    expect score.leaves == grown.tree.leaves(open).size
+    expect score.leaves == open.size + 1
     expect (score.growing - plain_error(grown, open, grown.tree.root.group.sales)).abs() < 0.001
     expect (score.held_aside is none) == grown.held_aside.is_empty()
     if score.held_aside is some(error) {

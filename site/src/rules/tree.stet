@@ -152,19 +152,12 @@ pub fn Tree.node(self, id: NodeId) -> read Node {
 }
 
 // A question on the way up the tree, its answer, and the price of the group that this leads to.
-pub data Turn { question: Question, is_yes: Bool, count: Size, price: Int }
+pub data Turn { question: Question, is_yes: Bool, price: Int }
 
 pub fn Tree.turns_to(self, id: NodeId) -> List<Turn> {
   if id <= root_id { return [] }
 
   :fork(best, _, _) = @node(id / 2).end else panic("the tree has no such node")
-  group = @node(id).group
-  @turns_to(id / 2) + [
-    Turn {
-      question: best.question,
-      is_yes: id % 2 == 0,
-      count: group.sales.size,
-      price: group.price,
-    },
-  ]
+  turn = Turn { question: best.question, is_yes: id % 2 == 0, price: @node(id).group.price }
+  @turns_to(id / 2) + [turn]
 }

@@ -14,6 +14,7 @@ const prices_bottom = 104.0
 const cuts_top = 124.0
 const cuts_bottom = 170.0
 const most_dots = 300
+const letters_across = 56
 
 // `tallest_cut` is shared by the four cards, so that their curves can be compared by eye.
 pub view FeatureCard(plot: Plot, sales: [Sale], tints: Scale, tallest_cut: F64, is_winner: Bool) {
@@ -57,9 +58,8 @@ pub view FeatureCard(plot: Plot, sales: [Sale], tints: Scale, tallest_cut: F64, 
     class.waiting={@searched == 0.0}
   >
     <h3>
-      {@feature.label} if is_winner and plot.best == @shown {
-        <span class="badge success">"Best split"</span>
-      }
+      {@feature.label}
+      if is_winner and plot.best == @shown { <span class="badge success">"Best split"</span> }
     </h3>
     <svg
       viewBox="0 0 {width} {height}"
@@ -130,12 +130,9 @@ view AxisLabels(plot: Plot, across: Scale) {
 fn labels(plot: Plot, across: Scale) -> List<(Int, Text)> {
   if plot.axis.feature is :neighborhood {
     names = plot.axis.neighborhoods
-    letters = 56 / names.size
-    return if letters < 4 {
-      []
-    } else {
-      List.filled_by(names.size, i => (i, words.shortened(names[i], letters)))
-    }
+    letters = letters_across / names.size
+    if letters < 4 { return [] }
+    return List.filled_by(names.size, i => (i, words.shortened(names[i], letters)))
   }
 
   across.ticks_within(7).filter_map(tick => tick.to_int()).map(tick => (tick, tick.with_commas()))
@@ -166,11 +163,13 @@ view Cuts(marks: [Mark], reached: Size, shown: Int, across: Scale, tallest: F64)
 }
 
 fn stems(marks: [Mark], across: Scale, up: Scale) -> Text {
-  marks
-    .map(
-      mark => "M{across.at(mark.place()).to_fixed(1)} {up.start.to_fixed(0)}V{up.at(mark.cut).to_fixed(1)}"
-    )
-    .join("")
+  var path = ""
+  for mark in marks {
+    (x, top) = (across.at(mark.place()), up.at(mark.cut))
+    path.add("M{x.to_fixed(1)} {cuts_bottom}V{top.to_fixed(1)}")
+  }
+
+  path
 }
 
 // The threshold, and the price that each side of it would get.

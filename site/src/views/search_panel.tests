@@ -41,6 +41,7 @@ test "a sale is plotted by its feature and its price, in line with the labels" {
   // The first sale is 2,000 sq ft, of 1,000 to 2,600, and $500,000, of $100,000 to $720,000.
   first_sale = css(".area .sale:nth-of-type(1)")
   expect coordinate(tab, first_sale, "cx") == "211" and coordinate(tab, first_sale, "cy") == "42"
+  expect coordinate(tab, css(".area .sale:nth-of-type(2)"), "cy") == "104"
   expect coordinate(tab, css(".area .label", text: "2,000"), "x") == "211"
   expect coordinate(tab, css(".neighborhood .label", text: "Mill"), "x") == "112"
 
