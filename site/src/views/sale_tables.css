@@ -8,4 +8,6 @@
 
 @media (max-width: 40rem) {
   .all :global(td) { padding-block: 0; }
+  .comparables :global(:is(td, th)) { padding-inline: 0.3rem; font-size: 0.78rem; }
+  .comparables :global(th:not([aria-sort$="ending"]) svg) { display: none; }
 }
