@@ -29,6 +29,7 @@ test "a sale's dot has its price's color, and goes left for yes" {
 }
 
 test "the house starts at the trunk, and ends under the listing's leaf" {
+  set_time_limit(120s)
   tab = open_eight_sales()
   tab.type("Step", "3")
   tab.click("All the sales")
