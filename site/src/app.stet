@@ -85,10 +85,14 @@ view TooFewSales() {
   <section class="panel empty" role="alert">
     <Icon name={icons.sprout}/>
     <h2>"There aren't enough sales to grow a tree"</h2>
-    <p>
-      "The smallest leaf needs {words.sales(inputs.settings.limits.min_leaf)} that aren't held aside. "
-      "Make it smaller, hold fewer aside, or paste more sales."
-    </p>
+    if inputs.sales.is_empty() {
+      <p>"The sales that were saved can't be read. Choose “Change the sales” to see why."</p>
+    } else {
+      <p>
+        "The smallest leaf needs {words.sales(inputs.settings.limits.min_leaf)} that aren't held aside. "
+        "Make it smaller, hold fewer aside, or paste more sales."
+      </p>
+    }
   </section>
 }
 

@@ -27,7 +27,7 @@ pub live settings = @saved_settings.value
 
 pub live sales = match @source {
   :town(seed) => made_up.sales(seed)
-  // Only text that has been read is saved, so this fails only if it's been changed by hand.
+  // Only text with some sales is saved, but an older version of the page may have been less strict.
   :paste(text) => pasted.read(text).sales catch _ { [] }
 }
 

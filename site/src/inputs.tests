@@ -36,6 +36,27 @@ test "bad rows are listed, and a paste that's canceled is kept but not used" {
   expect tab.is_disabled("Use these sales")
 }
 
+test "the analyst is told when more than one column could be the price" {
+  tab = open_tab("/")
+  tab.click("Change the sales")
+  tab.type("Your sales", "area,age,rooms,zip,Price,Sold for\n900,1,3,Mill,5500,5000")
+  expect tab.texts(css(".report p"))
+    == ["Found 1 sale. The price column is “Sold for”, and not “Price”."]
+  tab.type("Your sales", "area,age,rooms,zip,Price (asked),Price (paid)\n900,1,3,Mill,5500,5000")
+  expect tab.has_text(css(".report"), "Both “Price (asked)” and “Price (paid)” could be the price.")
+  expect tab.is_disabled("Use these sales")
+}
+
+test "a saved paste that's now refused is kept, with the reason" {
+  tab = open_eight_sales()
+  saved = tab.stored(:local, "price-tree-sales") else panic("the paste is saved")
+  tab.store(:local, "price-tree-sales", saved.replace("neighborhood,price", "zip,price,price"))
+  tab.reload()
+  expect tab.has_text(css(".empty"), "The sales that were saved can't be read.")
+  tab.click("Change the sales")
+  expect tab.has_text(css(".report"), "Both “price” and “price” could be the price.")
+}
+
 test "a file can be dropped, unless it isn't text" {
   set_time_limit(120s)
   tab = open_tab("/")

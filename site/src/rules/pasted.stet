@@ -9,7 +9,7 @@ import ./typed_number
 pub const most_sales = 10_000
 
 // These are in the order that rows with no header are taken to have. If a header has several of a
-// column's names, the one that's listed first wins.
+// column's names, the one that's listed first wins, and the analyst is told.
 table Column   | label: Str     | names: Str {
   area         | "floor area"   | "floorarea livingarea squarefeet sqft sqftliving areasqft grlivarea size area"
   age          | "age"          | "age ageyears ageinyears houseage buildingage yearsold"
@@ -20,8 +20,14 @@ table Column   | label: Str     | names: Str {
 
 pub data Problem { line: Int, reason: Text }
 
-// `rounded` counts the sales that had a fraction of a room, a year or a square foot.
-pub data Reading { sales: List<Sale> = [], skipped: List<Problem> = [], rounded: Int = 0 }
+// `rounded` counts the sales that had a fraction of a room, a year or a square foot. `choices` has
+// a sentence for each column that was picked from several.
+pub data Reading {
+  sales: List<Sale> = [],
+  skipped: List<Problem> = [],
+  rounded: Int = 0,
+  choices: List<Text> = [],
+}
 
 // Why none of the text can be used.
 pub data Unreadable { reason: Text }
@@ -29,7 +35,7 @@ pub data Unreadable { reason: Text }
 data BadRow { reason: Text }
 
 // Where each Column is in a row, and how many cells a row may have.
-data Header { positions: List<Size>, width: Size }
+data Header { positions: List<Size>, width: Size, choices: List<Text> = [] }
 
 pub fn read(text: Str) -> Reading fails Unreadable {
   rows = rows_of(text)
@@ -37,7 +43,7 @@ pub fn read(text: Str) -> Reading fails Unreadable {
   named = header_in(first_row)
   header = named else Header { positions: [0, 1, 2, 3, 4], width: 5 }
 
-  var reading = Reading {}, spellings = Map<Text, Text>()
+  var reading = Reading { choices: header.choices }, spellings = Map<Text, Text>()
   for (line, cells) in rows[if named is none { 0 } else { 1 }..] {
     var sold = read_sale(reading.sales.size + 1, cells, header) catch problem {
       reading.skipped.push(Problem { line, reason: problem.reason })
@@ -84,15 +90,45 @@ fn header_in(cells: [Text]) -> Header? fails Unreadable {
     return none
   }
 
-  names = cells.map(plain_name)
-  var positions = List<Size>()
+  var positions = List<Size>(), choices = List<Text>()
   for column in Column.all {
-    found = column.names.words().list().filter_map(name => names.find(name)).first()
+    fitting = positions_that_fit(column, cells)
+    best = fitting.first()
       else fail Unreadable { reason: "The first row has no column called “{column.label}”." }
-    positions.push(found)
+    positions.push(best)
+
+    rival = fitting.get(1) else continue
+    if plain_name(cells[rival]) == plain_name(cells[best]) {
+      fail Unreadable {
+        reason: "Both “{cells[best]}” and “{cells[rival]}” could be the {column.label}. Rename or remove one of them.",
+      }
+    }
+
+    others = fitting[1..].map(at => "“{cells[at]}”").join(" or ")
+    choices.push("The {column.label} column is “{cells[best]}”, and not {others}.")
   }
 
-  Header { positions, width: cells.size }
+  Header { positions, width: cells.size, choices }
+}
+
+// The one with the best name comes first.
+fn positions_that_fit(column: Column, cells: [Text]) -> List<Size> {
+  var fitting = List<Size>()
+  for name in column.names.words() {
+    for at, cell in cells {
+      if plain_name(cell) == name and (column is :neighborhood or not is_rate(cell)) {
+        fitting.push(at)
+      }
+    }
+  }
+
+  fitting
+}
+
+// "Price (per sq ft)" isn't a price, and "$/sq ft" isn't an area.
+fn is_rate(cell: Str) -> Bool {
+  words = cell.lower_ascii().bytes.map(byte => if byte is 'a'..='z' { byte } else { ' ' })
+  cell.has('/') or words.words().any(word => word == "per" or word == "psf")
 }
 
 fn is_column_name(cell: Str) -> Bool {

@@ -5,6 +5,42 @@ test "columns are found by name, in any order, among others" {
   expect read(text) == Reading { sales: numbered([(1_450, 32, 3, "Old Town", 412_000)]) }
 }
 
+test "a rate is never taken for the price or the floor area" {
+  rate = each("Price (per sq ft)", "Sale price ($/sq ft)", "Price (PSF)", "$/SqFt")
+  expected = Reading { sales: numbered([(1_450, 32, 5, "Old Town", 412_000)]) }
+  expect read("area,age,rooms,neighborhood,{rate},Price (total)\n1450,32,5,Old Town,284,412000")
+    == expected
+  expect read("area,age,rooms,neighborhood,Price (total),{rate}\n1450,32,5,Old Town,412000,284")
+    == expected
+  expect read("area,age,rooms,neighborhood,{rate}\n1450,32,5,Old Town,284") fails Unreadable {
+    reason: "The first row has no column called “price”.",
+  }
+}
+
+test "two columns with one name stop everything" {
+  (name, label) = each(
+    ("Area", "floor area"),
+    ("Age", "age"),
+    ("Rooms", "rooms"),
+    ("Neighborhood", "neighborhood"),
+    ("Price", "price"),
+  )
+  expect read("Area,Age,Rooms,Neighborhood,Price,{name} (old)\n9,9,9,9,9,9") fails Unreadable {
+    reason: "Both “{name}” and “{name} (old)” could be the {label}. Rename or remove one of them.",
+  }
+}
+
+test "of columns with different names the better is used, and that's said" {
+  text = "Beds,Price,Rooms,Sale price,Bedrooms,Area,Age,Zip (city/town)\n2,430000,5,412000,3,1450,32,Mill"
+  expect read(text) == Reading {
+    sales: numbered([(1_450, 32, 5, "Mill", 412_000)]),
+    choices: [
+      "The rooms column is “Rooms”, and not “Bedrooms” or “Beds”.",
+      "The price column is “Sale price”, and not “Price”.",
+    ],
+  }
+}
+
 test "rows with no header are area, age, rooms, neighborhood and price" {
   separator = each(",", ", ", ";", "\t")
   text = "1450,32,3,Old Town,412000\n\n,,,,\n900,0,2,02139,250k".replace(",", separator)

@@ -99,6 +99,7 @@ view Report(reading: Reading) {
 
   <p>
     "Found {words.sales(reading.sales.size)}."
+    for choice in reading.choices { " {choice}" }
     if reading.rounded > 0 {
       " In {reading.rounded.with_commas()}, a fraction is rounded to a whole number."
     }
