@@ -1,5 +1,5 @@
 // Reads the sales that an analyst pastes from a spreadsheet or a CSV file.
-import csv
+import csv { Separator }
 import unicode
 import ./sale { Age, Area, Home, Price, Rooms, Sale }
 import ./typed_number
@@ -38,14 +38,15 @@ data BadRow { reason: Text }
 data Header { positions: List<Size>, width: Size, choices: List<Text> = [] }
 
 pub fn read(text: Str) -> Reading fails Unreadable {
-  rows = rows_of(text)
+  separator = csv.guess_separator(text)
+  rows = rows_of(text, separator)
   (_, first_row) = rows.first() else return Reading {}
   named = header_in(first_row)
   header = named else Header { positions: [0, 1, 2, 3, 4], width: 5 }
 
   var reading = Reading { choices: header.choices }, spellings = Map<Text, Text>()
   for (line, cells) in rows[if named is none { 0 } else { 1 }..] {
-    var sold = read_sale(reading.sales.size + 1, cells, header) catch problem {
+    var sold = read_sale(reading.sales.size + 1, cells, header, separator) catch problem {
       reading.skipped.push(Problem { line, reason: problem.reason })
       continue
     }
@@ -67,8 +68,7 @@ pub fn read(text: Str) -> Reading fails Unreadable {
 }
 
 // The rows that have something in them, each with its line number.
-fn rows_of(text: Str) -> List<(Int, List<Text>)> fails Unreadable {
-  separator = csv.guess_separator(text)
+fn rows_of(text: Str, separator: Separator) -> List<(Int, List<Text>)> fails Unreadable {
   repaired =
     csv.repair(text, separator, csv.Leniency { quotes: :allow_stray, trim_around_quotes: true })
   var reader = csv.reader(repaired, separator), rows = List<(Int, List<Text>)>()
@@ -145,12 +145,16 @@ fn Header.cell(self, cells: [Text], column: Column) -> Text {
   cells.get(@positions[Int(column)]) else ""
 }
 
-fn read_sale(id: Int, cells: [Text], header: Header) -> Sale fails BadRow {
+fn read_sale(id: Int, cells: [Text], header: Header, separator: Separator) -> Sale fails BadRow {
   // An extra cell usually means that a price such as 412,000 was cut in two.
   if cells.size > header.width {
     fail BadRow {
       reason: "It has {cells.size} cells, and should have {header.width}. Put quotes around any number that has a comma.",
     }
+  }
+
+  if separator == ',' and cut_number(cells, header) is some(number) {
+    fail BadRow { reason: "“{number}” may be one number. If so, put quotes around it." }
   }
 
   area = Area.of(whole_number(cells, header, :area)) else fail out_of_range(:area, "1 to 100,000")
@@ -160,6 +164,27 @@ fn read_sale(id: Int, cells: [Text], header: Header) -> Sale fails BadRow {
   price = Price.of(whole_number(cells, header, :price))
     else fail out_of_range(:price, "$1 to $999,999,999")
   Sale { id, home: Home { area, age, rooms, neighborhood }, price }
+}
+
+// A number that's cut at its comma pushes the cells along, which the count of them won't show if
+// the row leaves off a last column such as notes. This looks at the one row, since judging it by
+// the others would give a say to sales that are held aside.
+fn cut_number(cells: [Text], header: Header) -> Text? {
+  if header.positions.any(at => at >= cells.size - 1) { return none }
+
+  (area, price) = (header.positions[Int(Column.area)], header.positions[Int(Column.price)])
+  if joined(cells, area) is some((text, number)) and Area.of(number) is not none { return text }
+  if joined(cells, price) is some((text, _)) { return text }
+
+  // The price's cell may also be the end of a number that isn't used, such as a list price.
+  if price == 0 or header.positions.has(price - 1) { return none }
+  joined(cells, price - 1)?.0
+}
+
+// A cell and the next, if with a comma between them they're a number.
+fn joined(cells: [Text], at: Size) -> (Text, Int)? {
+  text = "{cells[at]},{cells[at + 1]}"
+  (text, try typed_number.read(text)?.round().to_int())
 }
 
 fn filled_cell(cells: [Text], header: Header, column: Column) -> Text fails BadRow {

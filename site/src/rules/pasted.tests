@@ -1,4 +1,5 @@
-import ./samples { Sketch, from_sketches, numbered }
+import random
+import ./samples { Few, Sketch, from_sketches, numbered }
 
 test "columns are found by name, in any order, among others" {
   text = "Address\tList price\tSale Price ($)\tBeds\tNeighbourhood\tSq. Ft.\tAge (years)\r\n1 Elm St, Apt 2\t$1\t$412,000\t3\t Old Town \t1,450\t32\r\n"
@@ -71,6 +72,61 @@ test "a bad row is skipped, with its line and the reason" {
     "8: The price should be from $1 to $999,999,999.",
     "9: Its price, “99999999999999999999999”, can't be read as a number.",
   ]
+}
+
+test "a price that's cut at its comma is skipped, even if there's a column to spare" {
+  (others, row) = each(
+    ("price,notes", "412,000"),
+    ("price,", "$412,500.00"),
+    ("price,notes,agent", "1,412,000"),
+    ("list price,price,notes", "420,500,412000"),
+  )
+  reading = read("area,age,rooms,neighborhood,{others}\n1450,32,5,Old Town,{row}")
+  expect reading.sales.is_empty() and reading.skipped.size == 1
+}
+
+test "the reason names the number that may have been cut" {
+  reading =
+    read("neighborhood,rooms,age,area,price,notes\nMill,5,32,1,450,412000\nMill,5,32,1450,412,000")
+  expect reading.skipped.map(problem => problem.reason) == [
+    "“1,450” may be one number. If so, put quotes around it.",
+    "“412,000” may be one number. If so, put quotes around it.",
+  ]
+}
+
+test "numbers that only happen to be side by side are read" {
+  expect read("rooms,baths,area,age,neighborhood,price,lot\n5,2,950,102,Mill,412000,500")
+    == Reading { sales: numbered([(950, 102, 5, "Mill", 412_000)]) }
+
+  // Here a comma can't have cut anything, or there's no cell to spare.
+  text = each(
+    "area\tage\trooms\tneighborhood\tprice\tlot\n950\t102\t5\tMill\t412\t500",
+    "price,area,age,rooms,neighborhood\n412,950,102,5,Mill",
+  )
+  expect read(text) == Reading { sales: numbered([(950, 102, 5, "Mill", 412)]) }
+}
+
+test "a number with a bare comma is never misread, in any order of columns" (
+  area: Area,
+  price: Price,
+  order: u16,
+  spare_columns: Few,
+) {
+  // A neighborhood that's a number can't give away that the cells have moved along.
+  var cells = [
+    ("area", if order % 2 == 0 { area.with_commas() } else { "{area}" }),
+    ("age", "32"),
+    ("rooms", "5"),
+    ("zip", "60"),
+    ("price", if order % 3 == 0 { "{price}" } else { price.with_commas() }),
+  ]
+  var rng = random.new(order)
+  rng.shuffle(edit cells)
+
+  header = cells.map(cell => cell.0).join(",") + ",notes".repeat(spare_columns - 1)
+  reading = read("{header}\n{cells.map(cell => cell.1).join(",")}")
+  is_cut = cells.any(cell => cell.1.has(','))
+  expect reading.sales == if is_cut { [] } else { numbered([(area, 32, 5, "60", price)]) }
 }
 
 test "a neighborhood is the same whatever its case, and fractions are rounded and counted" {
