@@ -1,5 +1,5 @@
 import random
-import test_tabs { css, open_tab, wait }
+import test_tabs { BrowserTab, css, open_tab, wait }
 import ./rules/pasted
 import ./visits { open_eight_sales, paste_sales, step_forward }
 
@@ -42,6 +42,9 @@ test "the most sales that can be pasted grow the deepest tree" {
   expect tab.has_text(css(".bench"), "1–10 of 10,000")
 }
 
+// A table that's too wide scrolls inside this, which the page's own width doesn't show.
+const table_box = ".bench :has(> table)"
+
 test "every panel fits a phone" {
   set_time_limit(120s)
   tab = open_tab("/")
@@ -53,6 +56,50 @@ test "every panel fits a phone" {
   tab.click("Trace sale 1")
   wait(5s)
   expect tab.count(css(".comparables")) == 1 and not tab.overflows_horizontally(css("html"))
+  expect not tab.overflows_horizontally(css(table_box))
+}
+
+// The narrowest of these widths has the tree beside the errors, and the listing gets a third column
+// at 1,153.
+fn parts_cut_off(tab: BrowserTab, parts: [Str]) -> List<Text> {
+  var found = List<Text>()
+  for width in [993, 1_024, 1_152, 1_153, 1_280, 1_366, 1_440, 1_920] {
+    tab.resize(width, 720)
+    for part in ["html", ".masthead", ".controls", ".errors", ".bench"] + parts {
+      if tab.overflows_horizontally(css(part)) { found.push("{part} at {width}") }
+    }
+  }
+
+  found
+}
+
+fn expect_panels_to_fit(tab: BrowserTab) {
+  expect parts_cut_off(tab, [".feature", ".readout"]) == []
+  tab.click("All the sales")
+  expect parts_cut_off(tab, [table_box]) == []
+  tab.click("Price a listing")
+  tab.click("Drop it in")
+  wait(6s)
+  expect parts_cut_off(tab, [".path", table_box, ".pages"]) == []
+}
+
+test "every panel fits a laptop" {
+  set_time_limit(180s)
+  tab = open_tab("/")
+  tab.type("Step", "12")
+  expect_panels_to_fit(tab)
+}
+
+test "every panel fits a laptop, with long names and large numbers" {
+  set_time_limit(180s)
+  tab = open_tab("/")
+  rows = List.filled_by(
+    40,
+    i => "{12_000 + i},120,14,Upper East Side and Carnegie Hill {i % 2},{25_000_000 + i % 2 * 9_000_000}",
+  )
+  paste_sales(tab, rows.join("\n"))
+  tab.type("Step", "1")
+  expect_panels_to_fit(tab)
 }
 
 test "no session of random clicks and typing makes the page panic" {

@@ -1,4 +1,4 @@
-.listing { display: grid; grid-template-columns: 18rem minmax(0, 4fr) minmax(0, 5fr); gap: 1rem 2rem; min-height: 17rem; }
+.listing { display: grid; grid-template-columns: 18rem minmax(0, 4fr) minmax(31rem, 5fr); gap: 1rem 2rem; min-height: 17rem; }
 
 .invitation { grid-column: span 2; display: grid; place-content: center; justify-items: center; gap: 0.5rem; margin: 0; border-radius: 0.7rem; padding: 1rem; background: var(--muted); text-align: center; }
 .invitation :global(svg) { width: 2rem; height: 2rem; }

@@ -1,6 +1,11 @@
 .sales { font-size: 0.85rem; }
 .sales :global(:is(td, th)) { height: auto; padding-block: 0.25rem; }
+.sales :global(td.wrap) { min-width: 0; overflow-wrap: anywhere; }
 .sales :global(tr) { --row-background: var(--card); }
+
+@media (min-width: 40.01rem) {
+  .sales :global(:is(td, th)) { padding-inline: 0.4rem; }
+}
 
 .pages { font-size: 0.8rem; }
 

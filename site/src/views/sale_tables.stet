@@ -15,7 +15,7 @@ const sales_per_page = 10
 // The columns for a Sale that's at `path` in a row.
 fn home_columns(path: Str) -> List<Column> {
   [
-    column("{path}home.neighborhood", "Neighborhood"),
+    column("{path}home.neighborhood", "Neighborhood", cell_class: "wrap"),
     column("{path}home.area", "Sq ft"),
     column("{path}home.age", "Age"),
     column("{path}home.rooms", "Rooms"),
