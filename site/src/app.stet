@@ -74,7 +74,7 @@ view Bench(study: Study) {
     <tabs.Panel id="bench">
       match bench.showing {
         :search => <SearchPanel grown={study.tree} id={player.examined}/>
-        :listing => <ListingPanel root={study.tree.root.group}/>
+        :listing => <ListingPanel study={study}/>
         :sales => <AllSales study={study}/>
       }
     </tabs.Panel>

@@ -8,7 +8,11 @@ import ./rules/tree { NodeId }
 
 const time_at_each_fork = 700ms
 
-pub var home: Home? = none
+var dropped_home: Home? = none
+
+// Holding other sales aside can change how a neighborhood is spelled.
+pub live home =
+  @dropped_home.map(dropped => inputs.current?.spellings.respell(dropped) else dropped)
 
 // The past sale that the listing was copied from, if it was.
 pub var traced_sale: Sale? = none
@@ -38,7 +42,7 @@ pub live place: NodeId? = if bench.showing is :listing {
 task forget {
   restart on inputs.source
 
-  @home = none
+  @dropped_home = none
   @traced_sale = none
 }
 
@@ -52,7 +56,7 @@ pub action drop_in(dropped: Home) {
   restart if running
 
   if @traced_sale?.home != dropped { @traced_sale = none }
-  @home = dropped
+  @dropped_home = dropped
   @turns_taken = 0
   while not @has_arrived {
     await sleep(time_at_each_fork)

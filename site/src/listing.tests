@@ -1,5 +1,5 @@
-import test_tabs { BrowserTab, css, wait }
-import ./visits { open_eight_sales, paste_sales }
+import test_tabs { BrowserTab, css, role, wait }
+import ./visits { eight_rows, open_eight_sales, paste_sales }
 
 with test_tabs
 
@@ -101,4 +101,27 @@ test "a listing is kept through a look at another panel, but not for new sales" 
 
   paste_sales(tab, "900,1,3,Fen,5000\n".repeat(2))
   expect tab.count(css(".house")) == 0 and tab.value("Neighborhood") == "Fen"
+}
+
+test "a listing keeps its neighborhood when other sales are held aside, and that's respelled" {
+  tab = open_eight_sales()
+  paste_sales(tab, eight_rows.replace("60,4,Mill", "60,4,FEN").replace("30,4,Mill", "30,4,Fen"))
+  tab.type("Step", "1")
+  drop_listing(tab, "2300", "12", "FEN")
+  expect tab.texts(css("form option")) == ["FEN", "Mill", "Park", "Somewhere else"]
+
+  // This holds aside the sale that's in FEN.
+  tab.type("Held aside", "25")
+  wait(5s)
+  expect tab.texts(css("form option")) == ["Fen", "Mill", "Park", "Somewhere else"]
+  expect tab.value(role(:field, "Neighborhood")) == "Fen" and tab.count(css(".warning")) == 0
+  expect price(tab) == ["$640,000"]
+}
+
+test "new settings don't clear a form that's being filled in" {
+  tab = open_grown_tree()
+  tab.click("Price a listing")
+  tab.type("Floor area (sq ft)", "1234")
+  tab.type("Held aside", "25")
+  expect tab.value("Floor area (sq ft)") == "1234"
 }

@@ -16,8 +16,7 @@ pub fn Axis.new(feature: Feature, sales: [Sale]) -> Axis {
   Axis { feature, neighborhoods: ranked, usual_rank: ranks.get(ranks.size / 2) else 0 }
 }
 
-// A tie goes to the one whose sale comes first. It can't go by name, since the spelling of a name
-// may have come from a sale that's held aside.
+// A tie goes to the one whose sale comes first.
 fn rank_neighborhoods(sales: [Sale]) -> List<Text> {
   var groups = Map<Text, List<Sale>>()
   for sold in sales { groups.get_or_insert(sold.home.neighborhood, []).push(sold) }

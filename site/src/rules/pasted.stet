@@ -37,23 +37,25 @@ data BadRow { reason: Text }
 // Where each Column is in a row, and how many cells a row may have.
 data Header { positions: List<Size>, width: Size, choices: List<Text> = [] }
 
+const usual_header = Header { positions: [0, 1, 2, 3, 4], width: 5 }
+
+const separators: List<Separator> = [',', '\t', ';', '|']
+const lines_tried = 20
+
 pub fn read(text: Str) -> Reading fails Unreadable {
-  separator = csv.guess_separator(text)
+  separator = separator_of(text)
   rows = rows_of(text, separator)
   (_, first_row) = rows.first() else return Reading {}
   named = header_in(first_row)
-  header = named else Header { positions: [0, 1, 2, 3, 4], width: 5 }
+  header = named else usual_header
 
-  var reading = Reading { choices: header.choices }, spellings = Map<Text, Text>()
+  var reading = Reading { choices: header.choices }
   for (line, cells) in rows[if named is none { 0 } else { 1 }..] {
-    var sold = read_sale(reading.sales.size + 1, cells, header, separator) catch problem {
+    sold = read_sale(reading.sales.size + 1, cells, header, separator) catch problem {
       reading.skipped.push(Problem { line, reason: problem.reason })
       continue
     }
 
-    // "Old Town" and "old town" are one neighborhood, which is spelled as it first was.
-    name = sold.home.neighborhood
-    sold.home.neighborhood = spellings.get_or_insert(unicode.name_key(name), name)
     reading.sales.push(sold)
     if has_fraction(cells, header) { reading.rounded += 1 }
   }
@@ -65,6 +67,30 @@ pub fn read(text: Str) -> Reading fails Unreadable {
   }
 
   reading
+}
+
+// The first line that's a header or a sale settles it. Counting separators, as the guess does,
+// would let the commas in one sale's neighborhood change how all the others are read.
+fn separator_of(text: Str) -> Separator {
+  lines = text.lines()
+  for line in lines[..min(lines.size, lines_tried)] {
+    for separator in separators {
+      if is_header_or_sale(line, separator) { return separator }
+    }
+  }
+
+  csv.guess_separator(text)
+}
+
+fn is_header_or_sale(line: Str, separator: Separator) -> Bool {
+  rows = rows_of(line, separator) catch _ { return false }
+  (_, cells) = rows.first() else return false
+  named = header_in(cells) catch _ { return false }
+  if named is none {
+    _ = read_sale(1, cells, usual_header, separator) catch _ { return false }
+  }
+
+  true
 }
 
 // The rows that have something in them, each with its line number.

@@ -49,6 +49,11 @@ test "rows with no header are area, age, rooms, neighborhood and price" {
   expect read(text) == Reading { sales: expected }
 }
 
+test "the commas in a neighborhood aren't taken for separators" {
+  expect read("1450\t32\t5\ta,b,c,d,e,f,g\t412,000\n1,450\t32\t5\tMill\t412,000").sales
+    == numbered([(1_450, 32, 5, "a,b,c,d,e,f,g", 412_000), (1_450, 32, 5, "Mill", 412_000)])
+}
+
 test "a bad row is skipped, with its line and the reason" {
   reading = read("""
     area,age,rooms,neighborhood,price
@@ -129,9 +134,9 @@ test "a number with a bare comma is never misread, in any order of columns" (
   expect reading.sales == if is_cut { [] } else { numbered([(area, 32, 5, "60", price)]) }
 }
 
-test "a neighborhood is the same whatever its case, and fractions are rounded and counted" {
+test "a neighborhood is kept as it was typed, and fractions are rounded and counted" {
   expect read("85.5,3,2,Côte,100\n90,3,2.0,CÔTE,100.25")
-    == Reading { sales: numbered([(86, 3, 2, "Côte", 100), (90, 3, 2, "Côte", 100)]), rounded: 1 }
+    == Reading { sales: numbered([(86, 3, 2, "Côte", 100), (90, 3, 2, "CÔTE", 100)]), rounded: 1 }
 }
 
 test "a missing column, an open quote or too many sales stops everything" {

@@ -3,6 +3,7 @@ import json { Json }
 import random
 import ./history { Step }
 import ./sale { Sale }
+import ./spelling { Spellings, are_same_sales }
 import ./tree { Limits, Tree }
 
 pub type Percent = Int where 0 <= it <= 50
@@ -22,10 +23,15 @@ pub type Study {
   pub readonly tree: Tree,
   pub readonly steps: List<Step>,
   pub readonly held_aside: List<Sale>,
+  pub readonly spellings: Spellings,
 }
   // No sale is used both for growing and for checking.
   claim every held in @held_aside {
     every used in @tree.root.group.sales { held.id != used.id }
+  }
+  // Each neighborhood has one spelling, so a sale that's held aside is priced as its neighbors are.
+  claim every sold in @tree.root.group.sales + @held_aside {
+    @spellings.has(sold.home.neighborhood)
   }
 
 // Returns none if too few sales are left to grow even one leaf.
@@ -33,18 +39,25 @@ pub fn Study.of(sales: [Sale], settings: Settings) -> Study? {
   spec ids = held_ids(sales.size, settings)
   claim (result is none) == (sales.count(sold => not ids.has(sold.id)) < settings.limits.min_leaf)
   claim if result is some(study) {
-    study.held_aside == sales.filter(sold => ids.has(sold.id))
-      and study.tree.root.group.sales == sales.filter(sold => not ids.has(sold.id))
+    are_same_sales(study.held_aside, sales.filter(sold => ids.has(sold.id)))
+      and are_same_sales(study.tree.root.group.sales, sales.filter(sold => not ids.has(sold.id)))
       and study.tree.limits == settings.limits
   }
 
   held = held_ids(sales.size, settings)
-  grown = try Tree.grow(sales.filter(sold => not held.has(sold.id)), settings.limits)
-  Study {
-    tree: grown,
-    steps: history.steps(grown),
-    held_aside: sales.filter(sold => held.has(sold.id)),
-  }
+
+  // The sales for growing are spelled first, so that not even a name in the tree comes from the
+  // rest.
+  var spellings = Spellings()
+  growing = spellings.unify(sales.filter(sold => not held.has(sold.id)))
+  grown = try Tree.grow(growing, settings.limits)
+  held_aside = spellings.unify(sales.filter(sold => held.has(sold.id)))
+  Study { tree: grown, steps: history.steps(grown), held_aside, spellings }
+}
+
+// These are in the analyst's order.
+pub fn Study.all_sales(self) -> List<Sale> {
+  (@tree.root.group.sales + @held_aside).sorted_by(sold => sold.id)
 }
 
 // Change anything about the sales that are held aside, and every split, every price and the order

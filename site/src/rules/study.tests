@@ -1,5 +1,5 @@
 import ./pasted
-import ./samples { Sketch, eight_sales, from_sketches }
+import ./samples { Few, Sketch, eight_sales, from_sketches }
 
 fn holding(held_percent: Percent, draw: Int = 1) -> Settings {
   Settings { limits: Limits { min_leaf: 1, max_depth: 4 }, held_percent, draw }
@@ -38,7 +38,15 @@ test "wild sales that are held aside change nothing" (sketches: List<Sketch>, dr
   expect first.tree == second.tree and first.steps == second.steps
 }
 
-// A neighborhood is spelled as it first was, and that may have been in a sale that's held aside.
+test "a neighborhood is the same whatever its case, and is spelled as it first was for growing" {
+  sales =
+    pasted.read("9,1,1,côte,1\n9,1,1,Côte,1\n9,1,1,Fen,1\n9,1,1,CÔTE,1\n9,1,1,Co\u{302}te,1").sales
+  grown = Study.of(sales, holding(25, draw: 4)) else panic("there are enough sales")
+  expect grown.held_aside.map(sold => sold.id) == [1]
+  expect grown.all_sales().map(sold => sold.home.neighborhood)
+    == ["Côte", "Côte", "Fen", "Côte", "Côte"]
+}
+
 test "the spelling in a sale that's held aside doesn't settle a tie" {
   settings = holding(25, draw: 4)
   expect held_ids(5, settings) == Set.of([1])
@@ -52,4 +60,66 @@ test "the spelling in a sale that's held aside doesn't settle a tie" {
   })
 
   expect lefts == [[2, 4], [2, 4]]
+}
+
+// Some of these are one neighborhood, and the rest could be mistaken for a header or for
+// separators.
+const names = [
+  "Bay", "bay", "BAY", "Côte", "CÔTE", "Co\u{302}te", "Fen", "fen", "Ash", "Price", "02139",
+  "a,b,c,d,e,f,g", "a;b;c;d;e;f;g", "a|b|c|d|e|f|g", "The \"Old\" Mill",
+]
+
+type Style = plain | with_commas | in_thousands | extreme
+
+// A row of a paste, which may have a row before it that can't be read.
+data Row { sketch: Sketch, name: u8, style: Style, is_after_bad_row: Bool }
+
+fn cells_of(row: Row) -> List<Text> {
+  Sale { home, price, .. } = from_sketches([row.sketch])[0]
+  (area, paid) = match row.style {
+    :plain => ("{home.area}", "{price}")
+    :with_commas => (home.area.with_commas(), "${price.with_commas()}")
+    :in_thousands => ("{home.area}.25", "{price / 1_000}k")
+    :extreme => ("100000", if price % 20_000 == 0 { "1" } else { "999999999" })
+  }
+
+  [area, "{home.age}", "{home.rooms}", names[row.name % names.size], paid]
+}
+
+fn paste_of(rows: [Row], separator: Str, has_header: Bool) -> Text {
+  var lines = List<List<Text>>()
+  if has_header {
+    lines.push(["area", "age", "rooms", "neighborhood", "price", "notes"])
+  }
+
+  for row in rows {
+    if row.is_after_bad_row { lines.push(["900", "1", "3", "BaY", "unsold"]) }
+    lines.push(cells_of(row))
+  }
+
+  lines.map(cells => cells.map(cell => quoted(cell, separator)).join(separator)).join("\n")
+}
+
+fn quoted(cell: Str, separator: Str) -> Text {
+  if cell.contains(separator) or cell.has('"') { "\"{cell.replace("\"", "\"\"")}\"" } else { cell }
+}
+
+test "from the pasted text to the tree, rewriting the rows that are held aside changes nothing" (
+  choices: List<(Row, Row)>,
+  has_header: Bool,
+  min_leaf: Few,
+  draw: u8,
+) {
+  separator = each(",", "\t", ";")
+  settings = Settings { limits: Limits { min_leaf, max_depth: 4 }, held_percent: 40, draw }
+  held = held_ids(choices.size, settings)
+  rows = choices.map(((row, _)) => row)
+  rewritten = List.filled_by(rows.size, i => if held.has(i + 1) { choices[i].1 } else { rows[i] })
+
+  before = pasted.read(paste_of(rows, separator, has_header)).sales
+  after = pasted.read(paste_of(rewritten, separator, has_header)).sales
+  expect before.size == rows.size and after.size == rows.size
+
+  (first, second) = (Study.of(before, settings), Study.of(after, settings))
+  expect first?.tree == second?.tree and first?.steps == second?.steps
 }

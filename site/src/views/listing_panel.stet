@@ -5,16 +5,19 @@ import ../listing
 import ../player
 import ../rules/appraisal { Appraisal }
 import ../rules/sale { Home }
+import ../rules/study { Study }
 import ../rules/tree { Group, Turn }
 import ../words
 import ./listing_form { ListingForm }
 import ./sale_tables { Comparables }
 
-pub view ListingPanel(root: Group) {
+pub view ListingPanel(study: Study) {
+  live sales = study.all_sales()
+
   <div class="listing">
-    <ListingForm sales={inputs.sales}/>
+    <ListingForm sales={@sales}/>
     if listing.appraised is some(found) and listing.home is some(home) {
-      <Path root={root} home={home} turns={found.turns[..listing.turns_shown]}/>
+      <Path root={study.tree.root.group} home={home} turns={found.turns[..listing.turns_shown]}/>
       if listing.has_arrived { <Verdict found={found} home={home}/> }
     } else {
       <p class="invitation muted">
