@@ -34,9 +34,16 @@ pub spec fn is_average(price: Int, sales: [Sale]) -> Bool {
   2 * (price * sales.size - price_sum(sales)).abs() <= sales.size
 }
 
+// Half a dollar is rounded up.
+pub spec fn average_of(sales: [Sale]) -> Int {
+  opaque
+
+  if sales.size == 0 { 0 } else { (2 * price_sum(sales) + sales.size) / (2 * sales.size) }
+}
+
 pub fn average_price(sales: [Sale]) -> Int {
   require sales.size > 0
-  claim is_average(result, sales)
+  claim is_average(result, sales) and result == average_of(sales)
 
   (2 * total_price(sales) + sales.size) / (2 * sales.size)
 }

@@ -1,0 +1,19 @@
+part of axis
+
+// An item of a sorted list is within a threshold just when more items are than come before it.
+proof fn counts_past(ranks: [Int], in_order: [Int], at: Int, threshold: Int) {
+  require is_permutation(in_order, ranks) and 0 <= at < in_order.size
+  require every i in 0..=at { in_order[i] <= in_order[at] }
+  require every i in at..in_order.size { in_order[i] >= in_order[at] }
+  claim (in_order[at] <= threshold) == (ranks.count(rank => rank <= threshold) > at)
+
+  prove ranks.count(rank => rank <= threshold) == in_order.count(rank => rank <= threshold)
+
+  if in_order[at] <= threshold {
+    count_join(in_order[..at + 1], in_order[at + 1..], rank => rank <= threshold)
+    prove in_order[..at + 1].count(rank => rank <= threshold) == at + 1
+  } else {
+    count_join(in_order[..at], in_order[at..], rank => rank <= threshold)
+    prove in_order[at..].count(rank => rank <= threshold) == 0
+  }
+}
