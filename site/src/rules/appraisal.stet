@@ -1,7 +1,7 @@
 // Prices a listing, and finds the sales that its price comes from.
 import ./axis { Axis }
 import ./sale { Feature, Home, Sale, is_average }
-import ./tree { Group, OpenForks, Tree, Turn }
+import ./tree { Group, OpenForks, Tree, Turn, leads_to, path_to }
 
 const measures = [Feature.area, Feature.age, Feature.rooms]
 
@@ -22,6 +22,12 @@ pub fn appraise(grown: Tree, home: Home, open: OpenForks) -> Appraisal {
   claim every sold in result.comparables { grown.root.group.sales.has(sold) }
   claim is_average(result.leaf.price, result.comparables)
 
+  // The path has the tree's questions and the home's own answers, and ends at that same price.
+  claim result.turns == path_to(grown.root, result.leaf.id)
+  claim every turn in result.turns { turn.is_yes == turn.question.sends_left(home) }
+  claim leads_to(result.turns, grown.root.group, result.leaf)
+
+  proof tree.answers_are_its_own(grown, grown.root, home, open)
   leaf = grown.leaf_for(home, open)
   ranges = measures.map(feature => range_of(feature, grown.root.group.sales))
   Appraisal {

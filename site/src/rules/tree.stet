@@ -3,8 +3,10 @@
 // growing, pruning and going back can break them.
 import json { Json }
 import ./axis { Question }
-import ./sale { Home, Sale }
+import ./sale { Home, Sale, is_average }
 import ./split { MinLeaf, Split, is_best, is_settled }
+
+part proofs/tree
 
 // The most questions that a home may be asked. Any deeper, and the tree couldn't be read.
 pub type Depth = Int where 1 <= it <= 7
@@ -29,7 +31,7 @@ pub type Group {
   pub readonly sales: List<Sale>,
   pub readonly price: Int,
 }
-  claim @sales.size > 0 and sale.is_average(@price, @sales)
+  claim @sales.size > 0 and is_average(@price, @sales)
 
 pub data Node { group: Group, end: End }
 pub type End = tip | fork(split: Split, left: Node, right: Node)
@@ -46,6 +48,8 @@ pub spec fn is_well_grown(node: Node, limits: Limits) -> Bool {
       and is_best(split, sales, limits.min_leaf)
       and left.group.sales == sales.filter(sold => split.question.sends_left(sold.home))
       and right.group.sales == sales.filter(sold => not split.question.sends_left(sold.home))
+      and left.group.id == 2 * node.group.id
+      and right.group.id == 2 * node.group.id + 1
       and left.group.depth == depth + 1
       and right.group.depth == depth + 1
       and is_well_grown(left, limits)
@@ -54,7 +58,7 @@ pub spec fn is_well_grown(node: Node, limits: Limits) -> Bool {
 }
 
 pub type Tree { pub readonly root: Node, pub readonly limits: Limits }
-  claim is_well_grown(@root, @limits)
+  claim is_well_grown(@root, @limits) and @root.group.id == root_id and @root.group.depth == 0
 
 // Returns none if there are too few sales for even one leaf.
 pub fn Tree.grow(sales: [Sale], limits: Limits) -> Tree? {
@@ -69,7 +73,7 @@ pub fn Tree.grow(sales: [Sale], limits: Limits) -> Tree? {
 
 fn grow_node(id: NodeId, depth: Int, sales: [Sale], limits: Limits) -> Node {
   proved require sales.size >= limits.min_leaf and depth <= limits.max_depth
-  claim result.group.sales == sales and result.group.depth == depth
+  claim result.group.sales == sales and result.group.depth == depth and result.group.id == id
   claim is_well_grown(result, limits)
 
   group = Group { id, depth, sales, price: sale.average_price(sales) }
@@ -116,8 +120,21 @@ fn leaves_under(node: Node, open: OpenForks, limits: Limits) -> List<Group> {
   }
 }
 
+// A home answers the question at each open fork, and goes left for yes.
+pub spec fn leaf_reached(node: Node, home: Home, open: OpenForks) -> Group {
+  match node.end {
+    :fork(best, left, right) if open.has(node.group.id) => if best.question.sends_left(home) {
+      leaf_reached(left, home, open)
+    } else {
+      leaf_reached(right, home, open)
+    }
+    else => node.group
+  }
+}
+
 // The leaf that a home's answers lead to.
 pub fn Tree.leaf_for(self, home: Home, open: OpenForks) -> read Group {
+  claim result == leaf_reached(@root, home, open)
   claim is_leaf(result, @root, open) and result.sales.size >= @limits.min_leaf
   claim every sold in result.sales { @root.group.sales.has(sold) }
 
@@ -131,6 +148,7 @@ pub fn Tree.leaf_for(self, home: Home, open: OpenForks) -> read Group {
 
 fn leaf_under(node: Node, home: Home, open: OpenForks, limits: Limits) -> read Group {
   proved require is_well_grown(node, limits)
+  claim result == leaf_reached(node, home, open)
   claim is_leaf(result, node, open) and result.sales.size >= limits.min_leaf
   claim every sold in result.sales { node.group.sales.has(sold) }
   claim every sold in node.group.sales {
@@ -144,7 +162,17 @@ fn leaf_under(node: Node, home: Home, open: OpenForks, limits: Limits) -> read G
   }
 }
 
+pub spec fn node_at(root: Node, id: NodeId) -> Node? {
+  if id <= root_id { return root }
+
+  :fork(_, left, right) = (try node_at(root, id / 2)).end else return none
+  if id % 2 == 0 { left } else { right }
+}
+
 pub fn Tree.node(self, id: NodeId) -> read Node {
+  claim node_at(@root, id) == result
+  claim is_well_grown(result, @limits) and (id < root_id or result.group.id == id)
+
   if id <= root_id { return @root }
 
   :fork(_, left, right) = @node(id / 2).end else panic("the tree has no such node")
@@ -154,7 +182,38 @@ pub fn Tree.node(self, id: NodeId) -> read Node {
 // A question on the way up the tree, its answer, and the price of the group that this leads to.
 pub data Turn { question: Question, is_yes: Bool, price: Int }
 
+// The forks between the trunk and a node, and the way that's taken at each.
+pub spec fn path_to(root: Node, id: NodeId) -> [Turn] {
+  if id <= root_id { return [] }
+
+  some(:fork(best, left, right)) = node_at(root, id / 2)?.end else return []
+  next = if id % 2 == 0 { left } else { right }
+  path_to(root, id / 2)
+    + [Turn { question: best.question, is_yes: id % 2 == 0, price: next.group.price }]
+}
+
+// The sales that give all the same answers.
+pub spec fn sales_along(turns: [Turn], sales: [Sale]) -> [Sale] {
+  last = turns.last() else return sales
+  sales_along(turns[..turns.size - 1], sales)
+    .filter(sold => last.question.sends_left(sold.home) == last.is_yes)
+}
+
+// The turns narrow the sales down to just this group. The price after each is the average of the
+// sales that are left, and the last is the group's own.
+pub spec fn leads_to(turns: [Turn], root: Group, group: Group) -> Bool {
+  turns.size == group.depth
+    and sales_along(turns, root.sales) == group.sales
+    and (turns.last()?.price else root.price) == group.price
+    and every i in 0..turns.size {
+      is_average(turns[i].price, sales_along(turns[..i + 1], root.sales))
+    }
+}
+
 pub fn Tree.turns_to(self, id: NodeId) -> List<Turn> {
+  claim result == path_to(@root, id)
+  claim node_at(@root, id) is some(found) and leads_to(result, @root.group, found.group)
+
   if id <= root_id { return [] }
 
   :fork(best, _, _) = @node(id / 2).end else panic("the tree has no such node")
