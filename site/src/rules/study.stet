@@ -25,6 +25,7 @@ pub type Study {
   pub readonly held_aside: List<Sale>,
   pub readonly spellings: Spellings,
 }
+  claim history.is_history(@steps, @tree.root)
   // No sale is used both for growing and for checking.
   claim every held in @held_aside {
     every used in @tree.root.group.sales { held.id != used.id }

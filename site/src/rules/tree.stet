@@ -21,7 +21,7 @@ pub const root_id: NodeId = 1
 
 // Whether a node is `ancestor` itself, or grows from it.
 pub fn is_within(id: NodeId, ancestor: NodeId) -> Bool {
-  id == ancestor or (id > ancestor and is_within(id / 2, ancestor))
+  id == ancestor or (id > root_id and is_within(id / 2, ancestor))
 }
 
 // The sales that reach one place in the tree, and the price that they suggest.
