@@ -1,7 +1,6 @@
 // What the search for one group's split has to show, for each feature.
 import ../rules/axis { Axis, Question }
 import ../rules/sale { Feature, Sale }
-import ../rules/score
 import ../rules/split { MinLeaf }
 import ../rules/sweep { Trial }
 
@@ -30,7 +29,8 @@ fn plot_along(sales: [Sale], line: Axis, min_leaf: MinLeaf) -> Plot {
 }
 
 fn squared_error(sales: [Sale]) -> F64 {
-  score.squared_miss(sales, F64(sale.total_price(sales)) / F64(sales.size))
+  average = F64(sale.total_price(sales)) / F64(sales.size)
+  sales.sum(sold => (F64(sold.price) - average) * (F64(sold.price) - average))
 }
 
 pub fn typical_error(sales: [Sale]) -> F64 { (squared_error(sales) / F64(sales.size)).sqrt() }

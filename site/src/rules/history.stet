@@ -1,6 +1,6 @@
 // The order in which a tree is grown and then pruned back to one leaf. This sees only the tree, so
 // it knows nothing of the sales that are held aside.
-import ./tree { Node, NodeId, OpenForks, Tree, is_within }
+import ./tree { Node, NodeId, OpenForks, Tree, forks, is_within }
 
 part proofs/history
 
@@ -17,12 +17,6 @@ data Branch { id: NodeId, gain: i128, forks: Int }
 pub spec fn buds(node: Node, open: OpenForks) -> [Node] {
   :fork(_, left, right) = node.end else return []
   if open.has(node.group.id) { buds(left, open) + buds(right, open) } else { [node] }
-}
-
-// The forks that are showing.
-pub spec fn forks(node: Node, open: OpenForks) -> [Node] {
-  :fork(_, left, right) = node.end else return []
-  if open.has(node.group.id) { forks(left, open) + forks(right, open) + [node] } else { [] }
 }
 
 // The forks that would be showing if just that one were a leaf.

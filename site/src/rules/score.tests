@@ -1,4 +1,4 @@
-import ./samples { Sketch, eight_sales, from_sketches }
+import ./samples { Sketch, eight_sales, from_sketches, numbered }
 import ./split
 import ./study { Percent, Settings }
 import ./tree { Limits, OpenForks }
@@ -36,7 +36,14 @@ test "a score is what pricing each sale as a listing would give" (sketches: List
   }
 }
 
-fn best_of(rows: [(Int, F64)]) -> Size? {
+test "the largest misses are added up exactly" {
+  sales = numbered([(9, 1, 1, "Mill", 1), (9, 1, 1, "Mill", 999_999_999)])
+  many = List.filled_by(100, i => Sale { ..sales[i % 2], id: i + 1 })
+  expect scores(study_of(many, 1, 0) else panic("there are enough sales"))[0].growing.to_fixed(3)
+    == "499999999.000"
+}
+
+fn best_of(rows: [(Int, TypicalError)]) -> Size? {
   best_step(rows.map(((leaves, error)) => Score { leaves, growing: 0.0, held_aside: error }))
 }
 

@@ -95,10 +95,17 @@ pub spec fn is_leaf(group: Group, node: Node, open: OpenForks) -> Bool {
   }
 }
 
+// The forks that are showing.
+pub spec fn forks(node: Node, open: OpenForks) -> [Node] {
+  :fork(_, left, right) = node.end else return []
+  if open.has(node.group.id) { forks(left, open) + forks(right, open) + [node] } else { [] }
+}
+
 // The leaves, from left to right.
 pub fn Tree.leaves(self, open: OpenForks) -> List<Group> {
   // No sale is lost, repeated or made up.
   claim is_permutation(result.flat_map(leaf => leaf.sales), @root.group.sales)
+  claim result.size == forks(@root, open).size + 1
   claim every leaf in result {
     leaf.sales.size >= @limits.min_leaf and is_leaf(leaf, @root, open)
   }
@@ -109,6 +116,7 @@ pub fn Tree.leaves(self, open: OpenForks) -> List<Group> {
 fn leaves_under(node: Node, open: OpenForks, limits: Limits) -> List<Group> {
   proved require is_well_grown(node, limits)
   claim is_permutation(result.flat_map(leaf => leaf.sales), node.group.sales)
+  claim result.size == forks(node, open).size + 1
   claim every leaf in result {
     leaf.sales.size >= limits.min_leaf and is_leaf(leaf, node, open)
   }
