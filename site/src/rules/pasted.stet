@@ -2,7 +2,10 @@
 import csv { Separator }
 import unicode
 import ./sale { Age, Area, Home, Price, Rooms, Sale }
+import ./study { Settings, Study, held_ids }
 import ./typed_number
+
+part proofs/pasted
 
 // The page grows the whole tree before it draws, and with more sales than this it would seem to
 // hang.
@@ -32,10 +35,12 @@ pub data Reading {
 // Why none of the text can be used.
 pub data Unreadable { reason: Text }
 
+data Row { line: Int, cells: List<Text> }
 data BadRow { reason: Text }
 
 // Where each Column is in a row, and how many cells a row may have.
 data Header { positions: List<Size>, width: Size, choices: List<Text> = [] }
+  where positions.size == Column.all.size
 
 const usual_header = Header { positions: [0, 1, 2, 3, 4], width: 5 }
 
@@ -45,25 +50,46 @@ const lines_tried = 20
 pub fn read(text: Str) -> Reading fails Unreadable {
   separator = separator_of(text)
   rows = rows_of(text, separator)
-  (_, first_row) = rows.first() else return Reading {}
-  named = header_in(first_row)
+  first = rows.first() else return Reading {}
+  named = header_in(first.cells)
   header = named else usual_header
 
-  var reading = Reading { choices: header.choices }
-  for (line, cells) in rows[if named is none { 0 } else { 1 }..] {
-    sold = read_sale(reading.sales.size + 1, cells, header, separator) catch problem {
-      reading.skipped.push(Problem { line, reason: problem.reason })
-      continue
-    }
-
-    reading.sales.push(sold)
-    if has_fraction(cells, header) { reading.rounded += 1 }
-  }
-
+  reading = read_rows(rows[if named is none { 0 } else { 1 }..], header, separator)
   if reading.sales.size > most_sales {
     fail Unreadable {
       reason: "That's {reading.sales.size.with_commas()} sales, and the page takes up to {most_sales.with_commas()}.",
     }
+  }
+
+  reading
+}
+
+// What one row says, if it can be read.
+fn sale_in(row: Row, header: Header, separator: Separator) -> (Home, Price)? {
+  read_sale(row.cells, header, separator) catch _ { return none }
+}
+
+fn read_rows(rows: [Row], header: Header, separator: Separator) -> Reading {
+  // A sale comes from its own row alone, and no other row can change it or have it left out.
+  claim result.sales.map(sold => (sold.home, sold.price))
+    == rows.filter_map(row => sale_in(row, header, separator))
+  claim every i, sold in result.sales { sold.id == i + 1 }
+
+  // No row is dropped without a word.
+  claim result.sales.size + result.skipped.size == rows.size
+
+  var reading = Reading { choices: header.choices }
+  for at, row in rows {
+    invariant reading.sales.map(sold => (sold.home, sold.price))
+      == rows[..at].filter_map(other => sale_in(other, header, separator))
+
+    (home, price) = read_sale(row.cells, header, separator) catch problem {
+      reading.skipped.push(Problem { line: row.line, reason: problem.reason })
+      continue
+    }
+
+    reading.sales.push(Sale { id: reading.sales.size + 1, home, price })
+    if has_fraction(row.cells, header) { reading.rounded += 1 }
   }
 
   reading
@@ -84,20 +110,16 @@ fn separator_of(text: Str) -> Separator {
 
 fn is_header_or_sale(line: Str, separator: Separator) -> Bool {
   rows = rows_of(line, separator) catch _ { return false }
-  (_, cells) = rows.first() else return false
-  named = header_in(cells) catch _ { return false }
-  if named is none {
-    _ = read_sale(1, cells, usual_header, separator) catch _ { return false }
-  }
-
-  true
+  first = rows.first() else return false
+  named = header_in(first.cells) catch _ { return false }
+  named is not none or sale_in(first, usual_header, separator) is not none
 }
 
-// The rows that have something in them, each with its line number.
-fn rows_of(text: Str, separator: Separator) -> List<(Int, List<Text>)> fails Unreadable {
+// The rows that have something in them.
+fn rows_of(text: Str, separator: Separator) -> List<Row> fails Unreadable {
   repaired =
     csv.repair(text, separator, csv.Leniency { quotes: :allow_stray, trim_around_quotes: true })
-  var reader = csv.reader(repaired, separator), rows = List<(Int, List<Text>)>()
+  var reader = csv.reader(repaired, separator), rows = List<Row>()
   loop {
     has_row = reader.next() catch problem {
       fail Unreadable { reason: "Line {problem.line} can't be read: {problem.kind.message()}." }
@@ -106,7 +128,7 @@ fn rows_of(text: Str, separator: Separator) -> List<(Int, List<Text>)> fails Unr
     if not has_row { return rows }
 
     cells = reader.row.map(cell => Text(unicode.trim(cell)))
-    if cells.any(cell => not cell.is_empty()) { rows.push((reader.line, cells)) }
+    if cells.any(cell => not cell.is_empty()) { rows.push(Row { line: reader.line, cells }) }
   }
 }
 
@@ -171,7 +193,7 @@ fn Header.cell(self, cells: [Text], column: Column) -> Text {
   cells.get(@positions[Int(column)]) else ""
 }
 
-fn read_sale(id: Int, cells: [Text], header: Header, separator: Separator) -> Sale fails BadRow {
+fn read_sale(cells: [Text], header: Header, separator: Separator) -> (Home, Price) fails BadRow {
   // An extra cell usually means that a price such as 412,000 was cut in two.
   if cells.size > header.width {
     fail BadRow {
@@ -189,7 +211,7 @@ fn read_sale(id: Int, cells: [Text], header: Header, separator: Separator) -> Sa
   neighborhood = filled_cell(cells, header, :neighborhood)
   price = Price.of(whole_number(cells, header, :price))
     else fail out_of_range(:price, "$1 to $999,999,999")
-  Sale { id, home: Home { area, age, rooms, neighborhood }, price }
+  (Home { area, age, rooms, neighborhood }, price)
 }
 
 // A number that's cut at its comma pushes the cells along, which the count of them won't show if
@@ -233,4 +255,51 @@ fn has_fraction(cells: [Text], header: Header) -> Bool {
   [Column.area, Column.age, Column.rooms].any(column => {
     typed_number.read(header.cell(cells, column)) is some(number) and number != number.round()
   })
+}
+
+// Rewrite the row of any sale that's held aside as any other sale, and the tree stays as it was.
+pub proof fn held_rows_have_no_say(
+  a: [Row],
+  b: [Row],
+  header: Header,
+  separator: Separator,
+  settings: Settings,
+) {
+  require a.size == b.size
+
+  claim if read_rows(a, header, separator) returns before
+      and read_rows(b, header, separator) returns after
+      and held_ids(before.sales.size, settings) returns held
+      and differ_only_in(held, a, b, header, separator)
+      and Study.of(before.sales, settings) returns first
+      and Study.of(after.sales, settings) returns second {
+    first?.tree == second?.tree and first?.steps == second?.steps
+  }
+
+  if read_rows(a, header, separator) returns before
+      and read_rows(b, header, separator) returns after
+      and held_ids(before.sales.size, settings) returns held
+      and differ_only_in(held, a, b, header, separator) {
+    reads_the_same(held, a, b, header, separator)
+    prove every i in 0..before.sales.size { before.sales[i] == after.sales[i] or held.has(i + 1) }
+    study.held_sales_have_no_say(before.sales, after.sales, settings)
+  }
+}
+
+// Two rows may differ only if both are sales, and their id is one of these.
+spec fn differ_only_in(
+  ids: Set<Int>,
+  a: [Row],
+  b: [Row],
+  header: Header,
+  separator: Separator,
+) -> Bool {
+  a.size == b.size and every i in 0..a.size {
+    a[i].cells == b[i].cells
+      or (sale_in(a[i], header, separator) is not none
+        and sale_in(b[i], header, separator) is not none
+        and any id in ids {
+          id == a[..i].filter_map(row => sale_in(row, header, separator)).size + 1
+        })
+  }
 }

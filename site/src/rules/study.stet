@@ -14,6 +14,10 @@ pub Settings is Json
 
 // The lottery sees only how many sales there are, and nothing about them.
 pub fn held_ids(count: Size, settings: Settings) -> Set<Int> {
+  // It's the share that was asked for, to the nearest sale.
+  claim (100 * result.size - count * settings.held_percent).abs() <= 50
+  claim every id in result { 1 <= id <= count }
+
   var ids = List.filled_by(count, i => i + 1), rng = random.new(settings.draw)
   rng.shuffle(edit ids)
   Set.of(ids[..(count * settings.held_percent + 50) / 100])
