@@ -42,19 +42,11 @@ pub fn Axis.new(feature: Feature, sales: [Sale]) -> Axis {
   var line = Axis { feature, neighborhoods: rank_neighborhoods(sales) }
   if sales.is_empty() { return line }
 
-  spec ranked = line
   ranks = sales.map(sold => line.position(sold.home))
   line.usual_rank = middle(ranks)
-  prove every sold in sales { line.position(sold.home) == ranked.position(sold.home) }
   prove every threshold: Int {
     sales.count(sold => line.position(sold.home) <= threshold)
       == ranks.count(rank => rank <= threshold)
-  } by {
-    count_same(
-      sales,
-      sold => line.position(sold.home) <= threshold,
-      sold => ranked.position(sold.home) <= threshold,
-    )
   }
 
   line

@@ -93,9 +93,7 @@ pub fn steps(grown: Tree) -> List<Step> {
     invariant identical(taken[taken.size - 1].open, open)
       and taken[taken.size - 1].move is not :prune(_)
 
-    spec before = taken[taken.size - 1]
     open.add(id)
-    prove follows(Step { move: :split(id), open }, before, grown.root)
     taken.push(Step { move: :split(id), open })
   }
 
@@ -165,21 +163,8 @@ fn weakest(candidates: [Branch]) -> Branch? {
   }
 
   var found = try candidates.first()
-  for at, branch in candidates {
-    invariant candidates.has(found)
-    invariant every other in candidates[..at] {
-      found.gain * other.forks <= other.gain * found.forks
-    }
-
-    if branch.gain * found.forks < found.gain * branch.forks {
-      prove every other in candidates[..at] {
-        branch.gain * other.forks <= other.gain * branch.forks
-      } by {
-        weaker_still(branch, found, other)
-      }
-
-      found = branch
-    }
+  for branch in candidates {
+    if branch.gain * found.forks < found.gain * branch.forks { found = branch }
   }
 
   found

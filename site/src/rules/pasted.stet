@@ -281,7 +281,6 @@ pub proof fn held_rows_have_no_say(
       and held_ids(before.sales.size, settings) returns held
       and differ_only_in(held, a, b, header, separator) {
     reads_the_same(held, a, b, header, separator)
-    prove every i in 0..before.sales.size { before.sales[i] == after.sales[i] or held.has(i + 1) }
     study.held_sales_have_no_say(before.sales, after.sales, settings)
   }
 }

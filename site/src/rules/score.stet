@@ -112,7 +112,6 @@ pub fn best_step(scored: [Score]) -> Size? {
 
   var best: (Size, F64, Int)? = none
   for step, score in scored {
-    invariant is_best_step(best?.0, scored[..step])
     invariant if best is some((at, lowest, leaves)) {
       scored[at].held_aside == lowest and scored[at].leaves == leaves
     }

@@ -78,6 +78,11 @@ pub proof fn held_sales_have_no_say(a: [Sale], b: [Sale], settings: Settings) {
   }
 
   if held_ids(a.size, settings) returns held { keeps_the_same(a, b, held) }
+
+  // Without this step, the search takes much longer.
+  prove if Study.of(a, settings) returns first and Study.of(b, settings) returns second {
+    identical(first?.tree, second?.tree)
+  }
 }
 
 proof fn keeps_the_same(a: [Sale], b: [Sale], held: Set<Int>) {

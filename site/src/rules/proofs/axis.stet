@@ -7,13 +7,10 @@ proof fn counts_past(ranks: [Int], in_order: [Int], at: Int, threshold: Int) {
   require every i in at..in_order.size { in_order[i] >= in_order[at] }
   claim (in_order[at] <= threshold) == (ranks.count(rank => rank <= threshold) > at)
 
-  prove ranks.count(rank => rank <= threshold) == in_order.count(rank => rank <= threshold)
-
+  // Either all the items up to it are within the threshold, or none from it on is.
   if in_order[at] <= threshold {
-    count_join(in_order[..at + 1], in_order[at + 1..], rank => rank <= threshold)
     prove in_order[..at + 1].count(rank => rank <= threshold) == at + 1
   } else {
     count_join(in_order[..at], in_order[at..], rank => rank <= threshold)
-    prove in_order[at..].count(rank => rank <= threshold) == 0
   }
 }

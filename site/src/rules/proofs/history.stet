@@ -7,12 +7,6 @@ spec fn describes(branch: Branch, fork: Node, open: OpenForks) -> Bool {
     and branch.forks > 0
 }
 
-proof fn weaker_still(a: Branch, b: Branch, c: Branch) {
-  require a.forks > 0 and b.forks > 0 and c.forks > 0
-  require a.gain * b.forks <= b.gain * a.forks and b.gain * c.forks <= c.gain * b.forks
-  claim a.gain * c.forks <= c.gain * a.forks
-}
-
 // A cut goes by the forks' ids. This shows that those pick out the right branch of the tree.
 proof fn cuts_one_branch(
   node: Node,

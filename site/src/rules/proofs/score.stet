@@ -34,9 +34,6 @@ proof fn leaves_add_up(misses: Misses, node: Node, sales: [Sale], open: OpenFork
     upper = sales.filter(sold => not split.question.sends_left(sold.home))
     leaves_add_up(on_left, left, lower, open)
     leaves_add_up(on_right, right, upper, open)
-    prove is_permutation(lower + upper, sales)
-    prove total_miss(sales, node, open)
-      == total_miss(lower, node, open) + total_miss(upper, node, open)
     sum_same(
       lower,
       sold => squared_miss(sold, leaf_reached(node, sold.home, open).price),
