@@ -36,6 +36,19 @@ test "a score is what pricing each sale as a listing would give" (sketches: List
   }
 }
 
+test "on the sales that it uses, a split never raises the error and a cut never lowers it" (
+  sketches: List<Sketch>,
+) {
+  // Prices of a few dollars are where rounding a leaf's price matters most.
+  sales = from_sketches(sketches).map(sold => Sale { ..sold, price: sold.price / 10_000 })
+  grown = study_of(sales, 1, 20) else return
+  scored = scores(grown)
+  for i in 1..scored.size {
+    (before, after) = (scored[i - 1].growing, scored[i].growing)
+    expect if grown.steps[i].move is :split(_) { after <= before } else { after >= before }
+  }
+}
+
 test "the largest misses are added up exactly" {
   sales = numbered([(9, 1, 1, "Mill", 1), (9, 1, 1, "Mill", 999_999_999)])
   many = List.filled_by(100, i => Sale { ..sales[i % 2], id: i + 1 })

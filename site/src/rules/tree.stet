@@ -5,6 +5,7 @@ import json { Json }
 import ./axis { Question }
 import ./sale { Home, Sale, is_average }
 import ./split { MinLeaf, Split, is_best, is_settled }
+import ./sweep { left_of }
 
 part proofs/tree
 
@@ -48,6 +49,7 @@ pub spec fn is_well_grown(node: Node, limits: Limits) -> Bool {
       and is_best(split, sales, limits.min_leaf)
       and left.group.sales == sales.filter(sold => split.question.sends_left(sold.home))
       and right.group.sales == sales.filter(sold => not split.question.sends_left(sold.home))
+      and left.group.sales == left_of(sales, split.question.axis, split.question.threshold)
       and left.group.id == 2 * node.group.id
       and right.group.id == 2 * node.group.id + 1
       and left.group.depth == depth + 1
