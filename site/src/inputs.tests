@@ -69,6 +69,25 @@ test "a file can be dropped, unless it isn't text" {
   expect tab.texts(css(".report p")) == ["Found 8 sales."]
 }
 
+test "a spreadsheet's CSV file gives all its sales, whether it's pasted or opened" {
+  text = "\u{feff}\"Sq Ft\",Age,Beds,Neighborhood,Sale Price,$/SqFt\r\n"
+    + "1450,32,3,Old Town,\"$412,000\",284\r\n2100,8,4,Lakeside,\"$790,000\",376\r\n"
+  tab = open_tab("/")
+  tab.add_file("sales.csv", "text/csv", text.bytes)
+  tab.click("Change the sales")
+  if each(true, false) {
+    tab.paste("Your sales", text)
+  } else {
+    tab.type(css("input[type=file]"), "sales.csv")
+  }
+
+  expect tab.texts(css(".report p")) == ["Found 2 sales."]
+  tab.click("Use 2 sales")
+  tab.type("Held aside", "0")
+  set_smallest_leaf(tab, "2")
+  expect leaf_prices(tab) == ["$601k"]
+}
+
 test "new settings regrow a tree that had started, and new sales start over" {
   tab = open_eight_sales()
   step_forward(tab, 1)

@@ -111,6 +111,50 @@ test "numbers that only happen to be side by side are read" {
   expect read(text) == Reading { sales: numbered([(950, 102, 5, "Mill", 412)]) }
 }
 
+test "a price in quotes isn't joined to the number after it" {
+  (column, first, second) = each(("$/SqFt", 284, 376), ("DOM", 120, 12))
+  reading = read("""
+    Sq Ft,Age,Beds,Neighborhood,Sale Price,{column}
+    1450,32,3,Old Town,"$412,000",{first}
+    2100,8,4,Lakeside,"$789,500",{second}
+    """)
+  expect reading == Reading {
+    sales: numbered([(1_450, 32, 3, "Old Town", 412_000), (2_100, 8, 4, "Lakeside", 789_500)]),
+  }
+}
+
+test "a price in quotes isn't joined to the number before it" {
+  reading = read("""
+    Neighborhood,Sq Ft,Age,Beds,Baths,Sale Price,Notes
+    Old Town,"1,450",32,3,2,"412,000",as is
+    """)
+  expect reading == Reading { sales: numbered([(1_450, 32, 3, "Old Town", 412_000)]) }
+}
+
+test "a price in quotes isn't joined to the floor area" {
+  reading = read("""
+    Neighborhood,Sale Price,Sq Ft,Beds,Age,Notes
+    Old Town,"412,000",950,2,40,as is
+    """)
+  expect reading == Reading { sales: numbered([(950, 40, 2, "Old Town", 412_000)]) }
+}
+
+test "quotes say where a price ends, even if they have no comma in them" {
+  cells = each(`"412",120`, `412,"120"`, ` "412" , 120`)
+  expect read("area,age,rooms,neighborhood,price,notes\n1450,32,5,Old Town,{cells}")
+    == Reading { sales: numbered([(1_450, 32, 5, "Old Town", 412)]) }
+}
+
+test "two cells without quotes may be one number, whatever quotes the others have" {
+  reading = read("""
+    area,age,rooms,neighborhood,price,notes
+    1450,32,5,Old Town,412,000
+    "1,450",32,5,"Old Town",412,000
+    """)
+  reason = "“412,000” may be one number. If so, put quotes around it."
+  expect reading == Reading { skipped: [Problem { line: 2, reason }, Problem { line: 3, reason }] }
+}
+
 test "a number with a bare comma is never misread, in any order of columns" (
   area: Area,
   price: Price,
