@@ -1,4 +1,4 @@
-import random
+import random { Rng }
 import ./samples { Few, Sketch, from_sketches, numbered }
 
 test "columns are found by name, in any order, among others" {
@@ -176,6 +176,71 @@ test "a number with a bare comma is never misread, in any order of columns" (
   reading = read("{header}\n{cells.map(cell => cell.1).join(",")}")
   is_cut = cells.any(cell => cell.1.has(','))
   expect reading.sales == if is_cut { [] } else { numbered([(area, 32, 5, "60", price)]) }
+}
+
+// Many of these could pass for the start or the end of a number, and some have quotes of their own.
+const unused_cells = [
+  "2", "12", "284", "000", "$284", "284.50", "120k", "5,200", "$420,500", "", "as is", "\"",
+  "\"2\",000", "two\r\nlines",
+]
+
+// A cell has quotes if it needs them, and now and then if it doesn't. Three digits could be the end
+// of a number, so either they or the cell before them has quotes.
+fn with_some_quotes(cells: [Text], edit rng: Rng) -> List<Text> {
+  var has_quotes = List<Bool>()
+  for at, cell in cells {
+    has_quotes.push(cell.bytes.any(byte => byte is ',' | '"' | '\n') or rng.below(4) == 0)
+    digits = cell.bytes.find_where(byte => not byte.is_digit()) else cell.size
+    if digits == 3 and at > 0 and not has_quotes[at - 1] and not has_quotes[at] {
+      has_quotes[at - rng.below(2)] = true
+    }
+  }
+
+  List.filled_by(cells.size, at => {
+    if has_quotes[at] { "\"{cells[at].replace("\"", "\"\"")}\"" } else { cells[at] }
+  })
+}
+
+test "in any layout, a CSV file loses just the rows with a bare comma in a price or an area" (
+  drawn: List<(Area, Age, Rooms, Price)>,
+  unused_columns: Few,
+  seed: u16,
+) {
+  (start, comma, line_end) = each(("", ",", "\n"), ("\u{feff}", ",", "\r\n"), ("", " , ", "\n\n"))
+  var rng = random.new(seed), columns: List<Text> = ["area", "age", "rooms", "zip", "price"]
+  columns.grow_by(unused_columns - 1, "other")
+  rng.shuffle(edit columns)
+
+  // The rows leave off the notes, so counting their cells doesn't show a cut.
+  var text = start + with_some_quotes(columns + ["notes"], edit rng).join(comma)
+  var kept = List<(Area, Age, Rooms, Str, Price)>(), cut_lines = List<Int>()
+  for (area, age, rooms, price) in drawn {
+    zip = ["Old Town", "606", "\"Old\" Mill", "\"Mill\""][rng.below(4)]
+    cells = columns.map(column => match column {
+      "area" => if rng.below(2) == 0 { area.with_commas() } else { "{area}" }
+      "age" => "{age}"
+      "rooms" => "{rooms}"
+      "zip" => Text(zip)
+      "price" => "{["", "$"][rng.below(2)]}{price.with_commas()}"
+      else => Text(unused_cells[rng.below(unused_cells.size)])
+    })
+
+    var written = with_some_quotes(cells, edit rng)
+    text.add(line_end)
+    at = rng.below(columns.size)
+    if columns[at] is "area" | "price" and cells[at].has(',') {
+      written[at] = cells[at]
+      cut_lines.push(text.bytes.count(byte => byte == '\n') + 1)
+    } else {
+      kept.push((area, age, rooms, zip, price))
+    }
+
+    text.add(written.join(comma))
+  }
+
+  reading = read(text)
+  expect reading.sales == numbered(kept)
+  expect reading.skipped.map(problem => problem.line) == cut_lines
 }
 
 test "a neighborhood is kept as it was typed, and fractions are rounded and counted" {
