@@ -35,7 +35,8 @@ pub data Reading {
 // Why none of the text can be used.
 pub data Unreadable { reason: Text }
 
-data Row { line: Int, cells: List<Text> }
+data Cell { text: Text, is_quoted: Bool }
+data Row { line: Int, cells: List<Cell> }
 data BadRow { reason: Text }
 
 // Where each Column is in a row, and how many cells a row may have.
@@ -51,7 +52,7 @@ pub fn read(text: Str) -> Reading fails Unreadable {
   separator = separator_of(text)
   rows = rows_of(text, separator)
   first = rows.first() else return Reading {}
-  named = header_in(first.cells)
+  named = header_in(first.cells.map(cell => cell.text))
   header = named else usual_header
 
   reading = read_rows(rows[if named is none { 0 } else { 1 }..], header, separator)
@@ -111,7 +112,7 @@ fn separator_of(text: Str) -> Separator {
 fn is_header_or_sale(line: Str, separator: Separator) -> Bool {
   rows = rows_of(line, separator) catch _ { return false }
   first = rows.first() else return false
-  named = header_in(first.cells) catch _ { return false }
+  named = header_in(first.cells.map(cell => cell.text)) catch _ { return false }
   named is not none or sale_in(first, usual_header, separator) is not none
 }
 
@@ -119,7 +120,11 @@ fn is_header_or_sale(line: Str, separator: Separator) -> Bool {
 fn rows_of(text: Str, separator: Separator) -> List<Row> fails Unreadable {
   repaired =
     csv.repair(text, separator, csv.Leniency { quotes: :allow_stray, trim_around_quotes: true })
-  var reader = csv.reader(repaired, separator), rows = List<Row>()
+
+  // The reader takes off a cell's quotes, and doesn't say that it had any. With each quote tripled,
+  // it finds the same cells and leaves one quote at each end.
+  tripled = repaired.replace(`"`, `"""`)
+  var reader = csv.reader(tripled, separator), rows = List<Row>()
   loop {
     has_row = reader.next() catch problem {
       fail Unreadable { reason: "Line {problem.line} can't be read: {problem.kind.message()}." }
@@ -127,9 +132,15 @@ fn rows_of(text: Str, separator: Separator) -> List<Row> fails Unreadable {
 
     if not has_row { return rows }
 
-    cells = reader.row.map(cell => Text(unicode.trim(cell)))
-    if cells.any(cell => not cell.is_empty()) { rows.push(Row { line: reader.line, cells }) }
+    cells = reader.row.map(cell_from_tripled)
+    if cells.any(cell => not cell.text.is_empty()) { rows.push(Row { line: reader.line, cells }) }
   }
+}
+
+fn cell_from_tripled(text: Str) -> Cell {
+  inside = text.strip_prefix(`"`)?.strip_suffix(`"`)
+    else return Cell { text: unicode.trim(text), is_quoted: false }
+  Cell { text: unicode.trim(inside.replace(`"""`, `"`)), is_quoted: true }
 }
 
 // Returns none if the row is a sale and not a header.
@@ -189,11 +200,11 @@ fn plain_name(cell: Str) -> Text {
   name.lower_ascii().bytes.filter(byte => byte is 'a'..='z').utf8_lossy()
 }
 
-fn Header.cell(self, cells: [Text], column: Column) -> Text {
-  cells.get(@positions[Int(column)]) else ""
+fn Header.cell(self, cells: [Cell], column: Column) -> Text {
+  cells.get(@positions[Int(column)])?.text else ""
 }
 
-fn read_sale(cells: [Text], header: Header, separator: Separator) -> (Home, Price) fails BadRow {
+fn read_sale(cells: [Cell], header: Header, separator: Separator) -> (Home, Price) fails BadRow {
   // An extra cell usually means that a price such as 412,000 was cut in two.
   if cells.size > header.width {
     fail BadRow {
@@ -217,7 +228,7 @@ fn read_sale(cells: [Text], header: Header, separator: Separator) -> (Home, Pric
 // A number that's cut at its comma pushes the cells along, which the count of them won't show if
 // the row leaves off a last column such as notes. This looks at the one row, since judging it by
 // the others would give a say to sales that are held aside.
-fn cut_number(cells: [Text], header: Header) -> Text? {
+fn cut_number(cells: [Cell], header: Header) -> Text? {
   if header.positions.any(at => at >= cells.size - 1) { return none }
 
   (area, price) = (header.positions[Int(Column.area)], header.positions[Int(Column.price)])
@@ -230,18 +241,18 @@ fn cut_number(cells: [Text], header: Header) -> Text? {
 }
 
 // A cell and the next, if with a comma between them they're a number.
-fn joined(cells: [Text], at: Size) -> (Text, Int)? {
-  text = "{cells[at]},{cells[at + 1]}"
+fn joined(cells: [Cell], at: Size) -> (Text, Int)? {
+  text = "{cells[at].text},{cells[at + 1].text}"
   (text, try typed_number.read(text)?.round().to_int())
 }
 
-fn filled_cell(cells: [Text], header: Header, column: Column) -> Text fails BadRow {
+fn filled_cell(cells: [Cell], header: Header, column: Column) -> Text fails BadRow {
   cell = header.cell(cells, column)
   if cell.is_empty() { fail BadRow { reason: "It has no {column.label}." } }
   cell
 }
 
-fn whole_number(cells: [Text], header: Header, column: Column) -> Int fails BadRow {
+fn whole_number(cells: [Cell], header: Header, column: Column) -> Int fails BadRow {
   cell = filled_cell(cells, header, column)
   typed_number.read(cell)?.round().to_int()
     else fail BadRow { reason: "Its {column.label}, “{cell}”, can't be read as a number." }
@@ -251,10 +262,27 @@ fn out_of_range(column: Column, range: Str) -> BadRow {
   BadRow { reason: "The {column.label} should be from {range}." }
 }
 
-fn has_fraction(cells: [Text], header: Header) -> Bool {
+fn has_fraction(cells: [Cell], header: Header) -> Bool {
   [Column.area, Column.age, Column.rooms].any(column => {
     typed_number.read(header.cell(cells, column)) is some(number) and number != number.round()
   })
+}
+
+// A row of a CSV file gives the same sale as it would between tabs, where no comma can cut a
+// number, unless two cells side by side have no quotes and could be one number.
+pub proof fn quoted_cells_are_whole(row: Row, header: Header) {
+  require every at in 1..row.cells.size {
+    row.cells[at - 1].is_quoted
+      or row.cells[at].is_quoted
+      or not are_one_number(row.cells[at - 1].text, row.cells[at].text)
+  }
+
+  claim sale_in(row, header, ',') == sale_in(row, header, '\t')
+}
+
+spec fn are_one_number(first: Str, second: Str) -> Bool {
+  text = "{first},{second}"
+  text.size <= Size.max_items() and typed_number.read(text) is not none
 }
 
 // Rewrite the row of any sale that's held aside as any other sale, and the tree stays as it was.
