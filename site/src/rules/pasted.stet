@@ -240,8 +240,11 @@ fn cut_number(cells: [Cell], header: Header) -> Text? {
   joined(cells, price - 1)?.0
 }
 
-// A cell and the next, if with a comma between them they're a number.
+// A cell and the next, if with a comma between them they're a number. A cell in quotes is whole, so
+// it's never a piece of one.
 fn joined(cells: [Cell], at: Size) -> (Text, Int)? {
+  if cells[at].is_quoted or cells[at + 1].is_quoted { return none }
+
   text = "{cells[at].text},{cells[at + 1].text}"
   (text, try typed_number.read(text)?.round().to_int())
 }
