@@ -259,6 +259,20 @@ test "a missing column, an open quote or too many sales stops everything" {
   expect read(" \n") == Reading {}
 }
 
+test "two stray quotes don't hide the sales between them" {
+  (first, last) = each(
+    // These are ditto marks, in the notes and then for the neighborhood.
+    ("Mill\t\"", "Park\t\""),
+    ("\"\tas is", "\"\tas is"),
+    ("Mill\t\"Must see", "Park\tdoors are 36\""),
+  )
+  text = "area\tage\trooms\tneighborhood\tnotes\tprice\n"
+    + "1000\t10\t3\t{first}\t100000\n1100\t20\t4\tFen\t\t200000\n1200\t30\t5\t{last}\t300000"
+  expect read(text) fails Unreadable {
+    reason: "A quote in the row on line 2 runs on over several lines, and hides a sale. Remove that quote.",
+  }
+}
+
 test "sales that are written out read back the same" (sketches: List<Sketch>) {
   sales = from_sketches(sketches)
   lines = sales.map(
