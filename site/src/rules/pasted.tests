@@ -273,6 +273,77 @@ test "two stray quotes don't hide the sales between them" {
   }
 }
 
+// Gives each sale's cells in the order of the columns, with "ok" in any column that isn't used.
+fn cells_under(columns: [Text], sold: Sale) -> List<Text> {
+  columns.map(column => match column {
+    "area" => "{sold.home.area}"
+    "age" => "{sold.home.age}"
+    "rooms" => "{sold.home.rooms}"
+    "zip" => sold.home.neighborhood
+    "price" => "{sold.price}"
+    else => "ok"
+  })
+}
+
+fn shuffled_columns(unused: [Text], edit rng: Rng) -> List<Text> {
+  var columns: List<Text> = ["area", "age", "rooms", "zip", "price"]
+  columns.extend(unused)
+  rng.shuffle(edit columns)
+  columns
+}
+
+fn figures(sold: Sale) -> (Int, Int, Int, Int) {
+  (sold.home.area, sold.home.age, sold.home.rooms, sold.price)
+}
+
+test "whatever stray quotes its words have, a paste gives every sale or is refused" (
+  sketches: List<Sketch>,
+  seed: u16,
+) {
+  (separator, line_end) = each(("\t", "\n"), (",", "\r\n"), (";", "\r"))
+  var rng = random.new(seed)
+  (sales, columns) = (from_sketches(sketches), shuffled_columns(["notes", "agent"], edit rng))
+  var lines: List<Text> = [columns.join(separator)]
+  for sold in sales {
+    var cells = cells_under(columns, sold)
+    at = rng.below(columns.size)
+    if columns[at] is "zip" | "notes" | "agent" {
+      cells[at] = ["\"", "\"Must see", "36\""][rng.below(3)]
+    }
+
+    lines.push(cells.join(separator))
+  }
+
+  text = lines.join(line_end)
+  reading = read(text) catch _ {
+    expect text.has('"')
+    return
+  }
+
+  expect reading.sales.map(figures) == sales.map(figures) and reading.skipped.is_empty()
+}
+
+const note_pieces = ["\n", "\r\n", "down $5,500, as is", "3 beds, 2 baths", "36\"", "1450", "\t"]
+
+test "a note in quotes may have any number of lines" (sketches: List<Sketch>, seed: u16) {
+  separator = each("\t", ",")
+  var rng = random.new(seed)
+  columns = shuffled_columns(["notes", "lot", "tax", "days", "baths", "fee"], edit rng)
+  sales = from_sketches(sketches)
+  var lines: List<Text> = [columns.join(separator)]
+  for sold in sales {
+    var note = "Note"
+    for _ in 0..rng.below(6) { note.add(" {note_pieces[rng.below(note_pieces.size)]}") }
+
+    // With numbers in the other columns, what follows the note looks much like a sale.
+    var cells = cells_under(columns, sold).map(cell => cell.replace("ok", "12"))
+    cells[columns.find("notes") else panic("there are notes")] = "\"{note.replace("\"", "\"\"")}\""
+    lines.push(cells.join(separator))
+  }
+
+  expect read(lines.join("\n")) == Reading { sales }
+}
+
 test "sales that are written out read back the same" (sketches: List<Sketch>) {
   sales = from_sketches(sketches)
   lines = sales.map(
