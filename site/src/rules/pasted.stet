@@ -35,7 +35,8 @@ pub data Reading {
 // Why none of the text can be used.
 pub data Unreadable { reason: Text }
 
-data Cell { text: Text, is_quoted: Bool }
+// If a cell has several lines, `lines` has them, with its quotes and spaces left on.
+data Cell { text: Text, is_quoted: Bool = false, lines: List<Text> = [] }
 data Row { line: Int, cells: List<Cell> }
 data BadRow { reason: Text }
 
@@ -54,6 +55,11 @@ pub fn read(text: Str) -> Reading fails Unreadable {
   first = rows.first() else return Reading {}
   named = header_in(first.cells.map(cell => cell.text))
   header = named else usual_header
+  if rows.first_where(row => hides_a_sale(row, header, separator)) is some(row) {
+    fail Unreadable {
+      reason: "A quote in the row on line {row.line} runs on over several lines, and hides a sale. Remove that quote.",
+    }
+  }
 
   reading = read_rows(rows[if named is none { 0 } else { 1 }..], header, separator)
   if reading.sales.size > most_sales {
@@ -113,7 +119,7 @@ fn is_header_or_sale(line: Str, separator: Separator) -> Bool {
   rows = rows_of(line, separator) catch _ { return false }
   first = rows.first() else return false
   named = header_in(first.cells.map(cell => cell.text)) catch _ { return false }
-  named is not none or sale_in(first, usual_header, separator) is not none
+  named is not none or is_sale(first.cells, usual_header, separator)
 }
 
 // The rows that have something in them.
@@ -138,9 +144,46 @@ fn rows_of(text: Str, separator: Separator) -> List<Row> fails Unreadable {
 }
 
 fn cell_from_tripled(text: Str) -> Cell {
-  inside = text.strip_prefix(`"`)?.strip_suffix(`"`)
-    else return Cell { text: unicode.trim(text), is_quoted: false }
-  Cell { text: unicode.trim(inside.replace(`"""`, `"`)), is_quoted: true }
+  inside = text.strip_prefix(`"`)?.strip_suffix(`"`) else return Cell { text: unicode.trim(text) }
+  lines: List<Text> = if text.has('\n') or text.has('\r') {
+    text.replace("\r", "\n").lines().map(line => Text(line))
+  } else {
+    []
+  }
+
+  Cell { text: unicode.trim(inside.replace(`"""`, `"`)), is_quoted: true, lines }
+}
+
+// Two stray quotes, such as ditto marks, make one cell of all the lines between them. A note may
+// have several lines too, so this looks for lines that would be sales if the quotes were just text.
+fn hides_a_sale(row: Row, header: Header, separator: Separator) -> Bool {
+  for at, cell in row.cells {
+    if cell.lines.is_empty() { continue }
+
+    lines = cell.lines.map(line => cells_between(line, separator))
+    if lines.any(cells => is_sale(cells, header, separator)) { return true }
+
+    // The numbers after a real note can pass for a sale, but they're in the wrong columns.
+    first = lines[0]
+    last = lines[lines.size - 1]
+    ends_another_row = last.size > at or row.cells.size > header.width
+    if ends_another_row
+        and is_sale(row.cells[..at] + first, header, separator)
+        and is_sale(last + row.cells[at + 1..], header, separator) {
+      return true
+    }
+  }
+
+  false
+}
+
+fn cells_between(line: Str, separator: Separator) -> List<Cell> {
+  line.split(separator).list().map(piece => Cell { text: unicode.trim(piece) })
+}
+
+fn is_sale(cells: [Cell], header: Header, separator: Separator) -> Bool {
+  _ = read_sale(cells, header, separator) catch _ { return false }
+  true
 }
 
 // Returns none if the row is a sale and not a header.
