@@ -323,6 +323,18 @@ test "whatever stray quotes its words have, a paste gives every sale or is refus
   expect reading.sales.map(figures) == sales.map(figures) and reading.skipped.is_empty()
 }
 
+test "rows aren't read by the wrong header" {
+  above = each(
+    "Sales in,2026",
+    "area,age,rooms,zip,price\n1000,40,3,Mill,100000",
+    "1000,40,3,Mill,100000",
+  )
+  header = each("area,rooms,age,zip,price", "Sq Ft,Beds,Baths,Zip,Price")
+  expect read("{above}\n{header}\n1100,4,2,Park,200000") fails Unreadable {
+    reason: "Line {above.lines().size + 1} is a header, and its columns differ from those above it. Paste one table, with its header in the first row.",
+  }
+}
+
 const note_pieces = ["\n", "\r\n", "down $5,500, as is", "3 beds, 2 baths", "36\"", "1450", "\t"]
 
 test "a note in quotes may have any number of lines" (sketches: List<Sketch>, seed: u16) {
