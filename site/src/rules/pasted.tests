@@ -335,6 +335,48 @@ test "rows aren't read by the wrong header" {
   }
 }
 
+test "tables that are pasted together are read if their columns agree, and otherwise refused" (
+  tables: List<(List<Sketch>, Bool)>,
+  seed: u16,
+) {
+  (separator, has_title) = (each("\t", ","), each(false, true))
+  var rng = random.new(seed), lines = List<Text>(), sales = List<Sale>()
+  var layouts = List<List<Text>>()
+
+  // A title leaves the paste with no header, so it's taken to have the usual columns.
+  if has_title {
+    lines.push("Sales in{separator}2026")
+    layouts.push(["area", "age", "rooms", "zip", "price"])
+  }
+
+  for (sketches, is_like_first) in tables {
+    columns = if is_like_first and layouts.size > 0 {
+      copy layouts[0]
+    } else {
+      shuffled_columns([], edit rng)
+    }
+
+    lines.push(columns.join(separator))
+    for sold in from_sketches(sketches) {
+      lines.push(cells_under(columns, sold).join(separator))
+      sales.push(Sale { ..sold, id: sales.size + 1 })
+    }
+
+    layouts.push(columns)
+  }
+
+  if layouts.all(columns => columns == layouts[0]) {
+    expect read(lines.join("\n")).sales == sales
+  } else {
+    expect read(lines.join("\n")) fails Unreadable { .. }
+  }
+}
+
+test "a row whose cells have their units isn't taken for a header" {
+  reading = read("900,1,3,Mill,5000\n1450 sq ft,32 years old,3 beds,District 5,call")
+  expect reading.sales.size == 1 and reading.skipped.map(problem => problem.line) == [2]
+}
+
 const note_pieces = ["\n", "\r\n", "down $5,500, as is", "3 beds, 2 baths", "36\"", "1450", "\t"]
 
 test "a note in quotes may have any number of lines" (sketches: List<Sketch>, seed: u16) {
