@@ -49,17 +49,16 @@ const usual_header = Header { positions: [0, 1, 2, 3, 4], width: 5 }
 const separators: List<Separator> = [',', '\t', ';', '|']
 const lines_tried = 20
 
+// A sale may have a word or two such as "Suburb" among its cells.
+const fewest_names_in_header = 3
+
 pub fn read(text: Str) -> Reading fails Unreadable {
   separator = separator_of(text)
   rows = rows_of(text, separator)
   first = rows.first() else return Reading {}
   named = header_in(first.cells.map(cell => cell.text))
   header = named else usual_header
-  if rows.first_where(row => hides_a_sale(row, header, separator)) is some(row) {
-    fail Unreadable {
-      reason: "A quote in the row on line {row.line} runs on over several lines, and hides a sale. Remove that quote.",
-    }
-  }
+  for row in rows { refuse_if_misleading(row, header, separator) }
 
   reading = read_rows(rows[if named is none { 0 } else { 1 }..], header, separator)
   if reading.sales.size > most_sales {
@@ -69,6 +68,21 @@ pub fn read(text: Str) -> Reading fails Unreadable {
   }
 
   reading
+}
+
+// Leaving out one of these rows wouldn't be enough, since other sales would be lost or misread.
+fn refuse_if_misleading(row: Row, header: Header, separator: Separator) fails Unreadable {
+  if hides_a_sale(row, header, separator) {
+    fail Unreadable {
+      reason: "A quote in the row on line {row.line} runs on over several lines, and hides a sale. Remove that quote.",
+    }
+  }
+
+  if is_another_header(row.cells, header) {
+    fail Unreadable {
+      reason: "Line {row.line} is a header, and its columns differ from those above it. Paste one table, with its header in the first row.",
+    }
+  }
 }
 
 // What one row says, if it can be read.
@@ -211,6 +225,20 @@ fn header_in(cells: [Text]) -> Header? fails Unreadable {
   }
 
   Header { positions, width: cells.size, choices }
+}
+
+// Whether the row names several columns, and doesn't have them all where the header does.
+fn is_another_header(cells: [Cell], header: Header) -> Bool {
+  if typed_number.read(header.cell(cells, :price)) is not none { return false }
+
+  // "3 beds" and "District 5" aren't names of columns.
+  texts = cells.map(cell => cell.text)
+  names = texts.count(
+    text => not text.cut('(').0.bytes.any(byte => byte.is_digit()) and is_column_name(text)
+  )
+  names >= fewest_names_in_header and Column.all.any(column => {
+    positions_that_fit(column, texts).first() != header.positions[Int(column)]
+  })
 }
 
 // The one with the best name comes first.
