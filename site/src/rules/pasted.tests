@@ -18,6 +18,16 @@ test "a rate is never taken for the price or the floor area" {
   }
 }
 
+test "a rate is a rate without a slash too" {
+  expect read("$ Sq Ft,age,rooms,zip,price\n284,32,5,Mill,412000") fails Unreadable {
+    reason: "The first row has no column called “floor area”.",
+  }
+
+  expect read("area,age,rooms,zip,Price ($ sq ft)\n1450,32,5,Mill,284") fails Unreadable {
+    reason: "The first row has no column called “price”.",
+  }
+}
+
 test "two columns with one name stop everything" {
   (name, label) = each(
     ("Area", "floor area"),
