@@ -28,6 +28,20 @@ test "a rate is a rate without a slash too" {
   }
 }
 
+test "however a rate is written, its column has no say" {
+  unit = each("Sq Ft", "SqFt", "sq. ft.", "square feet", "SF", "m²", "m2")
+  per = each("/", " per ", " ", "")
+  rate = each(
+    "${per}{unit}",
+    "{unit} ($)",
+    "Price (${per}{unit})",
+    "Sale price ({per}{unit})",
+    "Price (PPSF)",
+  )
+  text = "{rate},Area (sq ft),age,rooms,zip,Price ($)\n284,1450,32,5,Mill,412000"
+  expect read(text) == Reading { sales: numbered([(1_450, 32, 5, "Mill", 412_000)]) }
+}
+
 test "two columns with one name stop everything" {
   (name, label) = each(
     ("Area", "floor area"),
