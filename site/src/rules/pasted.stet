@@ -255,10 +255,17 @@ fn positions_that_fit(column: Column, cells: [Text]) -> List<Size> {
   fitting
 }
 
-// "Price (per sq ft)" isn't a price, and "$/sq ft" isn't an area.
+// "Price (per sq ft)" isn't a price, and "$/sq ft" isn't an area. Nor is any other name that has
+// both money and a unit of area.
 fn is_rate(cell: Str) -> Bool {
-  words = cell.lower_ascii().bytes.map(byte => if byte is 'a'..='z' { byte } else { ' ' })
-  cell.has('/') or words.words().any(word => word == "per" or word == "psf")
+  name = cell.lower_ascii()
+  words = name.bytes.map(byte => if byte is 'a'..='z' { byte } else { ' ' })
+  has_money = name.has('$') or name.contains("price")
+  has_area = ["sq", "m²", "m2"].any(unit => name.contains(unit))
+    or words.words().any(word => word.ends_with("sf"))
+  name.has('/')
+    or words.words().any(word => word == "per" or word == "psf")
+    or (has_money and has_area)
 }
 
 fn is_column_name(cell: Str) -> Bool {
