@@ -129,6 +129,26 @@ test "sales that are pasted in another tab start this one over" {
   expect leaf_prices(first).size == 1 and first.count(css(".dot")) == 6
 }
 
+test "her own sales are still there after a made-up town and a reload" {
+  tab = open_eight_sales()
+  tab.click("Change the sales")
+  tab.click("Make up a town")
+  tab.reload()
+  expect tab.is_visible("How a listing gets its suggested price, from 200 made-up sales.")
+  tab.click("Change the sales")
+  expect tab.value("Your sales") == eight_rows
+  tab.click("Use 8 sales")
+  expect leaf_prices(tab) == ["$385k"]
+}
+
+test "sales that are pasted in another tab don't replace what she's typing" {
+  (first, second) = (open_tab("/"), open_tab("/"))
+  first.click("Change the sales")
+  first.type("Your sales", "900,1,3,Fen,5000")
+  paste_sales(second, eight_rows)
+  expect first.value("Your sales") == "900,1,3,Fen,5000"
+}
+
 test "sales can be used even if they can't be saved" {
   tab = open_tab("/")
   tab.set_storage_full(true)

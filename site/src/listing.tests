@@ -125,3 +125,12 @@ test "new settings don't clear a form that's being filled in" {
   tab.type("Held aside", "25")
   expect tab.value("Floor area (sq ft)") == "1234"
 }
+
+test "a form that's being filled in is kept through a look at another panel" {
+  tab = open_grown_tree()
+  tab.click("Price a listing")
+  tab.type("Floor area (sq ft)", "1234")
+  tab.click("Find a split")
+  tab.click("Price a listing")
+  expect tab.value("Floor area (sq ft)") == "1234"
+}
