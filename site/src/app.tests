@@ -1,7 +1,7 @@
 import random
 import test_tabs { BrowserTab, css, open_tab, wait }
 import ./rules/pasted
-import ./visits { open_eight_sales, paste_sales, step_forward }
+import ./visits { eight_rows, open_eight_sales, paste_sales, step_forward }
 
 with test_tabs
 
@@ -107,4 +107,52 @@ test "no session of random clicks and typing makes the page panic" {
   tab = open_eight_sales()
   tab.set_frame_rate(4)
   tab.run_random_steps(120)
+}
+
+type Detour = panel | step | settings | town | reload | paste_elsewhere | town_elsewhere
+
+fn make_up_town(tab: BrowserTab) {
+  tab.click("Change the sales")
+  tab.click("Make up a town")
+}
+
+test "her own sales last until she replaces them, and what she's typing lasts until a reload" {
+  set_time_limit(180s)
+  (tab, other_tab) = (open_eight_sales(), open_tab("/"))
+  var saved: Text = eight_rows, typed: Text? = each(none, some("900,1,3,Fen,5"))
+  if typed is some(text) {
+    tab.click("Change the sales")
+    tab.type("Your sales", text)
+    tab.click("Cancel")
+  }
+
+  tab.click("Price a listing")
+  tab.type("Floor area (sq ft)", "1234")
+
+  // The listing is for these sales, so it goes when they do.
+  var has_listing = true
+  for detour in [Detour.all[each(0..Detour.all.size)], each(Detour.town, Detour.reload)] {
+    match detour {
+      :panel => tab.click("All the sales")
+      :step => tab.type("Step", "2")
+      :settings => other_tab.type("Held aside", "25")
+      :town => make_up_town(tab)
+      :town_elsewhere => make_up_town(other_tab)
+      :reload => {
+        tab.reload()
+        typed = none
+      }
+      :paste_elsewhere => {
+        saved = "900,1,3,Mill,5000\n950,2,4,Park,7000"
+        paste_sales(other_tab, saved)
+      }
+    }
+
+    has_listing = has_listing and detour is :panel | :step | :settings
+    tab.click("Price a listing")
+    expect (tab.value("Floor area (sq ft)") == "1234") == has_listing
+    tab.click("Change the sales")
+    expect tab.value("Your sales") == (typed else saved)
+    tab.click("Cancel")
+  }
 }
