@@ -42,10 +42,10 @@ view Page() {
 
 view Masthead() {
   count = inputs.sales.size
-  origin = if inputs.source is :town(_) {
-    "{count} made-up sales"
-  } else {
+  origin = if inputs.source is :paste(_) {
     "your {words.sales(count)}"
+  } else {
+    "{count} made-up sales"
   }
 
   <header class="masthead">

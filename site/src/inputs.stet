@@ -7,7 +7,8 @@ import ./rules/score
 import ./rules/study { Settings, Study }
 import ./rules/tree { Limits }
 
-pub type Source = town(seed: Int) | paste(text: Text)
+// The analyst's own sales stay saved behind a made-up town, so that she can go back to them.
+pub type Source = town(seed: Int) | paste(text: Text) | town_over_paste(seed: Int, text: Text)
 Source is Json
 
 // This town was chosen because its tree shows plainly why pruning helps.
@@ -26,9 +27,14 @@ pub live source = @saved_source.value
 pub live settings = @saved_settings.value
 
 pub live sales = match @source {
-  :town(seed) => made_up.sales(seed)
+  :town(seed) | :town_over_paste(seed, _) => made_up.sales(seed)
   // Only text with some sales is saved, but an older version of the page may have been less strict.
   :paste(text) => pasted.read(text).sales catch _ { [] }
+}
+
+pub live last_paste: Text? = match @source {
+  :town(_) => none
+  :paste(text) | :town_over_paste(_, text) => text
 }
 
 // This is none if there are too few sales for even one leaf.
@@ -39,7 +45,12 @@ pub live best_step = score.best_step(@scores)
 
 pub fn use_pasted(text: Str) { @saved_source.set(:paste(text)) }
 
-pub fn make_up_town() { @saved_source.set(:town(Random.below(1_000_000_000))) }
+pub fn make_up_town() {
+  seed = Random.below(1_000_000_000)
+  @saved_source.set(
+    if @last_paste is some(text) { :town_over_paste(seed, text) } else { :town(seed) }
+  )
+}
 
 pub fn set_limits(limits: Limits) { @saved_settings.set(Settings { ..@settings, limits }) }
 

@@ -17,6 +17,9 @@ pub live home =
 // The past sale that the listing was copied from, if it was.
 pub var traced_sale: Sale? = none
 
+// Tracing the same sale again doesn't change the listing, but should still fill in the form.
+pub var trace_count = 0
+
 // This is none once the listing has arrived, so that it then follows the tree at once.
 var turns_taken: Size? = none
 
@@ -48,6 +51,7 @@ task forget {
 
 pub fn trace_sale(sold: Sale) {
   @traced_sale = sold
+  @trace_count += 1
   bench.show(:listing)
   drop_in(sold.home)
 }

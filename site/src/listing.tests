@@ -134,3 +134,13 @@ test "a form that's being filled in is kept through a look at another panel" {
   tab.click("Price a listing")
   expect tab.value("Floor area (sq ft)") == "1234"
 }
+
+test "tracing a sale fills in the form, even if it's the listing already" {
+  tab = open_grown_tree()
+  for _ in 0..2 {
+    tab.click("All the sales")
+    tab.click("Trace sale 2")
+    expect tab.value("Floor area (sq ft)") == "1000"
+    tab.type("Floor area (sq ft)", "1234")
+  }
+}

@@ -1,24 +1,29 @@
 // The form for a new listing.
 import icons { Icon }
+import ../inputs
 import ../listing
-import ../rules/sale { Age, Area, Home, Rooms, Sale }
+import ../rules/sale { Age, Area, Home, Rooms }
 import ../words
 
-pub view ListingForm(sales: [Sale]) {
-  var area: Area? = none
-  var age: Age? = none
-  var rooms: Rooms? = none
-  var neighborhood = ""
+// These outlast the form, which goes whenever another panel is showing.
+var area: Area? = none
+var age: Age? = none
+var rooms: Rooms? = none
+var neighborhood = ""
 
-  // The form starts with the listing that's in the tree, or else with a middling home.
-  task fill_in {
-    restart on listing.home, sales
+live sales = inputs.current?.all_sales() else []
 
-    home = listing.home else sales.sorted_by(sold => sold.price)[sales.size / 2].home
-    (@area, @age, @rooms, @neighborhood) =
-      (some(home.area), some(home.age), some(home.rooms), home.neighborhood)
-  }
+// The form starts with the listing that's in the tree, or else with a middling home.
+task fill_in {
+  run while not @sales.is_empty()
+  restart on listing.home, listing.trace_count, @sales
 
+  home = listing.home else @sales.sorted_by(sold => sold.price)[@sales.size / 2].home
+  (@area, @age, @rooms, @neighborhood) =
+    (some(home.area), some(home.age), some(home.rooms), home.neighborhood)
+}
+
+pub view ListingForm() {
   live entered: Home? = if @area is some(area) and @age is some(age) and @rooms is some(rooms) {
     Home { area, age, rooms, neighborhood: @neighborhood }
   } else {
@@ -32,7 +37,7 @@ pub view ListingForm(sales: [Sale]) {
     <label>
       "Neighborhood"
       <select value={edit @neighborhood}>
-        for name in sale.neighborhoods(sales) { <option value={name}>{name}</option> }
+        for name in sale.neighborhoods(@sales) { <option value={name}>{name}</option> }
         <option value="">{words.elsewhere}</option>
       </select>
     </label>

@@ -12,10 +12,8 @@ import ./listing_form { ListingForm }
 import ./sale_tables { Comparables }
 
 pub view ListingPanel(study: Study) {
-  live sales = study.all_sales()
-
   <div class="listing">
-    <ListingForm sales={@sales}/>
+    <ListingForm/>
     if listing.appraised is some(found) and listing.home is some(home) {
       <Path root={study.tree.root.group} home={home} turns={found.turns[..listing.turns_shown]}/>
       if listing.has_arrived { <Verdict found={found} home={home}/> }

@@ -13,14 +13,11 @@ const most_problems_shown = 5
 
 type Outcome = read(Reading) | unreadable(reason: Text)
 
-// This outlasts the dialog, so that a stray click outside it doesn't lose a long paste.
-var draft = ""
+// Text that she hasn't used yet. It outlasts the dialog, so that a stray click outside it doesn't
+// lose a long paste.
+var unused_text: Text? = none
 
-task follow_saved_text {
-  restart on inputs.source
-
-  if inputs.source is :paste(text) { @draft = text }
-}
+live draft: Text = @unused_text else inputs.last_paste else ""
 
 fn outcome_of(text: Str) -> Outcome {
   :read(pasted.read(text) catch problem { return :unreadable(problem.reason) })
@@ -41,11 +38,12 @@ pub view SalesDialog(on.close) {
       ""
     }
 
-    if text is some(contents) { @draft = contents }
+    if text is some(contents) { @unused_text = contents }
   }
 
   fn use_draft() {
     inputs.use_pasted(@draft)
+    @unused_text = none
     on.close()
   }
 
@@ -66,8 +64,11 @@ pub view SalesDialog(on.close) {
         autofocus
         spellcheck="false"
         placeholder={example}
-        value={edit @draft}
-        on.input={@file_problem = ""}
+        value={@draft}
+        on.input={
+          @unused_text = value
+          @file_problem = ""
+        }
       ></textarea>
     </uploads.DropZone>
     <div class="report" role="status">
