@@ -77,6 +77,14 @@ test "a listing that's unlike the sales gets a warning" {
     == ["Take care: this is beyond every sale that grew the tree (400 sq ft, Somewhere else)."]
 }
 
+test "a stranger isn't said to follow the larger side where there isn't one" {
+  tab = open_grown_tree()
+  drop_listing(tab, "1000", "12", "")
+  wait(5s)
+  expect tab.texts(css(".path em"))[1]
+    == "No sale here is from its neighborhood, and the sides are the same size, so it follows the dearer."
+}
+
 test "a form that's half filled isn't priced, and an old price is marked as old" {
   tab = open_grown_tree()
   bad_area = each("", "0", "big", "1200.5")
