@@ -85,6 +85,18 @@ test "a stranger isn't said to follow the larger side where there isn't one" {
     == "No sale here is from its neighborhood, and the sides are the same size, so it follows the dearer."
 }
 
+test "whatever the sizes of the sides, a stranger's reason and its price agree with them" {
+  (cheap, dear) = (each(2, 3), each(2, 3))
+  tab = open_eight_sales()
+  paste_sales(tab, "900,1,4,Mill,5000\n".repeat(cheap) + "900,1,4,Park,7000\n".repeat(dear))
+  tab.type("Step", "1")
+  drop_listing(tab, "900", "1", "")
+  wait(5s)
+  expect price(tab) == [if cheap > dear { "$5,000" } else { "$7,000" }]
+  expect tab.has_text(css(".path"), "the larger side") == (cheap != dear)
+  expect tab.has_text(css(".path"), "the dearer") == (cheap == dear)
+}
+
 test "a form that's half filled isn't priced, and an old price is marked as old" {
   tab = open_grown_tree()
   bad_area = each("", "0", "big", "1200.5")
