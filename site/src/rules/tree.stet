@@ -190,7 +190,8 @@ pub fn Tree.node(self, id: NodeId) -> read Node {
 }
 
 // A question on the way up the tree, its answer, and the price of the group that this leads to.
-pub data Turn { question: Question, is_yes: Bool, price: Int }
+// `is_even` says that the fork has as many sales on one side as on the other.
+pub data Turn { question: Question, is_yes: Bool, is_even: Bool, price: Int }
 
 // The forks between the trunk and a node, and the way that's taken at each.
 pub spec fn path_to(root: Node, id: NodeId) -> [Turn] {
@@ -198,8 +199,9 @@ pub spec fn path_to(root: Node, id: NodeId) -> [Turn] {
 
   some(:fork(best, left, right)) = node_at(root, id / 2)?.end else return []
   next = if id % 2 == 0 { left } else { right }
+  is_even = left.group.sales.size == right.group.sales.size
   path_to(root, id / 2)
-    + [Turn { question: best.question, is_yes: id % 2 == 0, price: next.group.price }]
+    + [Turn { question: best.question, is_yes: id % 2 == 0, is_even, price: next.group.price }]
 }
 
 // The sales that give all the same answers.
@@ -226,7 +228,8 @@ pub fn Tree.turns_to(self, id: NodeId) -> List<Turn> {
 
   if id <= root_id { return [] }
 
-  :fork(best, _, _) = @node(id / 2).end else panic("the tree has no such node")
-  turn = Turn { question: best.question, is_yes: id % 2 == 0, price: @node(id).group.price }
+  :fork(best, left, right) = @node(id / 2).end else panic("the tree has no such node")
+  is_even = left.group.sales.size == right.group.sales.size
+  turn = Turn { question: best.question, is_yes: id % 2 == 0, is_even, price: @node(id).group.price }
   @turns_to(id / 2) + [turn]
 }

@@ -47,7 +47,11 @@ view Path(root: Group, home: Home, turns: [Turn]) {
 
 fn answer(turn: Turn, home: Home) -> Text {
   if turn.question.axis.is_stranger(home) {
-    return "No sale here is from its neighborhood, so it follows the larger side."
+    return if turn.is_even {
+      "No sale here is from its neighborhood, and the sides are the same size, so it follows the dearer."
+    } else {
+      "No sale here is from its neighborhood, so it follows the larger side."
+    }
   }
 
   "{if turn.is_yes { "Yes" } else { "No" }}, {words.trait_of(home, turn.question.axis.feature)}."
