@@ -97,3 +97,9 @@ test "sales that all have one price can't be split" {
   expect tab.is_visible("This leaf can't be split, since no permitted threshold cuts its error.")
   expect tab.has_text(css(".caption"), "No permitted split would do better.")
 }
+
+test "close prices don't give two lines of a chart the same label" {
+  tab = open_eight_sales()
+  paste_sales(tab, "900,1,3,Mill,400000\n950,2,4,Park,402000")
+  expect tab.texts(css(".area .grid + .tick")) == ["$400k", "$401k", "$402k"]
+}
