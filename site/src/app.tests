@@ -1,6 +1,7 @@
 import random
 import test_tabs { BrowserTab, css, open_tab, wait }
 import ./rules/pasted
+import ./rules/typed_number
 import ./visits { eight_rows, open_eight_sales, paste_sales, step_forward }
 
 with test_tabs
@@ -107,6 +108,27 @@ test "no session of random clicks and typing makes the page panic" {
   tab = open_eight_sales()
   tab.set_frame_rate(4)
   tab.run_random_steps(120)
+}
+
+test "at any size of price, the labels on a chart's lines go up evenly, as the lines do" {
+  set_time_limit(180s)
+  tab = open_eight_sales()
+  for low in [400, 9_850, 400_250, 999_000, 2_504_000] {
+    // The split is worth `rise`, and `noise` is left over, which keeps the errors close together.
+    for (rise, noise) in [
+      (0, 0), (30, 0), (600, 0), (21_000, 0), (9_000, 50_000), (90_000, 2_400_000),
+    ] {
+      rows = [(900, low), (900, low + noise), (950, low + rise), (950, low + rise + noise)]
+      paste_sales(tab, rows.map(((area, price)) => "{area},1,3,Mill,{price}").join("\n"))
+      for chart in [".area", ".errors"] {
+        labels = tab.texts(css("{chart} .grid + .tick"))
+        amounts =
+          labels.map(label => (typed_number.read(label) else panic("it's an amount")).round())
+        gaps = List.filled_by(amounts.size - 1, i => amounts[i + 1] - amounts[i])
+        expect gaps.all(gap => gap > 0.0 and gap == gaps[0])
+      }
+    }
+  }
 }
 
 type Detour = panel | step | settings | town | reload | paste_elsewhere | town_elsewhere
