@@ -24,6 +24,13 @@ pub fn short_dollars(amount: F64) -> Text {
   about_dollars(amount)
 }
 
+// What the last digit of `short_dollars` is worth, for an amount of this size.
+pub fn short_dollars_step(amount: F64) -> F64 {
+  if amount >= 1_000_000.0 { return 10_000.0 }
+  if amount >= 10_000.0 { return 1_000.0 }
+  if amount >= 1_000.0 { 100.0 } else { 1.0 }
+}
+
 fn without_zeros(number: F64, places: u8) -> Text {
   digits = number.to_fixed(places)
   if places > 0 and digits.ends_with("0") { without_zeros(number, places - 1) } else { digits }

@@ -1,5 +1,6 @@
 // Turns amounts into positions and colors.
 import ../rules/sale { Sale }
+import ../words
 
 // Maps `low` to `start` and `high` to `end`, and everything else in proportion.
 pub data Scale { low: F64, high: F64, start: F64, end: F64 }
@@ -31,9 +32,9 @@ test "a scale with no width puts everything in the middle" {
 }
 
 // Round amounts, evenly spaced, from at or below `low` to at or above `high`. There are at least
-// two.
-pub fn round_ticks(low: F64, high: F64, most_gaps: Int) -> List<F64> {
-  var power = 1.0
+// two, and they're at least `finest` apart.
+fn round_ticks(low: F64, high: F64, most_gaps: Int, finest: F64 = 1.0) -> List<F64> {
+  var power = finest
   loop {
     for factor in [1.0, 2.0, 5.0] {
       spacing = factor * power
@@ -53,6 +54,18 @@ expect round_ticks(0.0, 0.0, 4) == [0.0, 1.0]
 
 pub fn Scale.ticks_within(self, most_gaps: Int) -> List<F64> {
   round_ticks(@low, @high, most_gaps).filter(tick => @low <= tick <= @high)
+}
+
+// Ticks that a short label such as "$412k" can name exactly.
+pub fn dollar_ticks(low: F64, high: F64) -> List<F64> {
+  round_ticks(low, high, 5, finest: words.short_dollars_step(high))
+}
+
+// Its ends are rounded outward, so that it has a dollar tick however close the amounts are.
+pub fn Scale.of_dollars(amounts: [F64], start: F64, end: F64) -> Scale {
+  (low, high) = (amounts.min() else 0.0, amounts.max() else 0.0)
+  step = words.short_dollars_step(high)
+  Scale { low: (low / step).floor() * step, high: (high / step).ceil() * step, start, end }
 }
 
 // A scale that runs from the first tick to the last.

@@ -74,7 +74,7 @@ view Chart(scores: [Score]) {
   live held = scores.filter_map(score => score.held_aside)
   live growing = scores.map(score => score.growing)
   live ticks =
-    scale.round_ticks((@held + @growing).min() else 0.0, (@held + @growing).max() else 0.0, 5)
+    scale.dollar_ticks((@held + @growing).min() else 0.0, (@held + @growing).max() else 0.0)
   live across = Scale { low: 0.0, high: F64(scores.size - 1), start: plot_left, end: plot_right }
   live up = Scale.across(@ticks, plot_bottom, plot_top)
   live turn = @across.at(F64(player.fully_grown_step))

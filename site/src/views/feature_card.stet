@@ -34,13 +34,7 @@ pub view FeatureCard(plot: Plot, sales: [Sale], tints: Scale, tallest_cut: F64, 
     end: plot_right - 4.0,
   }
 
-  live prices = sales.map(sold => F64(sold.price))
-  live up = Scale {
-    low: @prices.min() else 0.0,
-    high: @prices.max() else 0.0,
-    start: prices_bottom,
-    end: prices_top,
-  }
+  live up = Scale.of_dollars(sales.map(sold => F64(sold.price)), prices_bottom, prices_top)
 
   task forget_choice {
     restart on plot, player.step, player.is_searching
@@ -101,7 +95,9 @@ pub view FeatureCard(plot: Plot, sales: [Sale], tints: Scale, tallest_cut: F64, 
 }
 
 view Scatter(plot: Plot, sales: [Sale], tints: Scale, across: Scale, up: Scale) {
-  for i, tick in up.ticks_within(5) key i {
+  ticks = scale.dollar_ticks(up.low, up.high).filter(tick => up.low <= tick <= up.high)
+
+  for i, tick in ticks key i {
     <line class="grid" x1={plot_left} x2={plot_right} y1={up.at(tick)} y2={up.at(tick)}/>
     <text class="tick" x={plot_left - 4.0} y={up.at(tick) + 3.5}>{words.short_dollars(tick)}</text>
   }
