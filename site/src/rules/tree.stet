@@ -230,6 +230,12 @@ pub fn Tree.turns_to(self, id: NodeId) -> List<Turn> {
 
   :fork(best, left, right) = @node(id / 2).end else panic("the tree has no such node")
   is_even = left.group.sales.size == right.group.sales.size
-  turn = Turn { question: best.question, is_yes: id % 2 == 0, is_even, price: @node(id).group.price }
+  turn = Turn {
+    question: best.question,
+    is_yes: id % 2 == 0,
+    is_even,
+    price: @node(id).group.price,
+  }
+
   @turns_to(id / 2) + [turn]
 }
