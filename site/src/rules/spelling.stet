@@ -39,6 +39,7 @@ pub fn Spellings.unify(edit self, sales: [Sale]) -> List<Sale> {
 
 pub fn Spellings.respell(self, home: Home) -> Home {
   claim is_same_home(result, home)
+  claim if @by_key.has(name_key(home.neighborhood)) { @has(result.neighborhood) }
 
   Home { ..home, neighborhood: @by_key.get(name_key(home.neighborhood)) else home.neighborhood }
 }
