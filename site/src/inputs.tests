@@ -57,6 +57,26 @@ test "a saved paste that's now refused is kept, with the reason" {
   expect tab.has_text(css(".report"), "Both “price” and “price” could be the price.")
 }
 
+test "sales in another unit can't be used, and if they were saved their text is kept" {
+  tab = open_eight_sales()
+  in_millions = eight_rows.replace("price", "Price ($M)")
+  if each(true, false) {
+    tab.click("Change the sales")
+    tab.type("Your sales", in_millions)
+  } else {
+    saved = tab.stored(:local, "price-tree-sales") else panic("the paste is saved")
+    tab.store(:local, "price-tree-sales", saved.replace("price", "Price ($M)"))
+    tab.reload()
+    expect tab.count(css(".leaf")) == 0
+    tab.click("Change the sales")
+  }
+
+  expect tab.texts(css(".report p")) == [
+    "The header “Price ($M)” on line 1 may give another unit, but the price has to be in dollars. Rename the column once its numbers are in dollars.",
+  ]
+  expect tab.value("Your sales") == in_millions and tab.is_disabled("Use these sales")
+}
+
 test "a file can be dropped, unless it isn't text" {
   set_time_limit(120s)
   tab = open_tab("/")

@@ -42,6 +42,41 @@ test "however a rate is written, its column has no say" {
   expect read(text) == Reading { sales: numbered([(1_450, 32, 5, "Mill", 412_000)]) }
 }
 
+fn unit_refusal(name: Str, label: Str, unit: Str, line: Int = 1) -> Text {
+  "The header “{name}” on line {line} may give another unit, but the {label} has to be in {unit}. "
+    + "Rename the column once its numbers are in {unit}."
+}
+
+test "a price in another unit is refused" {
+  name = each("Price ($M)", "Price ($000)", "Price $000", "Price €", "Price (final)")
+  reason = unit_refusal(name, "price", "dollars")
+  expect read("area,age,rooms,neighborhood,{name}\n1450,12,5,Oak,0.85") fails Unreadable { reason }
+}
+
+test "a floor area or an age in another unit is refused" {
+  expect read("Area (m²),age,rooms,neighborhood,price\n135,12,5,Oak,412000") fails Unreadable {
+    reason: unit_refusal("Area (m²)", "floor area", "square feet"),
+  }
+
+  expect read("area,Age (months),rooms,neighborhood,price\n1450,12,5,Oak,412000") fails Unreadable {
+    reason: unit_refusal("Age (months)", "age", "years"),
+  }
+}
+
+test "the page's own units are taken, and other columns' headers aren't judged" {
+  expect read("""
+    Floor area (Sq. Ft.),Age (yrs),Rooms (all),Zip (city/town),Sale_Price (USD),Lot (acres),List price ($000)
+    1450,12,5,Oak,412000,0.2,425
+    """)
+    == Reading { sales: numbered([(1_450, 12, 5, "Oak", 412_000)]) }
+}
+
+test "the column with the best name is judged, though another would pass" {
+  expect read(
+    "Size (lot),area,age,rooms,neighborhood,price\n8000,1350,12,5,Oak,412000"
+  ) fails Unreadable { reason: unit_refusal("Size (lot)", "floor area", "square feet") }
+}
+
 test "two columns with one name stop everything" {
   (name, label) = each(
     ("Area", "floor area"),
