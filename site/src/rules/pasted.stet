@@ -21,6 +21,14 @@ table Column   | label: Str     | names: Str {
   price        | "price"        | "saleprice soldprice sellingprice closeprice soldfor price"
 }
 
+// The columns whose numbers have a unit, and what a header may have beside the name. That's spelled
+// as `without_punctuation` leaves it.
+table Unit | column: Column | label: Str    | spellings: Str {
+  area     | :area          | "square feet" | "sqft sf ft² squarefeet total"
+  age      | :age           | "years"       | "years yrs"
+  price    | :price         | "dollars"     | "$ usd dollars total"
+}
+
 pub data Problem { line: Int, reason: Text }
 
 // `rounded` counts the sales that had a fraction of a room, a year or a square foot. `choices` has
@@ -78,9 +86,28 @@ fn refuse_if_misleading(row: Row, header: Header, separator: Separator) fails Un
     }
   }
 
-  if is_another_header(row.cells, header) {
+  // A row that has a price is no header.
+  if typed_number.read(header.cell(row.cells, :price)) is not none { return }
+
+  texts = row.cells.map(cell => cell.text)
+  if header.is_named_by(texts) {
+    refuse_other_units(row, header)
+  } else if names_several_columns(texts) {
     fail Unreadable {
       reason: "Line {row.line} is a header, and its columns differ from those above it. Paste one table, with its header in the first row.",
+    }
+  }
+}
+
+// The row is a header, though it needn't be the first.
+fn refuse_other_units(row: Row, header: Header) fails Unreadable {
+  for unit in Unit.all {
+    name = header.cell(row.cells, unit.column)
+    if not unit.allows(name) {
+      fail Unreadable {
+        reason: "The header “{name}” on line {row.line} may give another unit, but the {unit.column.label} has to be in {unit.label}. "
+          + "Rename the column once its numbers are in {unit.label}.",
+      }
     }
   }
 }
@@ -227,18 +254,17 @@ fn header_in(cells: [Text]) -> Header? fails Unreadable {
   Header { positions, width: cells.size, choices }
 }
 
-// Whether the row names several columns, and doesn't have them all where the header does.
-fn is_another_header(cells: [Cell], header: Header) -> Bool {
-  if typed_number.read(header.cell(cells, :price)) is not none { return false }
+// Whether the row names every column, each where this header has it.
+fn Header.is_named_by(self, cells: [Text]) -> Bool {
+  Column.all.all(column => positions_that_fit(column, cells).first() == @positions[Int(column)])
+}
 
+fn names_several_columns(cells: [Text]) -> Bool {
   // "3 beds" and "District 5" aren't names of columns.
-  texts = cells.map(cell => cell.text)
-  names = texts.count(
-    text => not text.cut('(').0.bytes.any(byte => byte.is_digit()) and is_column_name(text)
+  names = cells.count(
+    cell => not cell.cut('(').0.bytes.any(byte => byte.is_digit()) and is_column_name(cell)
   )
-  names >= fewest_names_in_header and Column.all.any(column => {
-    positions_that_fit(column, texts).first() != header.positions[Int(column)]
-  })
+  names >= fewest_names_in_header
 }
 
 // The one with the best name comes first.
@@ -276,6 +302,33 @@ fn is_column_name(cell: Str) -> Bool {
 fn plain_name(cell: Str) -> Text {
   (name, _) = cell.cut('(')
   name.lower_ascii().bytes.filter(byte => byte is 'a'..='z').utf8_lossy()
+}
+
+// Whether a column's header has nothing beside its name but punctuation and this unit.
+fn Unit.allows(self, cell: Str) -> Bool {
+  (name, rest) = cell.cut('(')
+  (inside, after) = (rest else "").cut_last(')')
+
+  // A bracket that's left open may have been cut at a comma, as in "Price ($,000)".
+  if rest is not none and after is none { return false }
+
+  beside_name = without_punctuation(name).bytes.filter(byte => byte is not 'a'..='z').utf8_lossy()
+  bare = beside_name + without_punctuation(after else "")
+  unit = bare + without_punctuation(inside)
+  (bare is "" | "$") and (unit.is_empty() or @spellings.words().list().has(unit))
+}
+
+// "Sq. Ft." becomes "sqft". Unicode calls a percent sign punctuation, but here it's a unit.
+fn without_punctuation(text: Str) -> Text {
+  var kept = ""
+  for char in text.lower_ascii().chars {
+    is_punctuation = unicode.category(char).label.starts_with("P") and char is not '%' | '％' | '‰'
+    if not (is_punctuation or char.is_space() or unicode.is_default_ignorable(char)) {
+      kept.push_char(char)
+    }
+  }
+
+  kept
 }
 
 fn Header.cell(self, cells: [Cell], column: Column) -> Text {
