@@ -227,6 +227,24 @@ test "a bad row is skipped, with its line and the reason" {
   ]
 }
 
+test "quotes are advised just where they would mend the row" {
+  separator = each(",", "\t", ";", "|")
+  (at, with_comma) = each((0, "1,450"), (3, "Mill, East"), (4, "412,000"))
+  var cells: List<Text> = ["1450", "32", "3", "Mill", "412000"]
+  cells[at] = with_comma
+  header = "area,age,rooms,zip,price\n".replace(",", separator)
+  if separator == "," {
+    expect read(header + cells.join(",")).skipped.map(problem => problem.reason)
+      == ["It has 6 cells, and should have 5. Put quotes around any cell that has a comma."]
+    cells[at] = "\"{cells[at]}\""
+  } else {
+    expect read(header + (cells + ["extra"]).join(separator)).skipped.map(problem => problem.reason)
+      == ["It has 6 cells, and should have 5."]
+  }
+
+  expect read(header + cells.join(separator)).sales.size == 1
+}
+
 test "a price that's cut at its comma is skipped, even if there's a column to spare" {
   (others, row) = each(
     ("price,notes", "412,000"),

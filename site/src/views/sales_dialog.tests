@@ -1,4 +1,4 @@
-import test_tabs { BrowserTab, css, open_tab }
+import test_tabs { BrowserTab, css, open_tab, wait }
 
 with test_tabs
 
@@ -17,4 +17,52 @@ test "every row that's left out is listed, with no word of quotes between tabs" 
   expect tab.texts(css(".report li"))
     == ["Line 3: It has 6 cells, and should have 5."]
       + List.filled_by(11, i => "Line {i + 4}: It has no price.")
+}
+
+// Scrolls a list from its top to its end, and gives each row that was ever in it.
+fn read_through(tab: BrowserTab, list: Str) -> List<Text> {
+  var seen = Set<Text>()
+  for _ in 0..30 {
+    for row in tab.texts(css("{list} li")) { seen.add(row) }
+    tab.scroll_by(css(list), 0.0, 200.0)
+    wait(50ms)
+  }
+
+  seen.keys()
+}
+
+test "however many rows are left out, scrolling comes to each of them" {
+  set_time_limit(120s)
+  count = each(1, 6, 150)
+  tab = open_with("900,1,3,Mill,5000\n" + "900,1,3,Mill,\n".repeat(count))
+  expect read_through(tab, ".report ul")
+    == List.filled_by(count, i => "Line {i + 2}: It has no price.")
+}
+
+fn expect_buttons_in_view(tab: BrowserTab) {
+  for (width, height) in [(360, 640), (740, 360), (1_280, 600), (1_280, 800)] {
+    tab.resize(width, height)
+    frame = tab.bounding_box(css(".sales-dialog"))
+    expect frame.y >= 0.0 and frame.y + frame.height <= F64(height)
+    for button in tab.bounding_boxes(css(".sales-dialog footer > *")) {
+      expect button.y >= frame.y and button.y + button.height <= frame.y + frame.height
+    }
+
+    expect not tab.overflows_horizontally(css(".sales-dialog, .report, .report ul"))
+  }
+}
+
+// A list that drew all its rows would make each key that she types slow.
+fn last_of_long_list(tab: BrowserTab, list: Str) -> Text? {
+  expect tab.count(css("{list} li")) < 200
+  tab.press_in(css(list), "end")
+  wait(1s)
+  tab.texts(css("{list} li")).last()
+}
+
+test "with 10,000 rows left out, the last can be reached and the buttons stay in view" {
+  set_time_limit(180s)
+  tab = open_with("900,1,3,Mill,5000\n" + "900,1,3,Mill,\n".repeat(10_000))
+  expect_buttons_in_view(tab)
+  expect last_of_long_list(tab, ".report ul") == "Line 10001: It has no price."
 }
