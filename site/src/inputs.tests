@@ -24,8 +24,7 @@ test "bad rows are listed, and a paste that's canceled is kept but not used" {
   tab.type("Your sales", "900.5,1,3,Mill,5000\n" + "900,1,3,Mill,\n".repeat(7))
   expect tab.texts(css(".report p"))
     == ["Found 1 sale. In 1, a fraction is rounded to a whole number. 7 rows will be left out:"]
-  problems = tab.texts(css(".report li"))
-  expect problems[0] == "Line 2: It has no price." and problems[5..] == ["And 2 more."]
+  expect tab.texts(css(".report li")) == List.filled_by(7, i => "Line {i + 2}: It has no price.")
 
   tab.press("escape")
   expect tab.count(css(".dot")) == 150

@@ -338,9 +338,8 @@ fn Header.cell(self, cells: [Cell], column: Column) -> Text {
 fn read_sale(cells: [Cell], header: Header, separator: Separator) -> (Home, Price) fails BadRow {
   // An extra cell usually means that a price such as 412,000 was cut in two.
   if cells.size > header.width {
-    fail BadRow {
-      reason: "It has {cells.size} cells, and should have {header.width}. Put quotes around any number that has a comma.",
-    }
+    advice = if separator == ',' { " Put quotes around any cell that has a comma." } else { "" }
+    fail BadRow { reason: "It has {cells.size} cells, and should have {header.width}.{advice}" }
   }
 
   if separator == ',' and cut_number(cells, header) is some(number) {

@@ -217,7 +217,7 @@ test "a bad row is skipped, with its line and the reason" {
     """)
   expect reading.sales == numbered([(1_450, 32, 3, "Mill", 412_000)])
   expect reading.skipped.map(problem => "{problem.line}: {problem.reason}") == [
-    "2: It has 6 cells, and should have 5. Put quotes around any number that has a comma.",
+    "2: It has 6 cells, and should have 5. Put quotes around any cell that has a comma.",
     "4: The age should be from 0 to 1,000 years.",
     "5: Its rooms, “three”, can't be read as a number.",
     "6: It has no neighborhood.",

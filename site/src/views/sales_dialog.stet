@@ -9,8 +9,6 @@ import ../words
 const example =
   "area,age,rooms,neighborhood,price\n1450,32,5,Old Town,412000\n2100,8,7,Lakeside,789500"
 
-const most_problems_shown = 5
-
 type Outcome = read(Reading) | unreadable(reason: Text)
 
 // Text that she hasn't used yet. It outlasts the dialog, so that a stray click outside it doesn't
@@ -53,30 +51,32 @@ pub view SalesDialog(on.close) {
   }
 
   <dialog.Dialog class="sales-dialog" aria-label="Past sales" on.close={on.close()}>
-    <h2>"Past sales"</h2>
-    <p class="muted">
-      "Paste cells from a spreadsheet, or CSV. Each sale needs a floor area in square feet, an age in years, a number of rooms, a neighborhood and a price in dollars. "
-      "With a header row, they can be in any order. Your sales stay in this browser."
-    </p>
-    <uploads.DropZone on.files={if value.first() is some(file) { open_file(file) }}>
-      <textarea
-        aria-label="Your sales"
-        autofocus
-        spellcheck="false"
-        placeholder={example}
-        value={@draft}
-        on.input={
-          @unused_text = value
-          @file_problem = ""
+    <div class="body">
+      <h2>"Past sales"</h2>
+      <p class="muted">
+        "Paste cells from a spreadsheet, or CSV. Each sale needs a floor area in square feet, an age in years, a number of rooms, a neighborhood and a price in dollars. "
+        "With a header row, they can be in any order. Your sales stay in this browser."
+      </p>
+      <uploads.DropZone on.files={if value.first() is some(file) { open_file(file) }}>
+        <textarea
+          aria-label="Your sales"
+          autofocus
+          spellcheck="false"
+          placeholder={example}
+          value={@draft}
+          on.input={
+            @unused_text = value
+            @file_problem = ""
+          }
+        ></textarea>
+      </uploads.DropZone>
+      <div class="report" role="status">
+        if not @file_problem.is_empty() { <p class="danger">{@file_problem}</p> }
+        match @outcome {
+          :read(reading) => if not @draft.is_blank() { <Report reading={reading}/> }
+          :unreadable(reason) => <p class="danger">{reason}</p>
         }
-      ></textarea>
-    </uploads.DropZone>
-    <div class="report" role="status">
-      if not @file_problem.is_empty() { <p class="danger">{@file_problem}</p> }
-      match @outcome {
-        :read(reading) => if not @draft.is_blank() { <Report reading={reading}/> }
-        :unreadable(reason) => <p class="danger">{reason}</p>
-      }
+      </div>
     </div>
     <footer>
       <uploads.FileButton
@@ -107,13 +107,17 @@ view Report(reading: Reading) {
     if not skipped.is_empty() { " {skipped.size.with_noun("row", "rows")} will be left out:" }
   </p>
   if not skipped.is_empty() {
-    <ul class="danger">
-      for problem in skipped[..min(skipped.size, most_problems_shown)] key problem.line {
-        <li>"Line {problem.line}: {problem.reason}"</li>
-      }
-      if skipped.size > most_problems_shown {
-        <li>"And {(skipped.size - most_problems_shown).with_commas()} more."</li>
-      }
-    </ul>
+    <LongList
+      class="danger"
+      aria-label="Rows that will be left out"
+      items={skipped.map(problem => "Line {problem.line}: {problem.reason}")}
+    />
   }
+}
+
+// Only the items near those in view are drawn, so scrolling mustn't count as news in the report.
+view LongList(items: List<Text>, ...ul) {
+  <ul tabindex="0" aria-live="off" ...>
+    for i, item in items key i row_height 20 { <li>{item}</li> }
+  </ul>
 }

@@ -22,7 +22,7 @@ test "every row that's left out is listed, with no word of quotes between tabs" 
 // Scrolls a list from its top to its end, and gives each row that was ever in it.
 fn read_through(tab: BrowserTab, list: Str) -> List<Text> {
   var seen = Set<Text>()
-  for _ in 0..30 {
+  for _ in 0..20 {
     for row in tab.texts(css("{list} li")) { seen.add(row) }
     tab.scroll_by(css(list), 0.0, 200.0)
     wait(50ms)
