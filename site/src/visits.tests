@@ -16,6 +16,15 @@ pub const eight_rows = """
   1300,20,3,Park,220000
   """
 
+// The third and fourth sales repeat the first.
+pub const elm_rows = """
+  address,area,age,rooms,neighborhood,price
+  1 Elm,1450,12,5,Oak,412000
+  2 Elm,1450,12,5,Oak,412000
+  "1 Elm",1450,12,5,Oak, 412000
+  1 Elm,1450,12,5,Oak,412000
+  """
+
 pub fn paste_sales(tab: BrowserTab, text: Str) {
   tab.click("Change the sales")
   tab.click("Your sales")

@@ -1,4 +1,5 @@
 import test_tabs { BrowserTab, css, open_tab, wait }
+import ../visits { elm_rows }
 
 with test_tabs
 
@@ -65,4 +66,24 @@ test "with 10,000 rows left out, the last can be reached and the buttons stay in
   tab = open_with("900,1,3,Mill,5000\n" + "900,1,3,Mill,\n".repeat(10_000))
   expect_buttons_in_view(tab)
   expect last_of_long_list(tab, ".report ul") == "Line 10001: It has no price."
+}
+
+test "repeated rows are pointed out, and still count" {
+  tab = open_with(elm_rows)
+  expect tab.texts(css(".report p")) == [
+    "Found 4 sales.",
+    "2 rows are repeats. They'll count as sales, and can make the held-aside error look too low:",
+  ]
+  expect tab.texts(css(".report li")) == ["Line 4 repeats line 2.", "Line 5 repeats line 2."]
+  tab.click("Use 4 sales")
+  expect tab.is_visible("How a listing gets its suggested price, from your 4 sales.")
+}
+
+test "one repeat is pointed out too, and with none there's no word of them" {
+  tab = open_with("900,1,3,Mill,5000\n900,1,3,Mill,5000")
+  expect tab.texts(css(".report p"))[1..] == [
+    "1 row is a repeat. It will count as a sale, and can make the held-aside error look too low:",
+  ]
+  tab.type("Your sales", "900,1,3,Mill,5000\n900,1,3,Mill,$5000")
+  expect tab.texts(css(".report")) == ["Found 2 sales."]
 }
