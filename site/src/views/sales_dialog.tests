@@ -1,3 +1,4 @@
+import random
 import test_tabs { BrowserTab, css, open_tab, wait }
 import ../visits { elm_rows }
 
@@ -86,4 +87,62 @@ test "one repeat is pointed out too, and with none there's no word of them" {
   ]
   tab.type("Your sales", "900,1,3,Mill,5000\n900,1,3,Mill,$5000")
   expect tab.texts(css(".report")) == ["Found 2 sales."]
+}
+
+// These differ in just one cell, in how a number is written, or in where a cell ends. The last has
+// no price, so it isn't a sale.
+const near_rows = [
+  ["1", "Elm", "900", "1", "3", "Oak", "5000", ""],
+  ["2", "Elm", "900", "1", "3", "Oak", "5000", ""],
+  ["", "1Elm", "900", "1", "3", "Oak", "5000", ""],
+  ["1", "Elm", "900", "1", "3", "oak", "5000", ""],
+  ["1", "Elm", "900", "1", "3", "Oak", "5k", ""],
+  ["1", "Elm", "900", "1", "3", "Oak", "5000", "as is"],
+  ["1", "Elm", "900", "1", "3", "Oak", "", ""],
+]
+
+test "however they're quoted or spaced, just the sales with an earlier row's cells are repeats" {
+  set_time_limit(120s)
+  separator = each(",", "\t")
+  var rng = random.new(1)
+  tab = open_with(" ")
+  for _ in 0..15 {
+    var lines: List<Text> = ["no,street,area,age,rooms,zip,price,notes".replace(",", separator)]
+    var picks = List<Int>(), expected = List<Text>()
+    for line in 2..14 {
+      pick = rng.below(near_rows.size)
+      if picks.find(pick) is some(first) and pick != near_rows.size - 1 {
+        expected.push("Line {line} repeats line {first + 2}.")
+      }
+
+      var cells = near_rows[pick].map(cell => {
+        ["{cell}", " {cell} ", "\"{cell}\"", " \" {cell}\""][rng.below(4)]
+      })
+
+      // Some programs leave off the empty cells at the end of a row.
+      if near_rows[pick][7] == "" and rng.below(2) == 0 { cells.truncate(7) }
+      lines.push(cells.join(separator))
+      picks.push(pick)
+    }
+
+    tab.press_in("Your sales", "ctrl+a")
+    tab.paste("Your sales", lines.join("\n"))
+    expect tab.texts(css(".repeats li")) == expected
+    expect tab.is_enabled("Use {picks.count(pick => pick != near_rows.size - 1)} sales")
+  }
+}
+
+test "scrolling comes to each repeat" {
+  set_time_limit(120s)
+  tab = open_with("900,1,3,Mill,5000\n".repeat(151))
+  expect read_through(tab, ".repeats") == List.filled_by(150, i => "Line {i + 2} repeats line 1.")
+}
+
+test "with the most repeats, and as many rows left out, both lists can be read to their ends" {
+  set_time_limit(180s)
+  tab = open_with("900,1,3,Mill,5000\n900,1,3,Mill,\n".repeat(10_000))
+  expect_buttons_in_view(tab)
+  expect last_of_long_list(tab, ".report .danger") == "Line 20000: It has no price."
+  expect last_of_long_list(tab, ".repeats") == "Line 19999 repeats line 1."
+  expect tab.is_enabled("Use 10,000 sales")
 }
