@@ -30,12 +30,14 @@ table Unit | column: Column | label: Str    | spellings: Str {
 }
 
 pub data Problem { line: Int, reason: Text }
+pub data Repeat { line: Int, first_line: Int }
 
 // `rounded` counts the sales that had a fraction of a room, a year or a square foot. `choices` has
 // a sentence for each column that was picked from several.
 pub data Reading {
   sales: List<Sale> = [],
   skipped: List<Problem> = [],
+  repeats: List<Repeat> = [],
   rounded: Int = 0,
   choices: List<Text> = [],
 }
@@ -68,14 +70,15 @@ pub fn read(text: Str) -> Reading fails Unreadable {
   header = named else usual_header
   for row in rows { refuse_if_misleading(row, header, separator) }
 
-  reading = read_rows(rows[if named is none { 0 } else { 1 }..], header, separator)
+  under_header = rows[if named is none { 0 } else { 1 }..]
+  reading = read_rows(under_header, header, separator)
   if reading.sales.size > most_sales {
     fail Unreadable {
       reason: "That's {reading.sales.size.with_commas()} sales, and the page takes up to {most_sales.with_commas()}.",
     }
   }
 
-  reading
+  Reading { ..reading, repeats: repeats_in(under_header, header, separator) }
 }
 
 // Leaving out one of these rows wouldn't be enough, since other sales would be lost or misread.
@@ -141,6 +144,39 @@ fn read_rows(rows: [Row], header: Header, separator: Separator) -> Reading {
   }
 
   reading
+}
+
+fn repeats_in(rows: [Row], header: Header, separator: Separator) -> List<Repeat> {
+  // Every repeat is listed, in order, and no other row is.
+  claim result == range_list(0, rows.size).filter_map(at => repeat_at(at, rows, header, separator))
+
+  var first_lines = Map<List<Text>, Int>(), repeats = List<Repeat>()
+  for at, row in rows {
+    invariant every texts: List<Text> {
+      first_lines.get(texts) == rows[..at].first_where(other => header.texts(other) == texts)?.line
+    }
+
+    invariant repeats == range_list(0, at).filter_map(i => repeat_at(i, rows, header, separator))
+
+    texts = header.texts(row)
+    if first_lines.get(texts) is some(first_line) {
+      if sale_in(row, header, separator) is not none {
+        repeats.push(Repeat { line: row.line, first_line })
+      }
+    } else {
+      first_lines[texts] = row.line
+    }
+  }
+
+  repeats
+}
+
+// A sale's row is a repeat if every cell, used or not, has the same text as in an earlier row.
+spec fn repeat_at(at: Int, rows: [Row], header: Header, separator: Separator) -> Repeat? {
+  row = try rows.get(at)
+  _ = try sale_in(row, header, separator)
+  first = try rows[..at].first_where(other => header.texts(other) == header.texts(row))
+  Repeat { line: row.line, first_line: first.line }
 }
 
 // The first line that's a header or a sale settles it. Counting separators, as the guess does,
@@ -333,6 +369,11 @@ fn without_punctuation(text: Str) -> Text {
 
 fn Header.cell(self, cells: [Cell], column: Column) -> Text {
   cells.get(@positions[Int(column)])?.text else ""
+}
+
+// A row may leave off its last cells, which are then taken to be empty.
+fn Header.texts(self, row: Row) -> List<Text> {
+  List.filled_by(max(@width, row.cells.size), at => row.cells.get(at)?.text else "")
 }
 
 fn read_sale(cells: [Cell], header: Header, separator: Separator) -> (Home, Price) fails BadRow {

@@ -543,6 +543,14 @@ test "a row whose cells have their units isn't taken for a header" {
   expect reading.sales.size == 1 and reading.skipped.map(problem => problem.line) == [2]
 }
 
+// Each row is given with the line that it starts on.
+fn repeats_among(rows: [(Int, Text)]) -> List<Repeat> {
+  rows.filter_map(((line, text)) => {
+    (first_line, _) = try rows.first_where(other => other.0 < line and other.1 == text)
+    Repeat { line, first_line }
+  })
+}
+
 const note_pieces = ["\n", "\r\n", "down $5,500, as is", "3 beds, 2 baths", "36\"", "1450", "\t"]
 
 test "a note in quotes may have any number of lines" (sketches: List<Sketch>, seed: u16) {
@@ -550,18 +558,19 @@ test "a note in quotes may have any number of lines" (sketches: List<Sketch>, se
   var rng = random.new(seed)
   columns = shuffled_columns(["notes", "lot", "tax", "days", "baths", "fee"], edit rng)
   sales = from_sketches(sketches)
-  var lines: List<Text> = [columns.join(separator)]
+  var lines: List<Text> = [columns.join(separator)], written = List<(Int, Text)>()
   for sold in sales {
     var note = "Note"
     for _ in 0..rng.below(6) { note.add(" {note_pieces[rng.below(note_pieces.size)]}") }
 
     // With numbers in the other columns, what follows the note looks much like a sale.
     var cells = cells_under(columns, sold).map(cell => cell.replace("ok", "12"))
+    written.push((lines.join("\n").lines().size + 1, cells.join(separator) + note.trim()))
     cells[columns.find("notes") else panic("there are notes")] = "\"{note.replace("\"", "\"\"")}\""
     lines.push(cells.join(separator))
   }
 
-  expect read(lines.join("\n")) == Reading { sales }
+  expect read(lines.join("\n")) == Reading { sales, repeats: repeats_among(written) }
 }
 
 test "sales that are written out read back the same" (sketches: List<Sketch>) {
@@ -569,7 +578,8 @@ test "sales that are written out read back the same" (sketches: List<Sketch>) {
   lines = sales.map(
     sold => "\"{sold.price.with_commas()}\",{sold.home.neighborhood},{sold.home.rooms},{sold.home.age},{sold.home.area}\n"
   )
-  expect read("price,neighborhood,rooms,age,area\n" + lines.join("")) == Reading { sales }
+  repeats = repeats_among(List.filled_by(lines.size, i => (i + 2, lines[i])))
+  expect read("price,neighborhood,rooms,age,area\n" + lines.join("")) == Reading { sales, repeats }
 }
 
 const csv_pieces = ["\"", "\"\"", "\"4\"", ",", "4", " ", "\n", "\r", "\u{feff}"]

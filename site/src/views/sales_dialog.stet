@@ -96,7 +96,7 @@ pub view SalesDialog(on.close) {
 }
 
 view Report(reading: Reading) {
-  skipped = reading.skipped
+  (skipped, repeats) = (reading.skipped, reading.repeats)
 
   <p>
     "Found {words.sales(reading.sales.size)}."
@@ -111,6 +111,21 @@ view Report(reading: Reading) {
       class="danger"
       aria-label="Rows that will be left out"
       items={skipped.map(problem => "Line {problem.line}: {problem.reason}")}
+    />
+  }
+  if not repeats.is_empty() {
+    <p>
+      if repeats.size == 1 {
+        "1 row is a repeat. It will count as a sale"
+      } else {
+        "{repeats.size.with_commas()} rows are repeats. They'll count as sales"
+      }
+      ", and can make the held-aside error look too low:"
+    </p>
+    <LongList
+      class="repeats warning"
+      aria-label="Rows that are repeats"
+      items={repeats.map(repeat => "Line {repeat.line} repeats line {repeat.first_line}.")}
     />
   }
 }
