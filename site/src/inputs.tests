@@ -1,6 +1,6 @@
-import test_tabs { css, open_tab }
+import test_tabs { BrowserTab, css, open_tab }
 import ./visits {
-  eight_rows, leaf_prices, open_eight_sales, paste_sales, set_smallest_leaf, step_forward,
+  eight_rows, elm_rows, leaf_prices, open_eight_sales, paste_sales, set_smallest_leaf, step_forward,
 }
 
 with test_tabs
@@ -173,4 +173,45 @@ test "sales can be used even if they can't be saved" {
   tab.set_storage_full(true)
   paste_sales(tab, eight_rows)
   expect tab.count(css(".dot")) == 6
+}
+
+fn all_that_is_stored(tab: BrowserTab) -> Text {
+  var found = ""
+  for area in test_tabs.TabStorageArea.all {
+    for key in tab.stored_keys(area) { found.add("{key}={tab.stored(area, key) else ""}\n") }
+  }
+
+  found
+}
+
+fn ask_to_forget(tab: BrowserTab, answer: Str) {
+  tab.click("Forget my sales")
+  tab.click(answer)
+}
+
+test "her sales are forgotten once she confirms, and the settings stay" {
+  set_time_limit(120s)
+  tab = open_tab("/")
+  tab.click("Change the sales")
+  expect not tab.is_visible("Forget my sales")
+  tab.click("Cancel")
+  set_smallest_leaf(tab, "2")
+  paste_sales(tab, elm_rows)
+  before = all_that_is_stored(tab)
+  expect before.contains("1 Elm")
+
+  tab.click("Change the sales")
+  ask_to_forget(tab, "Keep them")
+  expect all_that_is_stored(tab) == before and tab.value("Your sales") == elm_rows
+  expect tab.is_visible("How a listing gets its suggested price, from your 4 sales.")
+
+  ask_to_forget(tab, "Forget them")
+  expect tab.is_visible("How a listing gets its suggested price, from 200 made-up sales.")
+  expect tab.value("Your sales") == "" and tab.is_focused("Your sales")
+
+  tab.reload()
+  expect tab.value("Smallest leaf") == "2"
+  tab.click("Change the sales")
+  expect tab.value("Your sales") == "" and not tab.is_visible("Forget my sales")
+  expect not all_that_is_stored(tab).contains("1 Elm")
 }
