@@ -2,7 +2,7 @@ import random
 import test_tabs { BrowserTab, css, open_tab, wait }
 import ./rules/pasted
 import ./rules/typed_number
-import ./visits { eight_rows, open_eight_sales, paste_sales, step_forward }
+import ./visits { eight_rows, make_up_town, open_eight_sales, paste_sales, step_forward }
 
 with test_tabs
 
@@ -132,11 +132,6 @@ test "at any size of price, the labels on a chart's lines go up evenly, as the l
 }
 
 type Detour = panel | step | settings | town | reload | paste_elsewhere | town_elsewhere
-
-fn make_up_town(tab: BrowserTab) {
-  tab.click("Change the sales")
-  tab.click("Make up a town")
-}
 
 test "her own sales last until she replaces them, and what she's typing lasts until a reload" {
   set_time_limit(180s)

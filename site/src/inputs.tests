@@ -1,4 +1,4 @@
-import test_tabs { BrowserTab, css, open_tab }
+import test_tabs { BrowserTab, TabStorageArea, css, open_tab, wait }
 import ./visits {
   eight_rows, elm_rows, leaf_prices, open_eight_sales, paste_sales, set_smallest_leaf, step_forward,
 }
@@ -177,7 +177,7 @@ test "sales can be used even if they can't be saved" {
 
 fn all_that_is_stored(tab: BrowserTab) -> Text {
   var found = ""
-  for area in test_tabs.TabStorageArea.all {
+  for area in TabStorageArea.all {
     for key in tab.stored_keys(area) { found.add("{key}={tab.stored(area, key) else ""}\n") }
   }
 
@@ -214,4 +214,83 @@ test "her sales are forgotten once she confirms, and the settings stay" {
   tab.click("Change the sales")
   expect tab.value("Your sales") == "" and not tab.is_visible("Forget my sales")
   expect not all_that_is_stored(tab).contains("1 Elm")
+}
+
+// `from_later_build` is a saved text that this build can't read. The next save sets that aside.
+type Keeping =
+  | showing
+  | behind_town
+  | while_typing
+  | refused
+  | from_later_build
+  | set_aside
+  | with_unknown_field
+  | storage_full
+
+fn rewrite_saved(tab: BrowserTab, from: Str, to: Str) {
+  saved = tab.stored(:local, "price-tree-sales") else panic("the paste is saved")
+  expect saved.contains(from)
+  tab.store(:local, "price-tree-sales", saved.replace(from, to))
+  tab.reload()
+}
+
+test "however her sales came to be kept, none is left in any tab once they're forgotten" {
+  set_time_limit(180s)
+  keeping = Keeping.all[each(0..Keeping.all.size)]
+  (tab, other_tab) = (open_tab("/"), open_tab("/"))
+  paste_sales(tab, "address,area,age,rooms,zip,price\n1 Elm,1450,12,5,Oak,412000")
+  match keeping {
+    :refused => rewrite_saved(tab, "price", "Price ($M)")
+    :from_later_build | :set_aside => rewrite_saved(tab, "paste", "pastes")
+    :with_unknown_field => {
+      visits.make_up_town(tab)
+      rewrite_saved(tab, `"text":`, `"earlier":"3 Elm","text":`)
+    }
+    :storage_full => tab.set_storage_full(true)
+    else => {}
+  }
+
+  if keeping is :behind_town | :set_aside { visits.make_up_town(tab) }
+
+  expect all_that_is_stored(tab).contains("Elm")
+  other_tab.click("Change the sales")
+  tab.click("Change the sales")
+  if keeping is :while_typing { tab.type("Your sales", "2 Elm") }
+  ask_to_forget(tab, "Forget them")
+
+  expect not all_that_is_stored(tab).contains("Elm") and not tab.is_visible("Forget my sales")
+  for looking in [tab, other_tab] {
+    expect looking.value("Your sales") == "" and looking.count(css(".dot")) == 150
+  }
+}
+
+test "a town that's showing stays just as it is when her sales are forgotten" {
+  set_time_limit(120s)
+  tab = open_eight_sales()
+  visits.make_up_town(tab)
+  tab.type("Step", "3")
+  tab.click("Price a listing")
+  tab.click("Drop it in")
+  wait(5s)
+  before = tab.screen()
+
+  tab.click("Change the sales")
+  ask_to_forget(tab, "Forget them")
+  tab.click("Cancel")
+  expect tab.screen() == before
+
+  prices = leaf_prices(tab)
+  tab.reload()
+  tab.type("Step", "3")
+  expect leaf_prices(tab) == prices and prices.size == 4
+}
+
+test "a town that another tab makes up while she's being asked stays too" {
+  (tab, other_tab) = (open_eight_sales(), open_tab("/"))
+  tab.click("Change the sales")
+  tab.click("Forget my sales")
+  visits.make_up_town(other_tab)
+  prices = leaf_prices(other_tab)
+  tab.click("Forget them")
+  expect leaf_prices(tab) == prices and not all_that_is_stored(tab).contains("Mill")
 }

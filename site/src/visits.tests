@@ -33,6 +33,11 @@ pub fn paste_sales(tab: BrowserTab, text: Str) {
   tab.click(css("dialog .primary"))
 }
 
+pub fn make_up_town(tab: BrowserTab) {
+  tab.click("Change the sales")
+  tab.click("Make up a town")
+}
+
 pub fn set_smallest_leaf(tab: BrowserTab, size: Str) {
   tab.type("Smallest leaf", size)
   tab.press("enter")
