@@ -1,4 +1,5 @@
 import icons { Icon }
+import widgets/dialog
 import widgets/shortcuts
 import widgets/tabs
 import widgets/tooltips
@@ -16,6 +17,8 @@ import ./views/search_panel { SearchPanel }
 import ./views/settings_bar { SettingsBar }
 import ./views/tree_picture { TreePicture }
 import ./words
+
+claim before inputs.forget_sales() { dialog.confirm returned true }
 
 var is_choosing_sales = false
 
@@ -36,6 +39,7 @@ view Page() {
     }
     <Footnotes/>
     if @is_choosing_sales { <SalesDialog on.close={@is_choosing_sales = false}/> }
+    <dialog.ConfirmDialog/>
     <tooltips.Tooltips/>
   </main>
 }

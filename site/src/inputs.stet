@@ -20,10 +20,17 @@ const usual_settings = Settings {
   draw: 1,
 }
 
-live saved_source = storage.slot("price-tree-sales", Source.town(first_town))
+const sales_key = "price-tree-sales"
+
+live saved_source = storage.slot(sales_key, Source.town(first_town))
 live saved_settings = storage.slot("price-tree-settings", usual_settings)
 
-pub live source = @saved_source.value
+// What's showing. A town is the same town whether or not there are sales behind it.
+pub live source: Source = match @saved_source.value {
+  :town(seed) | :town_over_paste(seed, _) => :town(seed)
+  :paste(text) => :paste(text)
+}
+
 pub live settings = @saved_settings.value
 
 pub live sales = match @source {
@@ -32,10 +39,13 @@ pub live sales = match @source {
   :paste(text) => pasted.read(text).sales catch _ { [] }
 }
 
-pub live last_paste: Text? = match @source {
+pub live last_paste: Text? = match @saved_source.value {
   :town(_) => none
   :paste(text) | :town_over_paste(_, text) => text
 }
+
+// A saved text that can't be read may have sales in it too.
+pub live has_saved_sales = @last_paste is not none or @saved_source.is_unreadable
 
 // This is none if there are too few sales for even one leaf.
 pub live current = Study.of(@sales, @settings)
@@ -50,6 +60,25 @@ pub fn make_up_town() {
   @saved_source.set(
     if @last_paste is some(text) { :town_over_paste(seed, text) } else { :town(seed) }
   )
+}
+
+// Before a slot saves over a text from another build of the page, it copies that to a longer key.
+pub fn keys_of_copies() -> List<Text> {
+  Storage.keys(:local).filter(key => key.starts_with("{sales_key}."))
+}
+
+pub fn forget_sales() {
+  town = Source.town(if @source is :town(seed) { seed } else { first_town })
+  @saved_source.set(town)
+
+  // The old text is still there if storage is full, or if it couldn't be read and so the slot saw
+  // no change.
+  if @saved_source.has_failed or @saved_source.is_unreadable {
+    _ = Storage.set(:local, sales_key, none)
+    @saved_source.set(town)
+  }
+
+  for key in keys_of_copies() { _ = Storage.set(:local, key, none) }
 }
 
 pub fn set_limits(limits: Limits) { @saved_settings.set(Settings { ..@settings, limits }) }

@@ -224,7 +224,7 @@ type Keeping =
   | refused
   | from_later_build
   | set_aside
-  | with_unknown_field
+  | replaced_by_earlier_build
   | storage_full
 
 fn rewrite_saved(tab: BrowserTab, from: Str, to: Str) {
@@ -242,10 +242,7 @@ test "however her sales came to be kept, none is left in any tab once they're fo
   match keeping {
     :refused => rewrite_saved(tab, "price", "Price ($M)")
     :from_later_build | :set_aside => rewrite_saved(tab, "paste", "pastes")
-    :with_unknown_field => {
-      visits.make_up_town(tab)
-      rewrite_saved(tab, `"text":`, `"earlier":"3 Elm","text":`)
-    }
+    :replaced_by_earlier_build => tab.store(:local, "price-tree-sales.replaced", "3 Elm")
     :storage_full => tab.set_storage_full(true)
     else => {}
   }
@@ -272,12 +269,14 @@ test "a town that's showing stays just as it is when her sales are forgotten" {
   tab.click("Price a listing")
   tab.click("Drop it in")
   wait(5s)
-  before = tab.screen()
+  other_tab = open_tab("/")
+  other_tab.type("Step", "2")
+  before = [tab.screen(), other_tab.screen()]
 
   tab.click("Change the sales")
   ask_to_forget(tab, "Forget them")
   tab.click("Cancel")
-  expect tab.screen() == before
+  expect [tab.screen(), other_tab.screen()] == before
 
   prices = leaf_prices(tab)
   tab.reload()

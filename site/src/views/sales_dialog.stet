@@ -23,6 +23,7 @@ fn outcome_of(text: Str) -> Outcome {
 
 pub view SalesDialog(on.close) {
   var file_problem = ""
+  var has_copies = not inputs.keys_of_copies().is_empty()
   live outcome = outcome_of(@draft)
   live usable = if @outcome is :read(reading) { reading.sales.size } else { 0 }
 
@@ -50,6 +51,25 @@ pub view SalesDialog(on.close) {
     on.close()
   }
 
+  action ask_to_forget() {
+    skip if running
+
+    is_sure = await dialog.confirm(
+      "Forget your sales?",
+      detail: "They'll be removed from this browser, and the text box will be emptied. This can't be undone.",
+      accept: "Forget them",
+      decline: "Keep them",
+      is_destructive: true,
+    )
+    if not is_sure { return }
+
+    inputs.forget_sales()
+    @has_copies = false
+    @unused_text = none
+    @file_problem = ""
+    Window.focus("your-sales")
+  }
+
   <dialog.Dialog class="sales-dialog" aria-label="Past sales" on.close={on.close()}>
     <div class="body">
       <h2>"Past sales"</h2>
@@ -59,6 +79,7 @@ pub view SalesDialog(on.close) {
       </p>
       <uploads.DropZone on.files={if value.first() is some(file) { open_file(file) }}>
         <textarea
+          id="your-sales"
           aria-label="Your sales"
           autofocus
           spellcheck="false"
@@ -87,6 +108,9 @@ pub view SalesDialog(on.close) {
         <Icon name={icons.file_up}/>"Open a file"
       </uploads.FileButton>
       <button on.click={make_up_town()}><Icon name={icons.dices}/>"Make up a town"</button>
+      if inputs.has_saved_sales or @has_copies {
+        <button on.click={ask_to_forget()}><Icon name={icons.eraser}/>"Forget my sales"</button>
+      }
       <button class="ghost cancel" on.click={on.close()}>"Cancel"</button>
       <button class="primary" disabled={@usable == 0} on.click={use_draft()}>
         if @usable == 0 { "Use these sales" } else { "Use {words.sales(@usable)}" }
