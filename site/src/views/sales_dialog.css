@@ -1,18 +1,21 @@
 .sales-dialog { width: 44rem; max-width: calc(100vw - 1.5rem); }
 
-/* In a short window the body scrolls, and the buttons stay. Its padding is room for focus rings. */
-.sales-dialog[open] { display: flex; flex-direction: column; }
+/* In a short window the text box shrinks, and then the body scrolls, so the buttons stay in view.
+   The body's padding is room for focus rings. */
+.sales-dialog[open], .body, .text-box { display: flex; flex-direction: column; }
 .body { overflow-y: auto; margin: -0.25rem; padding: 0.25rem; }
+.text-box { min-height: 5rem; }
 
 textarea {
   width: 100%;
-  height: clamp(5rem, 100dvh - 36rem, 13rem);
+  height: 13rem;
+  min-height: 0;
   field-sizing: fixed;
   font: 0.85rem/1.5 ui-monospace, monospace;
   white-space: pre;
 }
 
-.report { min-height: 1.5rem; overflow-wrap: anywhere; }
+.report { flex: none; min-height: 1.5rem; overflow-wrap: anywhere; }
 .report p, .report ul { margin-block: 0.25rem; }
 
 .report ul {

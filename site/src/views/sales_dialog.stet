@@ -77,7 +77,10 @@ pub view SalesDialog(on.close) {
         "Paste cells from a spreadsheet, or CSV. Each sale needs a floor area in square feet, an age in years, a number of rooms, a neighborhood and a price in dollars. "
         "With a header row, they can be in any order. Your sales stay in this browser."
       </p>
-      <uploads.DropZone on.files={if value.first() is some(file) { open_file(file) }}>
+      <uploads.DropZone
+        class="text-box"
+        on.files={if value.first() is some(file) { open_file(file) }}
+      >
         <textarea
           id="your-sales"
           aria-label="Your sales"
