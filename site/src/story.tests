@@ -34,3 +34,12 @@ test "a cut that takes several forks counts all their leaves" {
   expect caption_of(tab)
     == "Cut 1 of 1: The weakest branch asked “Is it 150 sq ft or less?” Its 4 leaves are now one, with 8 sales at $505."
 }
+
+test "a tree that can't grow speaks only for the splits that were tried" {
+  tab = open_eight_sales()
+  middle = "1500,10,5,Mid,300000\n".repeat(4)
+  paste_sales(tab, "1500,10,5,Low,100000\n{middle}1500,10,5,High,900000")
+  expect leaf_prices(tab) == ["$367k"] and tab.is_disabled(css(".next"))
+  expect caption_of(tab)
+    == "One leaf: Every listing gets $366,667, the average of 6 sales. No permitted split that was tried would do better."
+}
