@@ -1,4 +1,8 @@
 import test_tabs { BrowserTab, css }
+import ./rules/sale { Age, Area, Price, Rooms }
+import ./rules/samples
+import ./rules/study { Settings }
+import ./rules/tree { Limits }
 import ./visits { leaf_prices, open_eight_sales, paste_sales, step_forward }
 
 with test_tabs
@@ -42,4 +46,26 @@ test "a tree that can't grow speaks only for the splits that were tried" {
   expect leaf_prices(tab) == ["$367k"] and tab.is_disabled(css(".next"))
   expect caption_of(tab)
     == "One leaf: Every listing gets $366,667, the average of 6 sales. No permitted split that was tried would do better."
+}
+
+test "if any grouping of neighborhoods would do better, the caption doesn't deny it" {
+  (min_leaf, sizes) = (each(2, 3), [each(1, 2), each(1, 4), each(1, 2)])
+  var rows = List<(Area, Age, Rooms, Str, Price)>()
+  for i, (name, price) in [("Low", 100_000), ("Mid", 300_000), ("High", 900_000)] {
+    rows.grow_by(sizes[i], (1_500, 10, 5, name, price))
+  }
+
+  // Any two groups of three neighborhoods have one of them alone.
+  sales = samples.numbered(rows)
+  can_do_better = ["Low", "Mid", "High"].any(name => {
+    alone = sales.filter(sold => sold.home.neighborhood == name)
+    others = sales.filter(sold => sold.home.neighborhood != name)
+    min(alone.size, others.size) >= min_leaf
+      and samples.squared_error(alone) + samples.squared_error(others)
+        < samples.squared_error(sales)
+  })
+
+  settings = Settings { limits: Limits { min_leaf, max_depth: 1 }, held_percent: 0, draw: 1 }
+  said = caption(Study.of(sales, settings) else panic("there are enough sales"), 0).detail
+  expect not can_do_better or said.contains("Grow a split") or said.contains("that was tried")
 }
