@@ -35,7 +35,7 @@ fn planted(root: Group, splits: Int) -> Caption {
   advice = if splits > 0 {
     "Grow a split to do better."
   } else {
-    "No permitted split would do better."
+    "No permitted split that was tried would do better."
   }
 
   Caption {
