@@ -17,6 +17,36 @@ test "another draw holds other sales aside" {
   expect held_ids(200, holding(25, draw: 1)) != held_ids(200, holding(25, draw: 2))
 }
 
+// How many of the draws hold each sale aside.
+fn times_held(count: Size, held_percent: Percent, draws: Int) -> List<Int> {
+  var times = List.filled(count, 0)
+  for draw in 1..=draws {
+    for id in held_ids(count, holding(held_percent, draw: draw)) { times[id - 1] += 1 }
+  }
+
+  times
+}
+
+test "each hundred of 1,000 sales gets its share of the picks" {
+  times = times_held(1_000, 25, 200)
+  expect times.sum() == 50_000
+  for hundred in times.chunks(100) { expect 4_500 <= hundred.sum() <= 5_500 }
+}
+
+test "every sale has the same chance of being held aside, from two sales to the most" {
+  set_time_limit(120s)
+  (count, held_percent) =
+    each((2, 50), (4, 25), (20, 5), (200, 25), (500, 10), (2_000, 40), (pasted.most_sales, 50))
+  draws = max(100, 200_000 / count)
+  chance = F64(held_percent) / 100.0
+
+  // A fair lottery leaves about one sale in 500 million more than six deviations from its due.
+  (due, deviation) = (F64(draws) * chance, (F64(draws) * chance * (1.0 - chance)).sqrt())
+  for times in times_held(count, held_percent, draws) {
+    expect (F64(times) - due).abs() <= 6.0 * deviation
+  }
+}
+
 test "the minimum size counts only the sales that are used for growing" {
   settings = Settings { ..holding(50), limits: Limits { min_leaf: 5, max_depth: 4 } }
   expect Study.of(eight_sales(), settings) is none
