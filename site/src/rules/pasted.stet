@@ -305,10 +305,11 @@ fn names_several_columns(cells: [Text]) -> Bool {
 
 // The one with the best name comes first.
 fn positions_that_fit(column: Column, cells: [Text]) -> List<Size> {
+  plain_names = cells.map(cell => plain_name(cell))
   var fitting = List<Size>()
   for name in column.names.words() {
     for at, cell in cells {
-      if plain_name(cell) == name and (column is :neighborhood or not is_rate(cell)) {
+      if plain_names[at] == name and (column is :neighborhood or not is_rate(cell)) {
         fitting.push(at)
       }
     }
@@ -331,7 +332,8 @@ fn is_rate(cell: Str) -> Bool {
 }
 
 fn is_column_name(cell: Str) -> Bool {
-  Column.all.any(column => column.names.words().list().has(plain_name(cell)))
+  name = plain_name(cell)
+  Column.all.any(column => column.names.words().list().has(name))
 }
 
 // "Floor area (sq ft)" becomes "floorarea".
