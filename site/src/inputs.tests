@@ -293,3 +293,21 @@ test "a town that another tab makes up while she's being asked stays too" {
   tab.click("Forget them")
   expect leaf_prices(tab) == prices and not all_that_is_stored(tab).contains("Mill")
 }
+
+test "undo can't bring forgotten sales back into the text box" {
+  set_time_limit(120s)
+  tab = open_eight_sales()
+  tab.click("Change the sales")
+
+  // This moves the test to Chromium, which has an undo history.
+  _ = tab.bounding_box("Your sales")
+  for key in ["ctrl+a", "backspace", "ctrl+z"] { tab.press(key) }
+  expect tab.value("Your sales") == eight_rows
+
+  for key in ["ctrl+a", "backspace"] { tab.press(key) }
+  ask_to_forget(tab, "Forget them")
+  for _ in 0..3 {
+    tab.press("ctrl+z")
+    expect tab.value("Your sales") == ""
+  }
+}
