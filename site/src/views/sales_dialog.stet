@@ -27,6 +27,9 @@ pub view SalesDialog(on.close) {
   live outcome = outcome_of(@draft)
   live usable = if @outcome is :read(reading) { reading.sales.size } else { 0 }
 
+  // Each time there's a new text box, since undo could bring her sales back into the old one.
+  var times_forgotten = 0
+
   action open_file(file: File) {
     restart if running
 
@@ -67,7 +70,7 @@ pub view SalesDialog(on.close) {
     @has_copies = false
     @unused_text = none
     @file_problem = ""
-    Window.focus("your-sales")
+    @times_forgotten += 1
   }
 
   <dialog.Dialog class="sales-dialog" aria-label="Past sales" on.close={on.close()}>
@@ -82,7 +85,7 @@ pub view SalesDialog(on.close) {
         on.files={if value.first() is some(file) { open_file(file) }}
       >
         <textarea
-          id="your-sales"
+          key={@times_forgotten}
           aria-label="Your sales"
           autofocus
           spellcheck="false"
