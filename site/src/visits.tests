@@ -25,6 +25,15 @@ pub const elm_rows = """
   1 Elm,1450,12,5,Oak,412000
   """
 
+// The last two have no real date.
+pub const half_dated_rows = """
+  Date,Sale Date,area,age,Year Built,rooms,neighborhood,price
+  x,2026-12-01,1450,12,1950,5,Oak,100100
+  x,12/1/26,1500,12,1950,5,Oak,300000
+  x,25/03/2026,1550,12,1950,5,Oak,310000
+  x,2026-02-29,1600,12,1950,5,Oak,320000
+  """
+
 pub fn paste_sales(tab: BrowserTab, text: Str) {
   tab.click("Change the sales")
   tab.click("Your sales")

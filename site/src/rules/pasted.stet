@@ -1,8 +1,10 @@
 // Reads the sales that an analyst pastes from a spreadsheet or a CSV file.
 import csv { Separator }
+import time { Date }
 import unicode
 import ./sale { Age, Area, Home, Price, Rooms, Sale }
 import ./study { Settings, Study, held_ids }
+import ./typed_date
 import ./typed_number
 
 part proofs/pasted
@@ -11,7 +13,7 @@ part proofs/pasted
 // hang.
 pub const most_sales = 10_000
 
-// These are in the order that rows with no header are taken to have. If a header has several of a
+// Rows with no header are taken to have the first five, in this order. If a header has several of a
 // column's names, the one that's listed first wins, and the analyst is told.
 table Column   | label: Str     | names: Str {
   area         | "floor area"   | "floorarea livingarea squarefeet sqft sqftliving areasqft grlivarea size area"
@@ -19,7 +21,11 @@ table Column   | label: Str     | names: Str {
   rooms        | "rooms"        | "rooms totalrooms numberofrooms bedrooms beds"
   neighborhood | "neighborhood" | "neighborhood neighbourhood district suburb location zipcode zip"
   price        | "price"        | "saleprice soldprice sellingprice closeprice soldfor price"
+  date         | "date"         | "saledate closedate solddate datesold date"
+  address      | "address"      | "address streetaddress"
 }
+
+fn Column.is_optional(self) -> Bool { self is :date | :address }
 
 // The columns whose numbers have a unit, and what a header may have beside the name. That's spelled
 // as `without_punctuation` leaves it.
@@ -33,13 +39,16 @@ pub data Problem { line: Int, reason: Text }
 pub data Repeat { line: Int, first_line: Int }
 
 // `rounded` counts the sales that had a fraction of a room, a year or a square foot. `choices` has
-// a sentence for each column that was picked from several.
+// a sentence for each column that was picked from several. `undated` has the line of each sale
+// that has no date, if there's a column for them.
 pub data Reading {
   sales: List<Sale> = [],
   skipped: List<Problem> = [],
   repeats: List<Repeat> = [],
   rounded: Int = 0,
   choices: List<Text> = [],
+  has_dates: Bool = false,
+  undated: List<Int> = [],
 }
 
 // Why none of the text can be used.
@@ -47,14 +56,21 @@ pub data Unreadable { reason: Text }
 
 // If a cell has several lines, `lines` has them, with its quotes and spaces left on.
 data Cell { text: Text, is_quoted: Bool = false, lines: List<Text> = [] }
-data Row { line: Int, cells: List<Cell> }
+data Row { line: Int, cells: List<Cell>, places: Places = Places {} }
 data BadRow { reason: Text }
 
-// Where each Column is in a row, and how many cells a row may have.
-data Header { positions: List<Size>, width: Size, choices: List<Text> = [] }
+// Where a row's date and address are. Tables that are pasted together needn't agree on that, so it
+// goes by the nearest header above the row.
+data Places { date: Size? = none, address: Size? = none }
+
+// All that a row says about its sale.
+data Facts { home: Home, price: Price, date: Date?, address: Text }
+
+// Where each Column is in a row, if a sale needs it, and how many cells a row may have.
+data Header { positions: List<Size?>, width: Size, choices: List<Text> = [] }
   where positions.size == Column.all.size
 
-const usual_header = Header { positions: [0, 1, 2, 3, 4], width: 5 }
+const usual_header = Header { positions: [0, 1, 2, 3, 4, none, none], width: 5 }
 
 const separators: List<Separator> = [',', '\t', ';', '|']
 const lines_tried = 20
@@ -64,11 +80,17 @@ const fewest_names_in_header = 3
 
 pub fn read(text: Str) -> Reading fails Unreadable {
   separator = separator_of(text)
-  rows = rows_of(text, separator)
+  var rows = rows_of(text, separator)
   first = rows.first() else return Reading {}
   named = header_in(first.cells.map(cell => cell.text))
   header = named else usual_header
-  for row in rows { refuse_if_misleading(row, header, separator) }
+
+  var places = Places {}, choices = Set.of(header.choices)
+  for edit row in rows {
+    refuse_stray_quotes(row, header, separator)
+    if is_usable_header(row, header) { places = places_in(row, edit choices) }
+    row.places = places
+  }
 
   under_header = rows[if named is none { 0 } else { 1 }..]
   reading = read_rows(under_header, header, separator)
@@ -78,27 +100,54 @@ pub fn read(text: Str) -> Reading fails Unreadable {
     }
   }
 
-  Reading { ..reading, repeats: repeats_in(under_header, header, separator) }
+  has_dates = rows.any(row => row.places.date is not none)
+  Reading {
+    ..reading,
+    repeats: repeats_in(under_header, header, separator),
+    choices: choices.keys(),
+    has_dates,
+    undated: if has_dates { reading.undated } else { [] },
+  }
 }
 
-// Leaving out one of these rows wouldn't be enough, since other sales would be lost or misread.
-fn refuse_if_misleading(row: Row, header: Header, separator: Separator) fails Unreadable {
+// Leaving out such a row wouldn't be enough, since other sales would be lost.
+fn refuse_stray_quotes(row: Row, header: Header, separator: Separator) fails Unreadable {
   if hides_a_sale(row, header, separator) {
     fail Unreadable {
       reason: "A quote in the row on line {row.line} runs on over several lines, and hides a sale. Remove that quote.",
     }
   }
+}
 
+// Refuses a header under which the sales would be misread.
+fn is_usable_header(row: Row, header: Header) -> Bool fails Unreadable {
   // A row that has a price is no header.
-  if typed_number.read(header.cell(row.cells, :price)) is not none { return }
+  if typed_number.read(header.cell(row.cells, :price)) is not none { return false }
 
   texts = row.cells.map(cell => cell.text)
   if header.is_named_by(texts) {
     refuse_other_units(row, header)
-  } else if names_several_columns(texts) {
+    return true
+  }
+
+  if names_several_columns(texts) {
     fail Unreadable {
       reason: "Line {row.line} is a header, and its columns differ from those above it. Paste one table, with its header in the first row.",
     }
+  }
+
+  false
+}
+
+fn places_in(header_row: Row, edit choices: Set<Text>) -> Places {
+  names = header_row.cells.map(cell => cell.text)
+  for column in Column.all.filter(column => column.is_optional()) {
+    if choice_of(column, names) is some(choice) { choices.add(choice) }
+  }
+
+  Places {
+    date: positions_that_fit(:date, names).first(),
+    address: positions_that_fit(:address, names).first(),
   }
 }
 
@@ -116,34 +165,52 @@ fn refuse_other_units(row: Row, header: Header) fails Unreadable {
 }
 
 // What one row says, if it can be read.
-fn sale_in(row: Row, header: Header, separator: Separator) -> (Home, Price)? {
-  read_sale(row.cells, header, separator) catch _ { return none }
+fn sale_in(row: Row, header: Header, separator: Separator) -> Facts? {
+  read_facts(row, header, separator) catch _ { return none }
+}
+
+fn read_facts(row: Row, header: Header, separator: Separator) -> Facts fails BadRow {
+  (home, price) = read_sale(row.cells, header, separator)
+  date = typed_date.read(text_at(row.cells, row.places.date))
+  Facts { home, price, date, address: text_at(row.cells, row.places.address) }
+}
+
+spec fn facts_of(sold: Sale) -> Facts {
+  Facts { home: sold.home, price: sold.price, date: sold.date, address: sold.address }
 }
 
 fn read_rows(rows: [Row], header: Header, separator: Separator) -> Reading {
   // A sale comes from its own row alone, and no other row can change it or have it left out.
-  claim result.sales.map(sold => (sold.home, sold.price))
-    == rows.filter_map(row => sale_in(row, header, separator))
+  claim result.sales.map(facts_of) == rows.filter_map(row => sale_in(row, header, separator))
   claim every i, sold in result.sales { sold.id == i + 1 }
 
   // No row is dropped without a word.
   claim result.sales.size + result.skipped.size == rows.size
 
-  var reading = Reading { choices: header.choices }
+  // Nor is any sale left undated without one.
+  claim result.undated == rows.filter_map(row => line_if_undated(row, header, separator))
+
+  var reading = Reading {}
   for at, row in rows {
-    invariant reading.sales.map(sold => (sold.home, sold.price))
+    invariant reading.sales.map(facts_of)
       == rows[..at].filter_map(other => sale_in(other, header, separator))
 
-    (home, price) = read_sale(row.cells, header, separator) catch problem {
+    Facts { home, price, date, address } = read_facts(row, header, separator) catch problem {
       reading.skipped.push(Problem { line: row.line, reason: problem.reason })
       continue
     }
 
-    reading.sales.push(Sale { id: reading.sales.size + 1, home, price })
+    reading.sales.push(Sale { id: reading.sales.size + 1, home, price, date, address })
+    if date is none { reading.undated.push(row.line) }
     if has_fraction(row.cells, header) { reading.rounded += 1 }
   }
 
   reading
+}
+
+spec fn line_if_undated(row: Row, header: Header, separator: Separator) -> Int? {
+  facts = try sale_in(row, header, separator)
+  if facts.date is none { row.line } else { none }
 }
 
 fn repeats_in(rows: [Row], header: Header, separator: Separator) -> List<Repeat> {
@@ -269,8 +336,13 @@ fn header_in(cells: [Text]) -> Header? fails Unreadable {
     return none
   }
 
-  var positions = List<Size>(), choices = List<Text>()
+  var positions = List<Size?>(), choices = List<Text>()
   for column in Column.all {
+    if column.is_optional() {
+      positions.push(none)
+      continue
+    }
+
     fitting = positions_that_fit(column, cells)
     best = fitting.first()
       else fail Unreadable { reason: "The first row has no column called “{column.label}”." }
@@ -283,16 +355,26 @@ fn header_in(cells: [Text]) -> Header? fails Unreadable {
       }
     }
 
-    others = fitting[1..].map(at => "“{cells[at]}”").join(" or ")
-    choices.push("The {column.label} column is “{cells[best]}”, and not {others}.")
+    if choice_of(column, cells) is some(choice) { choices.push(choice) }
   }
 
   Header { positions, width: cells.size, choices }
 }
 
-// Whether the row names every column, each where this header has it.
+// What the analyst is told if several of a header's cells could name the column.
+fn choice_of(column: Column, cells: [Text]) -> Text? {
+  names = positions_that_fit(column, cells).map(at => cells[at])
+  [best, rival, ..] = names else return none
+  which = if plain_name(best) == plain_name(rival) { "the leftmost " } else { "" }
+  others = names[1..].map(name => "“{name}”").join(" or ")
+  "The {column.label} column is {which}“{best}”, and not {others}."
+}
+
+// Whether the row names every column that a sale needs, each where this header has it.
 fn Header.is_named_by(self, cells: [Text]) -> Bool {
-  Column.all.all(column => positions_that_fit(column, cells).first() == @positions[Int(column)])
+  Column.all.all(column => {
+    column.is_optional() or positions_that_fit(column, cells).first() == @position(column)
+  })
 }
 
 fn names_several_columns(cells: [Text]) -> Bool {
@@ -303,15 +385,15 @@ fn names_several_columns(cells: [Text]) -> Bool {
   names >= fewest_names_in_header
 }
 
-// The one with the best name comes first.
+// The one with the best name comes first, and then the leftmost.
 fn positions_that_fit(column: Column, cells: [Text]) -> List<Size> {
+  // A slash doesn't make a rate of "Zip (city/town)" or "Date (m/d/y)".
+  is_amount = column is not :neighborhood and not column.is_optional()
   plain_names = cells.map(cell => plain_name(cell))
   var fitting = List<Size>()
   for name in column.names.words() {
     for at, cell in cells {
-      if plain_names[at] == name and (column is :neighborhood or not is_rate(cell)) {
-        fitting.push(at)
-      }
+      if plain_names[at] == name and not (is_amount and is_rate(cell)) { fitting.push(at) }
     }
   }
 
@@ -331,9 +413,10 @@ fn is_rate(cell: Str) -> Bool {
     or (has_money and has_area)
 }
 
+// An optional column's name doesn't make a row a header, since no paste is refused over those.
 fn is_column_name(cell: Str) -> Bool {
   name = plain_name(cell)
-  Column.all.any(column => column.names.words().list().has(name))
+  Column.all.any(column => not column.is_optional() and column.names.words().list().has(name))
 }
 
 // "Floor area (sq ft)" becomes "floorarea".
@@ -369,8 +452,12 @@ fn without_punctuation(text: Str) -> Text {
   kept
 }
 
-fn Header.cell(self, cells: [Cell], column: Column) -> Text {
-  cells.get(@positions[Int(column)])?.text else ""
+fn Header.position(self, column: Column) -> Size? { @positions[Int(column)] }
+
+fn Header.cell(self, cells: [Cell], column: Column) -> Text { text_at(cells, @position(column)) }
+
+fn text_at(cells: [Cell], position: Size?) -> Text {
+  cells.get(position else return "")?.text else ""
 }
 
 // A row may leave off its last cells, which are then taken to be empty.
@@ -402,9 +489,9 @@ fn read_sale(cells: [Cell], header: Header, separator: Separator) -> (Home, Pric
 // the row leaves off a last column such as notes. This looks at the one row, since judging it by
 // the others would give a say to sales that are held aside.
 fn cut_number(cells: [Cell], header: Header) -> Text? {
-  if header.positions.any(at => at >= cells.size - 1) { return none }
+  if header.positions.any(position => position is some(at) and at >= cells.size - 1) { return none }
 
-  (area, price) = (header.positions[Int(Column.area)], header.positions[Int(Column.price)])
+  (area, price) = (try header.position(:area), try header.position(:price))
   if joined(cells, area) is some((text, number)) and Area.of(number) is not none { return text }
   if joined(cells, price) is some((text, _)) { return text }
 
@@ -498,7 +585,7 @@ spec fn differ_only_in(
   separator: Separator,
 ) -> Bool {
   a.size == b.size and every i in 0..a.size {
-    a[i].cells == b[i].cells
+    (a[i].cells == b[i].cells and a[i].places == b[i].places)
       or (sale_in(a[i], header, separator) is not none
         and sale_in(b[i], header, separator) is not none
         and any id in ids {

@@ -3,7 +3,8 @@ import ./samples { Few, Sketch, from_sketches, numbered }
 
 test "columns are found by name, in any order, among others" {
   text = "Address\tList price\tSale Price ($)\tBeds\tNeighbourhood\tSq. Ft.\tAge (years)\r\n1 Elm St, Apt 2\t$1\t$412,000\t3\t Old Town \t1,450\t32\r\n"
-  expect read(text) == Reading { sales: numbered([(1_450, 32, 3, "Old Town", 412_000)]) }
+  sold = numbered([(1_450, 32, 3, "Old Town", 412_000)])[0]
+  expect read(text) == Reading { sales: [Sale { ..sold, address: "1 Elm St, Apt 2" }] }
 }
 
 test "a rate is never taken for the price or the floor area" {
@@ -600,4 +601,114 @@ test "noting which cells have quotes doesn't change how any text is cut" (picks:
 
 test "no text makes it panic" (text: Text) {
   _ = read(text) catch _ { return }
+}
+
+fn dates(reading: Reading) -> List<Text> {
+  reading.sales.map(sold => sold.date.map(date => "{date}") else "undated")
+}
+
+test "the date and the address come from the columns with the best names" {
+  (names, label) = each(
+    (["Sale date", "Close Date", "SOLD_DATE", "Date sold", "Date (m/d/y)"][..], "date"),
+    (["Address", "Street address"][..], "address"),
+  )
+  for best in 0..names.size {
+    // The best name is the last, and its column is the only one with that month.
+    rivals = names[best..].reversed()
+    cells = List.filled_by(rivals.size, i => "{rivals.size - i}/4/26")
+    reading =
+      read("area,age,rooms,zip,price,{rivals.join(",")}\n900,1,3,Fen,5000,{cells.join(",")}")
+    expect dates(reading) == [if label == "date" { "2026-01-04" } else { "undated" }]
+    expect reading.sales[0].address == if label == "address" { "1/4/26" } else { "" }
+    expect reading.has_dates == (label == "date") and reading.undated.is_empty()
+
+    others = names[best + 1..].map(name => "“{name}”").join(" or ")
+    expect reading.choices
+      == if rivals.size == 1 {
+        []
+      } else {
+        ["The {label} column is “{names[best]}”, and not {others}."]
+      }
+  }
+}
+
+test "of two optional columns with one name the leftmost is used, and that's said" {
+  reading = read("""
+    Date,Address 1,Address 2,area,age,rooms,zip,price,Date
+    3/4/26,1 Elm,Apt 2,900,1,3,Fen,5000,5/6/26
+    """)
+  expect dates(reading) == ["2026-03-04"] and reading.sales[0].address == "1 Elm"
+  expect reading.choices == [
+    "The date column is the leftmost “Date”, and not “Date”.",
+    "The address column is the leftmost “Address 1”, and not “Address 2”.",
+  ]
+}
+
+test "a sale with no real date is kept and listed, and a row that's left out isn't listed twice" {
+  reading = read("""
+    area,age,rooms,zip,price,date
+    900,1,3,Fen,5000,2026-02-29
+    900,1,3,Fen,,soon
+    900,1,3,Fen,6000,3/4/26
+
+    900,1,3,Fen,7000
+    """)
+  expect dates(reading) == ["undated", "2026-03-04", "undated"] and reading.undated == [2, 6]
+  expect reading.skipped.map(problem => problem.line) == [3]
+}
+
+test "in tables that are pasted together, each sale's date and address go by its own header" {
+  reading = read("""
+    area,age,rooms,zip,price,Sale date,List date,Address
+    900,1,3,Fen,5000,3/4/26,1/1/26,1 Elm
+    area,age,rooms,zip,price,Address,List date,Sale date
+    900,1,3,Fen,6000,2 Elm,1/1/26,5/6/26
+    area,age,rooms,zip,price,List date,Notes,Agent
+    900,1,3,Fen,7000,1/1/26,as is,Ada
+    """)
+  expect dates(reading) == ["2026-03-04", "2026-05-06", "undated"] and reading.undated == [6]
+  expect reading.sales.map(sold => sold.address) == ["1 Elm", "2 Elm", ""]
+}
+
+// These could look like a header, a date, an address or a piece of a number.
+const optional_cells = [
+  "3/4/26", "2026-02-30", "", "12", "000", "1 Elm", "Date", "Address", "Built",
+]
+
+test "naming the optional columns changes nothing about which rows are sales, or their figures" (
+  tables: List<List<Sketch>>,
+  seed: u16,
+) {
+  var rng = random.new(seed), lines = List<Text>()
+  var columns = shuffled_columns(["#1", "#2", "#3", "#4"], edit rng)
+  for sketches in tables {
+    lines.push(columns.join(","))
+    for sold in from_sketches(sketches) {
+      var cells = cells_under(columns, sold)
+      for edit cell in cells {
+        if cell == "ok" or rng.below(12) == 0 {
+          cell = optional_cells[rng.below(optional_cells.size)]
+        }
+      }
+
+      lines.push(cells[..cells.size - rng.below(2)].join(","))
+    }
+
+    // The next table has two of its optional columns the other way round.
+    columns.swap(
+      columns.find("#1") else panic("it's there"),
+      columns.find("#2") else panic("it's there"),
+    )
+  }
+
+  unnamed = lines.join("\n")
+  named = unnamed.replace("#1", "Date").replace("#2", "Address").replace("#3", "Year built")
+  (before, after) = (read(unnamed), read(named.replace("#4", each("Date", "Subdivision"))))
+  expect after.sales.map(sold => Sale { ..sold, date: none, address: "" }) == before.sales
+  expect after.skipped.map(problem => problem.line) == before.skipped.map(problem => problem.line)
+}
+
+test "a row of optional columns' names is only left out" {
+  reading = read("area,age,rooms,zip,price\nDate,Address,Built,Subdivision,Beds\n900,1,3,Fen,5000")
+  expect reading.sales.size == 1 and reading.skipped.map(problem => problem.line) == [2]
 }

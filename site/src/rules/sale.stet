@@ -1,5 +1,6 @@
 // What's known about a home, and what it sold for.
 import fields
+import time { Date }
 
 pub type Area = Int where 1 <= it <= 100_000, "Enter a whole number from 1 to 100,000."
 pub type Age = Int where 0 <= it <= 1_000, "Enter a whole number from 0 to 1,000."
@@ -11,7 +12,7 @@ pub data Home { area: Area, age: Age, rooms: Rooms, neighborhood: Text }
 pub Home is fields.Fields
 
 // The id is the sale's place in the analyst's list, counting from 1. The price is in dollars.
-pub data Sale { key id: Int, home: Home, price: Price }
+pub data Sale { key id: Int, home: Home, price: Price, date: Date? = none, address: Text = "" }
 pub Sale is fields.Fields
 
 pub table Feature | label: Str {

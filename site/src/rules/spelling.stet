@@ -15,7 +15,7 @@ pub spec fn is_same_home(a: Home, b: Home) -> Bool {
 
 pub spec fn are_same_sales(a: [Sale], b: [Sale]) -> Bool {
   a.size == b.size and every i in 0..a.size {
-    a[i].id == b[i].id and a[i].price == b[i].price and is_same_home(a[i].home, b[i].home)
+    a[i] == Sale { ..b[i], home: a[i].home } and is_same_home(a[i].home, b[i].home)
   }
 }
 

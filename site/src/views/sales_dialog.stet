@@ -78,7 +78,7 @@ pub view SalesDialog(on.close) {
       <h2>"Past sales"</h2>
       <p class="muted">
         "Paste cells from a spreadsheet, or CSV. Each sale needs a floor area in square feet, an age in years, a number of rooms, a neighborhood and a price in dollars. "
-        "With a header row, they can be in any order. Your sales stay in this browser."
+        "With a header row, they can be in any order, and a sale may have a date and an address too. Your sales stay in this browser."
       </p>
       <uploads.DropZone
         class="text-box"
@@ -126,7 +126,7 @@ pub view SalesDialog(on.close) {
 }
 
 view Report(reading: Reading) {
-  (skipped, repeats) = (reading.skipped, reading.repeats)
+  (skipped, repeats, undated) = (reading.skipped, reading.repeats, reading.undated)
 
   <p>
     "Found {words.sales(reading.sales.size)}."
@@ -141,6 +141,21 @@ view Report(reading: Reading) {
       class="danger"
       aria-label="Rows that will be left out"
       items={skipped.map(problem => "Line {problem.line}: {problem.reason}")}
+    />
+  }
+  if not undated.is_empty() {
+    <p>
+      if undated.size == 1 {
+        "1 sale is undated, and will keep its price."
+      } else {
+        "{words.sales(undated.size)} are undated, and will keep their prices."
+      }
+      " A date should be a real day, such as 2026-03-04, 3/4/2026 or 3/4/26:"
+    </p>
+    <LongList
+      class="undated warning"
+      aria-label="Sales that are undated"
+      items={undated.map(line => "Line {line} is undated.")}
     />
   }
   if not repeats.is_empty() {

@@ -1,6 +1,6 @@
 import random
 import test_tabs { BrowserTab, css, open_tab, wait }
-import ../visits { elm_rows }
+import ../visits { elm_rows, half_dated_rows }
 
 with test_tabs
 
@@ -145,4 +145,20 @@ test "with the most repeats, and as many rows left out, both lists can be read t
   expect last_of_long_list(tab, ".report .danger") == "Line 20000: It has no price."
   expect last_of_long_list(tab, ".repeats") == "Line 19999 repeats line 1."
   expect tab.is_enabled("Use 10,000 sales")
+}
+
+test "the dialog says which column is the date, and lists the sales that are undated" {
+  tab = open_with(half_dated_rows)
+  expect tab.texts(css(".report p")) == [
+    "Found 4 sales. The date column is “Sale Date”, and not “Date”.",
+    "2 sales are undated, and will keep their prices. A date should be a real day, such as 2026-03-04, 3/4/2026 or 3/4/26:",
+  ]
+  expect tab.texts(css(".undated li")) == ["Line 4 is undated.", "Line 5 is undated."]
+}
+
+test "with the most undated sales, the last can be reached and the buttons stay in view" {
+  set_time_limit(180s)
+  tab = open_with("area,age,rooms,zip,price,date\n" + "900,1,3,Mill,5000,x\n1\n".repeat(10_000))
+  expect_buttons_in_view(tab)
+  expect last_of_long_list(tab, ".undated") == "Line 20000 is undated."
 }
