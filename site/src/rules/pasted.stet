@@ -19,13 +19,22 @@ table Column   | label: Str     | names: Str {
   area         | "floor area"   | "floorarea livingarea squarefeet sqft sqftliving areasqft grlivarea size area"
   age          | "age"          | "age ageyears ageinyears houseage buildingage yearsold"
   rooms        | "rooms"        | "rooms totalrooms numberofrooms bedrooms beds"
-  neighborhood | "neighborhood" | "neighborhood neighbourhood district suburb location zipcode zip"
+  neighborhood | "neighborhood" | "neighborhood neighbourhood district suburb location zipcode zip subdivision"
   price        | "price"        | "saleprice soldprice sellingprice closeprice soldfor price"
   date         | "date"         | "saledate closedate solddate datesold date"
   address      | "address"      | "address streetaddress"
+  built        | "year built"   | "yearbuilt built"
 }
 
-fn Column.is_optional(self) -> Bool { self is :date | :address }
+// With no age column, the age is worked out from the date and the year built.
+table Column.is_needed(self, has_age: Bool) -> Bool {
+  :age                                | true  => true
+  :date or :built                     | false => true
+  :age or :date or :built or :address | _     => false
+  _                                   | _     => true
+}
+
+fn Column.is_optional(self) -> Bool { self is :date | :address | :built }
 
 // The columns whose numbers have a unit, and what a header may have beside the name. That's spelled
 // as `without_punctuation` leaves it.
@@ -70,7 +79,7 @@ data Facts { home: Home, price: Price, date: Date?, address: Text }
 data Header { positions: List<Size?>, width: Size, choices: List<Text> = [] }
   where positions.size == Column.all.size
 
-const usual_header = Header { positions: [0, 1, 2, 3, 4, none, none], width: 5 }
+const usual_header = Header { positions: [0, 1, 2, 3, 4, none, none, none], width: 5 }
 
 const separators: List<Separator> = [',', '\t', ';', '|']
 const lines_tried = 20
@@ -130,7 +139,7 @@ fn is_usable_header(row: Row, header: Header) -> Bool fails Unreadable {
     return true
   }
 
-  if names_several_columns(texts) {
+  if header.shares_several_names(texts) {
     fail Unreadable {
       reason: "Line {row.line} is a header, and its columns differ from those above it. Paste one table, with its header in the first row.",
     }
@@ -332,21 +341,23 @@ fn is_sale(cells: [Cell], header: Header, separator: Separator) -> Bool {
 
 // Returns none if the row is a sale and not a header.
 fn header_in(cells: [Text]) -> Header? fails Unreadable {
-  if cells.any(cell => typed_number.read(cell) is not none) and cells.count(is_column_name) < 2 {
+  if cells.any(cell => typed_number.read(cell) is not none)
+      and cells.count(cell => usual_header.is_column_name(cell)) < 2 {
     return none
   }
 
+  has_age = has_column(:age, cells)
   var positions = List<Size?>(), choices = List<Text>()
   for column in Column.all {
-    if column.is_optional() {
+    if not column.is_needed(has_age) {
       positions.push(none)
       continue
     }
 
     fitting = positions_that_fit(column, cells)
-    best = fitting.first()
-      else fail Unreadable { reason: "The first row has no column called “{column.label}”." }
+    best = fitting.first() else fail missing(column, cells)
     positions.push(best)
+    if column.is_optional() { continue }
 
     rival = fitting.get(1) else continue
     if plain_name(cells[rival]) == plain_name(cells[best]) {
@@ -361,6 +372,28 @@ fn header_in(cells: [Text]) -> Header? fails Unreadable {
   Header { positions, width: cells.size, choices }
 }
 
+fn has_column(column: Column, cells: [Text]) -> Bool {
+  not positions_that_fit(column, cells).is_empty()
+}
+
+fn missing(column: Column, cells: [Text]) -> Unreadable {
+  if not column.is_optional() {
+    return Unreadable { reason: "The first row has no column called “{column.label}”." }
+  }
+
+  instead = if has_column(:built, cells) {
+    "a sale date to go with the year built"
+  } else if has_column(:date, cells) {
+    "a year built to go with the sale date"
+  } else {
+    "a sale date and a year built"
+  }
+
+  Unreadable {
+    reason: "The first row has no column called “age”. Add an age column, or {instead}.",
+  }
+}
+
 // What the analyst is told if several of a header's cells could name the column.
 fn choice_of(column: Column, cells: [Text]) -> Text? {
   names = positions_that_fit(column, cells).map(at => cells[at])
@@ -373,14 +406,18 @@ fn choice_of(column: Column, cells: [Text]) -> Text? {
 // Whether the row names every column that a sale needs, each where this header has it.
 fn Header.is_named_by(self, cells: [Text]) -> Bool {
   Column.all.all(column => {
-    column.is_optional() or positions_that_fit(column, cells).first() == @position(column)
+    @ignores(column) or positions_that_fit(column, cells).first() == @position(column)
   })
 }
 
-fn names_several_columns(cells: [Text]) -> Bool {
+fn Header.ignores(self, column: Column) -> Bool {
+  column.is_optional() and @position(column) is none
+}
+
+fn Header.shares_several_names(self, cells: [Text]) -> Bool {
   // "3 beds" and "District 5" aren't names of columns.
   names = cells.count(
-    cell => not cell.cut('(').0.bytes.any(byte => byte.is_digit()) and is_column_name(cell)
+    cell => not cell.cut('(').0.bytes.any(byte => byte.is_digit()) and @is_column_name(cell)
   )
   names >= fewest_names_in_header
 }
@@ -413,10 +450,12 @@ fn is_rate(cell: Str) -> Bool {
     or (has_money and has_area)
 }
 
-// An optional column's name doesn't make a row a header, since no paste is refused over those.
-fn is_column_name(cell: Str) -> Bool {
+// Whether the cell is a sign that its row is a header. No paste is refused over a column that it
+// does without. Nor is one over "Subdivision", which pastes that are saved may have anywhere.
+fn Header.is_column_name(self, cell: Str) -> Bool {
   name = plain_name(cell)
-  Column.all.any(column => not column.is_optional() and column.names.words().list().has(name))
+  name != "subdivision"
+    and Column.all.any(column => not @ignores(column) and column.names.words().list().has(name))
 }
 
 // "Floor area (sq ft)" becomes "floorarea".
@@ -477,12 +516,35 @@ fn read_sale(cells: [Cell], header: Header, separator: Separator) -> (Home, Pric
   }
 
   area = Area.of(whole_number(cells, header, :area)) else fail out_of_range(:area, "1 to 100,000")
-  age = Age.of(whole_number(cells, header, :age)) else fail out_of_range(:age, "0 to 1,000 years")
+  age = read_age(cells, header)
   rooms = Rooms.of(whole_number(cells, header, :rooms)) else fail out_of_range(:rooms, "0 to 100")
   neighborhood = filled_cell(cells, header, :neighborhood)
   price = Price.of(whole_number(cells, header, :price))
     else fail out_of_range(:price, "$1 to $999,999,999")
   (Home { area, age, rooms, neighborhood }, price)
+}
+
+fn read_age(cells: [Cell], header: Header) -> Age fails BadRow {
+  if header.position(:age) is not none {
+    return Age.of(whole_number(cells, header, :age))
+      else fail out_of_range(:age, "0 to 1,000 years")
+  }
+
+  cell = filled_cell(cells, header, :date)
+  date = typed_date.read(cell)
+    else fail BadRow { reason: "Its date, “{cell}”, can't be read, so its age isn't known." }
+  built = whole_number(cells, header, :built)
+  age_when_sold(date.year, built) else fail BadRow {
+    reason: "It was built in {built} and sold in {date.year}, but the age should be from 0 to 1,000 years.",
+  }
+}
+
+// A new home may be sold in the year before it's finished.
+fn age_when_sold(year: time.Year, built: Int) -> Age? {
+  claim (result is not none) == (-1 <= year - built <= 1_000)
+  claim if result is some(age) { age == max(0, year - built) }
+
+  if built == year + 1 { 0 } else { Age.of(year - built) }
 }
 
 // A number that's cut at its comma pushes the cells along, which the count of them won't show if
@@ -526,7 +588,7 @@ fn out_of_range(column: Column, range: Str) -> BadRow {
 }
 
 fn has_fraction(cells: [Cell], header: Header) -> Bool {
-  [Column.area, Column.age, Column.rooms].any(column => {
+  [Column.area, Column.age, Column.rooms, Column.built].any(column => {
     typed_number.read(header.cell(cells, column)) is some(number) and number != number.round()
   })
 }

@@ -1,5 +1,5 @@
 import random { Rng }
-import ./samples { Few, Sketch, from_sketches, numbered }
+import ./samples { Few, Sketch, export_rows, from_sketches, numbered }
 
 test "columns are found by name, in any order, among others" {
   text = "Address\tList price\tSale Price ($)\tBeds\tNeighbourhood\tSq. Ft.\tAge (years)\r\n1 Elm St, Apt 2\t$1\t$412,000\t3\t Old Town \t1,450\t32\r\n"
@@ -417,7 +417,7 @@ test "a neighborhood is kept as it was typed, and fractions are rounded and coun
 
 test "a missing column, an open quote or too many sales stops everything" {
   expect read("area,year built,rooms,neighborhood,price") fails Unreadable {
-    reason: "The first row has no column called “age”.",
+    reason: "The first row has no column called “age”. Add an age column, or a sale date to go with the year built.",
   }
 
   expect read("1,2,3,\"Mill,5\n1,2,3,Mill,5") fails Unreadable { .. }
@@ -711,4 +711,92 @@ test "naming the optional columns changes nothing about which rows are sales, or
 test "a row of optional columns' names is only left out" {
   reading = read("area,age,rooms,zip,price\nDate,Address,Built,Subdivision,Beds\n900,1,3,Fen,5000")
   expect reading.sales.size == 1 and reading.skipped.map(problem => problem.line) == [2]
+}
+
+test "with no age column, the age is the sale's year minus the year built" {
+  reading = read(export_rows.replace(",", each(",", "\t")))
+  expect reading.sales.map(sold => sold.home.age) == [35, 35, 36, 0, 26, 26]
+  expect dates(reading)
+    == ["2025-01-15", "2025-07-01", "2026-12-05", "2026-01-31", "2026-07-20", "2026-10-02"]
+  expect reading.sales.all(sold => sold.home.neighborhood == "Oak")
+  expect reading == Reading { sales: reading.sales, has_dates: true }
+}
+
+test "an age column wins over the year built, even where its cell is empty" {
+  reading = read("""
+    date,area,age,Year Built,rooms,zip,price
+    2026-12-01,1450,12,1950,5,Oak,100100
+    x,1450,12,2090.5,5,Oak,100100
+    2026-12-01,1450,,1950,5,Oak,100100
+    """)
+  expect reading.sales.map(sold => sold.home.age) == [12, 12] and reading.rounded == 0
+  expect reading.skipped == [Problem { line: 4, reason: "It has no age." }]
+}
+
+test "a row that gives no permitted age is left out and listed" {
+  rows = [
+    ("2026-07-20", "2028"), ("2026-07-20", "0"), ("", "2000"), ("20/7/2026", "2000"),
+    ("2026-07-20", ""), ("2026-07-20", "old"), ("2026-07-20", "1025"), ("2026-07-20", "1026"),
+  ].map(((date, built)) => "A7,7 Elm St,{date},420000,2100,{built},3,Oak")
+  reading = read("{export_rows.lines()[0]}\n{rows.join("\n")}")
+  expect reading.sales.map(sold => sold.home.age) == [1_000] and reading.undated.is_empty()
+  expect reading.skipped.map(problem => "{problem.line}: {problem.reason}") == [
+    "2: It was built in 2028 and sold in 2026, but the age should be from 0 to 1,000 years.",
+    "3: It was built in 0 and sold in 2026, but the age should be from 0 to 1,000 years.",
+    "4: It has no date.",
+    "5: Its date, “20/7/2026”, can't be read, so its age isn't known.",
+    "6: It has no year built.",
+    "7: Its year built, “old”, can't be read as a number.",
+    "8: It was built in 1025 and sold in 2026, but the age should be from 0 to 1,000 years.",
+  ]
+}
+
+test "with no way to tell an age, the paste is refused and what's needed is said" {
+  (removed, instead) = each(
+    ([2][..], "a sale date to go with the year built"),
+    ([5][..], "a year built to go with the sale date"),
+    ([5, 2][..], "a sale date and a year built"),
+  )
+  separator = each(",", "\t")
+  lines = export_rows.lines().map(line => {
+    var cells = line.split(',').list()
+    for at in removed { _ = cells.remove(at) }
+    cells.join(separator)
+  })
+
+  expect read(lines.join("\n")) fails Unreadable {
+    reason: "The first row has no column called “age”. Add an age column, or {instead}.",
+  }
+}
+
+test "the year built and the neighborhood go by their best names" {
+  reading = read("""
+    Built,Subdivision,Year built,Year built,date,area,rooms,Zip,price
+    1900,Oak,2000,1950,3/4/26,900,3,02139,5000
+    """)
+  expect reading.sales.map(sold => (sold.home.age, sold.home.neighborhood)) == [(26, "02139")]
+  expect reading.choices == [
+    "The neighborhood column is “Zip”, and not “Subdivision”.",
+    "The year built column is the leftmost “Year built”, and not “Year built” or “Built”.",
+  ]
+}
+
+test "a later header has to agree on the columns that an age comes from" {
+  header = export_rows.lines()[0]
+  expect read("{export_rows}\n{export_rows}").sales.size == 12
+
+  later = each(
+    header.replace("Address,Close Date", "Close Date,Address"),
+    header.replace("Year Built", "Age"),
+    header.replace("MLS #", "Age"),
+    "Close Date,Year Built,Amount,GLA,Beds",
+  )
+  expect read("{export_rows}\n{later}") fails Unreadable {
+    reason: "Line 8 is a header, and its columns differ from those above it. Paste one table, with its header in the first row.",
+  }
+}
+
+test "a price that's cut at its comma is skipped where the age is worked out too" {
+  reading = read("date,built,area,rooms,zip,price,notes\n3/4/26,2000,900,3,Fen,412,000")
+  expect reading.sales.is_empty() and reading.skipped.size == 1
 }

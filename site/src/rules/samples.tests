@@ -25,6 +25,18 @@ pub fn eight_sales() -> List<Sale> {
   ])
 }
 
+// An export that has dates and years built, and no ages. With leaves of two, its one question is
+// whether a home is 1,550 sq ft or less.
+pub const export_rows = """
+  MLS #,Address,Close Date,Close Price,Living Area,Year Built,Beds,Subdivision
+  A1,1 Elm St,2025-01-15,200000,1000,1990,3,Oak
+  A2,2 Elm St,7/1/2025,210000,1100,1990,3,Oak
+  A3,3 Elm St,2026-12-05 14:30,240000,1050,1990,3,Oak
+  A4,4 Elm St,1/31/26,400000,2000,2027,3,Oak
+  A5,5 Elm St,2026-07-20,420000,2100,2000,3,Oak
+  A6,6 Elm St,2026-10-02,460000,2050,2000,3,Oak
+  """
+
 // A generated sale has few values to choose from, so that ties are common.
 pub type Few = Int where 1 <= it <= 6
 pub data Sketch { area: Few, age: Few, rooms: Few, neighborhood: Few, price: Few }

@@ -78,7 +78,7 @@ pub view SalesDialog(on.close) {
       <h2>"Past sales"</h2>
       <p class="muted">
         "Paste cells from a spreadsheet, or CSV. Each sale needs a floor area in square feet, an age in years, a number of rooms, a neighborhood and a price in dollars. "
-        "With a header row, they can be in any order, and a sale may have a date and an address too. Your sales stay in this browser."
+        "With a header row, they can be in any order, and a sale may have a date and an address too. With a date, the year built will do for the age. Your sales stay in this browser."
       </p>
       <uploads.DropZone
         class="text-box"
