@@ -20,7 +20,8 @@ pub fn sales(seed: Int) -> List<Sale> {
     district = District.all[rng.below(District.all.size)]
     home = make_home(district, edit rng)
     thousands = fair_price(home, district) * (1.0 + 0.19 * noise(edit rng)) / 1_000.0
-    made.push(Sale { id, home, price: thousands.round().to_int_clamped(40, 5_000) * 1_000 })
+    price: Price = thousands.round().to_int_clamped(40, 5_000) * 1_000
+    made.push(Sale { id, home, price, sold_for: price })
   }
 
   made

@@ -191,7 +191,7 @@ spec fn facts_of(sold: Sale) -> Facts {
 fn read_rows(rows: [Row], header: Header, separator: Separator) -> Reading {
   // A sale comes from its own row alone, and no other row can change it or have it left out.
   claim result.sales.map(facts_of) == rows.filter_map(row => sale_in(row, header, separator))
-  claim every i, sold in result.sales { sold.id == i + 1 }
+  claim every i, sold in result.sales { sold.id == i + 1 and sold.sold_for == sold.price }
 
   // No row is dropped without a word.
   claim result.sales.size + result.skipped.size == rows.size
@@ -209,7 +209,15 @@ fn read_rows(rows: [Row], header: Header, separator: Separator) -> Reading {
       continue
     }
 
-    reading.sales.push(Sale { id: reading.sales.size + 1, home, price, date, address })
+    reading.sales.push(Sale {
+      id: reading.sales.size + 1,
+      home,
+      price,
+      sold_for: price,
+      date,
+      address,
+    })
+
     if date is none { reading.undated.push(row.line) }
     if has_fraction(row.cells, header) { reading.rounded += 1 }
   }

@@ -5,14 +5,25 @@ import time { Date }
 pub type Area = Int where 1 <= it <= 100_000, "Enter a whole number from 1 to 100,000."
 pub type Age = Int where 0 <= it <= 1_000, "Enter a whole number from 0 to 1,000."
 pub type Rooms = Int where 0 <= it <= 100, "Enter a whole number from 0 to 100."
-pub type Price = Int where 1 <= it <= 999_999_999
+pub type Price = Int where 1 <= it <= highest_price
+
+pub const highest_price = 999_999_999
 
 // The area is in square feet, and the age is in years.
 pub data Home { area: Area, age: Age, rooms: Rooms, neighborhood: Text }
 pub Home is fields.Fields
 
-// The id is the sale's place in the analyst's list, counting from 1. The price is in dollars.
-pub data Sale { key id: Int, home: Home, price: Price, date: Date? = none, address: Text = "" }
+// The id is the sale's place in the analyst's list, counting from 1. Prices are in dollars. The
+// tree goes by `price`, which is what the home was sold for until that's adjusted for the market.
+pub data Sale {
+  key id: Int,
+  home: Home,
+  price: Price,
+  sold_for: Price,
+  date: Date? = none,
+  address: Text = "",
+}
+
 pub Sale is fields.Fields
 
 pub table Feature | label: Str {

@@ -4,7 +4,12 @@ import ./sale { Age, Area, Home, Price, Rooms, Sale }
 pub fn numbered(rows: [(Area, Age, Rooms, Str, Price)]) -> List<Sale> {
   var sales = List<Sale>()
   for i, (area, age, rooms, neighborhood, price) in rows {
-    sales.push(Sale { id: i + 1, home: Home { area, age, rooms, neighborhood }, price })
+    sales.push(Sale {
+      id: i + 1,
+      home: Home { area, age, rooms, neighborhood },
+      price,
+      sold_for: price,
+    })
   }
 
   sales
@@ -46,7 +51,8 @@ pub fn from_sketches(sketches: [Sketch]) -> List<Sale> {
   for i, sketch in sketches {
     neighborhood = "Ward {sketch.neighborhood}"
     home = Home { area: sketch.area * 500, age: sketch.age, rooms: sketch.rooms, neighborhood }
-    sales.push(Sale { id: i + 1, home, price: sketch.price * sketch.price * 10_000 })
+    price: Price = sketch.price * sketch.price * 10_000
+    sales.push(Sale { id: i + 1, home, price, sold_for: price })
   }
 
   sales

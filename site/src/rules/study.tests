@@ -59,7 +59,7 @@ test "wild sales that are held aside change nothing" (sketches: List<Sketch>, dr
 
   home = sale.Home { area: 99_999, age: 999, rooms: 99, neighborhood: "Ward 1" }
   changed = sales.map(sold => if first.held_aside.has(sold) {
-    Sale { id: sold.id, home, price: 999_999_999 }
+    Sale { id: sold.id, home, price: 999_999_999, sold_for: 999_999_999 }
   } else {
     sold
   })
