@@ -14,7 +14,7 @@ import ./views/listing_panel { ListingPanel }
 import ./views/sale_tables { AllSales }
 import ./views/sales_dialog { SalesDialog }
 import ./views/search_panel { SearchPanel }
-import ./views/settings_bar { SettingsBar }
+import ./views/settings_bar { DatedSettingsBar, SettingsBar }
 import ./views/tree_picture { TreePicture }
 import ./words
 
@@ -25,6 +25,7 @@ var is_choosing_sales = false
 view Page() {
   <main on.keydown={keys.press(event)}>
     <Masthead/>
+    if inputs.market_used is some(market) { <DatedSettingsBar market={market}/> }
     if inputs.current is some(study) {
       <Controls study={study}/>
       <div class="stage">

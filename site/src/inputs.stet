@@ -1,8 +1,11 @@
 // The sales and the settings, which this browser remembers, and the study that follows from them.
 import json { Json }
+import locale
 import storage
+import time { YearMonth }
 import ./rules/made_up
-import ./rules/pasted
+import ./rules/market { Change, Market }
+import ./rules/pasted { Reading }
 import ./rules/score
 import ./rules/study { Settings, Study }
 import ./rules/tree { Limits }
@@ -20,10 +23,31 @@ const usual_settings = Settings {
   draw: 1,
 }
 
+// These count only for a paste with a date column. `as_of` is none until she sets it.
+data DatedSettings { change: Change = 0.0, as_of: YearMonth? = none }
+DatedSettings is Json
+
 const sales_key = "price-tree-sales"
 
 live saved_source = storage.slot(sales_key, Source.town(first_town))
 live saved_settings = storage.slot("price-tree-settings", usual_settings)
+live dated_settings = storage.slot("price-tree-dated-settings", DatedSettings {})
+
+var this_month = month_now()
+
+fn month_now() -> YearMonth {
+  now = Clock.now()
+  (locale.local_date(now) else time.date(now)).year_month()
+}
+
+task follow_calendar {
+  run while @has_dates
+
+  loop {
+    @this_month = month_now()
+    await sleep(1m)
+  }
+}
 
 // What's showing. A town is the same town whether or not there are sales behind it.
 pub live source: Source = match @saved_source.value {
@@ -33,11 +57,23 @@ pub live source: Source = match @saved_source.value {
 
 pub live settings = @saved_settings.value
 
-pub live sales = match @source {
-  :town(seed) | :town_over_paste(seed, _) => made_up.sales(seed)
+live reading = match @source {
+  :town(seed) | :town_over_paste(seed, _) => Reading { sales: made_up.sales(seed) }
   // Only text with some sales is saved, but an older version of the page may have been less strict.
-  :paste(text) => pasted.read(text).sales catch _ { [] }
+  :paste(text) => pasted.read(text) catch _ { Reading {} }
 }
+
+live has_dates = @reading.has_dates
+
+// This is none unless the sales have a date column.
+pub live market_used: Market? = if @has_dates {
+  Market { change: @dated_settings.value.change, as_of: @dated_settings.value.as_of else @this_month }
+} else {
+  none
+}
+
+pub live sales = @market_used?.adjust(@reading.sales) else @reading.sales
+pub live limited_count = @market_used?.count_limited(@reading.sales) else 0
 
 pub live last_paste: Text? = match @saved_source.value {
   :town(_) => none
@@ -90,3 +126,7 @@ pub fn hold_aside(held_percent: study.Percent) {
 pub fn draw_again() {
   @saved_settings.set(Settings { ..@settings, draw: Random.below(1_000_000_000) })
 }
+
+pub fn set_market_change(change: Change) { @dated_settings.change(it => it.change = change) }
+
+pub fn price_as_of(month: YearMonth) { @dated_settings.change(it => it.as_of = month) }

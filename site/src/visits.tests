@@ -1,5 +1,6 @@
 // Ways to begin a page test, with sales that are few enough to work through by hand.
 import test_tabs { BrowserTab, css, open_tab }
+import ./rules/samples { export_rows }
 
 // With leaves of two, these grow into
 //   area ≤ 1,650?  yes: in Mill?     yes $110,000, no $210,000
@@ -58,6 +59,33 @@ pub fn open_eight_sales() -> BrowserTab {
   tab.type("Held aside", "0")
   set_smallest_leaf(tab, "2")
   tab
+}
+
+pub fn set_market(tab: BrowserTab, change: Str, as_of: Str = "2027-01") {
+  for (label, text) in [("Price as of", as_of), ("Market change", change)] {
+    tab.type(label, text)
+    tab.press("enter")
+  }
+}
+
+// The tree is fully grown, and no sale is held aside.
+pub fn open_export(change: Str) -> BrowserTab {
+  tab = open_eight_sales()
+  paste_sales(tab, export_rows)
+  tab.type("Step", "1")
+  set_market(tab, change)
+  tab
+}
+
+// Each leaf's count and exact price, from left to right.
+pub fn leaf_labels(tab: BrowserTab) -> List<Text> {
+  var labels = List<Text>()
+  for at in 1..=tab.count(css(".leaf")) + tab.count(css(".fork")) {
+    leaf = css(".orchard g.moves > g:nth-of-type({at}) > .leaf")
+    if tab.count(leaf) == 1 { labels.push(tab.name_of(leaf)) }
+  }
+
+  labels
 }
 
 // This skips each search.

@@ -13,12 +13,15 @@ var neighborhood = ""
 
 live sales = inputs.current?.all_sales() else []
 
+// These go by the sold prices, so that a change in the market doesn't clear the form.
+live cheapest_first = @sales.sorted_by(sold => sold.sold_for).map(sold => sold.home)
+
 // The form starts with the listing that's in the tree, or else with a middling home.
 task fill_in {
-  run while not @sales.is_empty()
-  restart on listing.home, listing.trace_count, @sales
+  run while not @cheapest_first.is_empty()
+  restart on listing.home, listing.trace_count, inputs.source, @cheapest_first
 
-  home = listing.home else @sales.sorted_by(sold => sold.price)[@sales.size / 2].home
+  home = listing.home else @cheapest_first[@cheapest_first.size / 2]
   (@area, @age, @rooms, @neighborhood) =
     (some(home.area), some(home.age), some(home.rooms), home.neighborhood)
 }

@@ -1,7 +1,9 @@
-// The limits on growth, and how many sales are held aside.
+// The limits on growth, which sales are held aside, and how dated sales are adjusted.
 import icons { Icon }
 import ../inputs
+import ../rules/market { Market }
 import ../rules/tree { Limits }
+import ../words
 
 pub view SettingsBar() {
   live limits = inputs.settings.limits
@@ -40,5 +42,39 @@ pub view SettingsBar() {
     >
       <Icon name={icons.shuffle}/>
     </button>
+  </div>
+}
+
+pub view DatedSettingsBar(market: Market) {
+  <div class="settings dated">
+    <label data-tip="How fast prices have been rising, or falling if it's negative">
+      "Market change"
+      <input
+        type="number"
+        aria-label="Market change"
+        aria-describedby="market-change-unit"
+        min="-30"
+        max="30"
+        step="0.1"
+        value={market.change}
+        on.change={inputs.set_market_change(value)}
+      />
+      <span id="market-change-unit">"% a year"</span>
+    </label>
+    <label data-tip="Each sale's price is brought to this month">
+      "Price as of"
+      <input
+        type="month"
+        placeholder="YYYY-MM"
+        value={market.as_of}
+        on.change={inputs.price_as_of(value)}
+      />
+    </label>
+    <p class="limited warning" role="status">
+      if inputs.limited_count > 0 {
+        "{words.sales(inputs.limited_count)} {if inputs.limited_count == 1 { "was" } else { "were" }} limited "
+        "to half or double the sold price, or to the highest price allowed."
+      }
+    </p>
   </div>
 }

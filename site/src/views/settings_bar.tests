@@ -1,0 +1,98 @@
+import tasks
+import test_tabs { css, open_blank_tab, open_tab, wait }
+import time
+import ../rules/samples { export_rows }
+import ../visits {
+  eight_rows, leaf_labels, make_up_town, open_eight_sales, open_export, paste_sales, set_market,
+}
+
+with test_tabs
+
+test "with no market change, an export grows its tree from the sold prices" {
+  tab = open_eight_sales()
+  paste_sales(tab, export_rows)
+  tab.type("Step", "1")
+  expect tab.value("Market change").to_float() == 0.0
+  expect tab.is_visible("Is it 1,550 sq ft or less?")
+  expect leaf_labels(tab) == ["3 sales at $216,667", "3 sales at $426,667"]
+}
+
+test "a market change moves the leaves, the charts and the error, and is remembered" {
+  set_time_limit(120s)
+  tab = open_export("6")
+  for _ in 0..2 {
+    expect leaf_labels(tab) == ["3 sales at $231,367", "3 sales at $441,167"]
+    expect tab.has_text(css(".legend"), "$224k") and tab.has_text(css(".legend"), "$467k")
+    expect tab.texts(css(".winner small")) == ["Yes: 3 at $231k", "No: 3 at $441k"]
+    expect tab.texts(css("dl .growing .amount")) == ["$14,067"]
+    expect tab.value("Market change").to_float() == 6.0 and tab.value("Price as of") == "2027-01"
+    tab.reload()
+    tab.type("Step", "1")
+  }
+}
+
+test "the page says how many sales were limited" {
+  set_time_limit(120s)
+  tab = open_export("6")
+  expect tab.texts(css(".limited")).join("") == ""
+  limits = "limited to half or double the sold price, or to the highest price allowed."
+  set_market(tab, "-30")
+  expect tab.texts(css(".limited")) == ["1 sale was {limits}"]
+  set_market(tab, "30", as_of: "2029-01")
+  expect tab.texts(css(".limited")) == ["2 sales were {limits}"]
+}
+
+test "a market change or a month that makes no sense isn't taken" {
+  set_time_limit(120s)
+  tab = open_export("6")
+  set_market(tab, each("31", "-30.1", "6.25", ""), as_of: "")
+  expect leaf_labels(tab) == ["3 sales at $231,367", "3 sales at $441,167"]
+  tab.reload()
+  expect tab.value("Market change").to_float() == 6.0 and tab.value("Price as of") == "2027-01"
+}
+
+test "the month is the current one where she is, until she sets it" {
+  set_time_limit(120s)
+  // That's an hour before February begins in Tokyo.
+  _ = tasks.sleep((time.parse("2040-01-31T14:00:00Z") else panic("it's a time")) - Clock.now())
+  tab = open_blank_tab()
+  tab.set_time_zone("Asia/Tokyo")
+  tab.visit("/")
+  paste_sales(tab, export_rows)
+  tab.type("Market change", "6")
+  tab.press("enter")
+  expect tab.value("Price as of") == "2040-01"
+  wait(62m)
+  expect tab.value("Price as of") == "2040-02"
+
+  set_market(tab, "6", as_of: "2026-05")
+  wait(2m)
+  tab.reload()
+  expect tab.value("Price as of") == "2026-05"
+}
+
+test "a market change regrows a tree that had started, here and in another tab" {
+  set_time_limit(120s)
+  tab = open_export("0")
+  other_tab = open_tab("/")
+  for each_tab in [tab, other_tab] { each_tab.type("Step", "2") }
+  set_market(tab, "6")
+  expect leaf_labels(tab).size == 2 and leaf_labels(other_tab) == leaf_labels(tab)
+}
+
+test "a market change doesn't clear a listing that's being filled in" {
+  set_time_limit(120s)
+  tab = open_export("0")
+  tab.click("Price a listing")
+  tab.type("Floor area (sq ft)", "1234")
+  set_market(tab, "-30", as_of: "2028-01")
+  expect tab.value("Floor area (sq ft)") == "1234"
+}
+
+test "sales with no date column aren't offered the settings for dates" {
+  set_time_limit(120s)
+  tab = open_export("6")
+  expect tab.is_visible("Market change") and tab.is_visible("Price as of")
+  if each(true, false) { make_up_town(tab) } else { paste_sales(tab, eight_rows) }
+  expect not tab.is_visible("Market change") and not tab.is_visible("Price as of")
+}
