@@ -103,6 +103,27 @@ test "every panel fits a laptop, with long names and large numbers" {
   expect_panels_to_fit(tab)
 }
 
+test "every panel fits a laptop and a phone, with dates, long addresses and large numbers" {
+  set_time_limit(180s)
+  tab = open_tab("/")
+  rows = List.filled_by(40, i => {
+    "{12_000 + i},120,14,Upper East Side and Carnegie Hill {i % 2},{25_000_000 + i % 2 * 9_000_000},"
+      + "5/{i % 9 + 20}/2020,{1_000 + i} Martin Luther King Jr Boulevard Apt 12B"
+  })
+
+  paste_sales(tab, "area,age,rooms,zip,price,date,address\n{rows.join("\n")}")
+  visits.set_market(tab, "30")
+  tab.type("Step", "1")
+  expect parts_cut_off(tab, [".dated"]) == []
+  expect_panels_to_fit(tab)
+
+  tab.resize(360, 740)
+  for panel in ["Price a listing", "All the sales", "Find a split"] {
+    tab.click(panel)
+    expect not tab.overflows_horizontally(css("html, {table_box}"))
+  }
+}
+
 test "no session of random clicks and typing makes the page panic" {
   set_time_limit(180s)
   tab = open_eight_sales()

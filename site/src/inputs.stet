@@ -63,11 +63,16 @@ live reading = match @source {
   :paste(text) => pasted.read(text) catch _ { Reading {} }
 }
 
-live has_dates = @reading.has_dates
+pub live has_dates = @reading.has_dates
+pub live has_addresses = @reading.sales.any(sold => not sold.address.is_empty())
+pub live has_details = @has_dates or @has_addresses
 
 // This is none unless the sales have a date column.
 pub live market_used: Market? = if @has_dates {
-  Market { change: @dated_settings.value.change, as_of: @dated_settings.value.as_of else @this_month }
+  Market {
+    change: @dated_settings.value.change,
+    as_of: @dated_settings.value.as_of else @this_month,
+  }
 } else {
   none
 }

@@ -17,6 +17,13 @@ pub live home =
 // The past sale that the listing was copied from, if it was.
 pub var traced_sale: Sale? = none
 
+// What that sale counts for now, since the market may have been changed after it was traced.
+pub live traced_price: Int? = if @traced_sale is some(sold) and inputs.market_used is some(market) {
+  market.adjust([sold])[0].price
+} else {
+  none
+}
+
 // Tracing the same sale again doesn't change the listing, but should still fill in the form.
 pub var trace_count = 0
 

@@ -1,5 +1,7 @@
 // How numbers and questions are written on the page.
+import time { Date }
 import ./rules/axis { Axis, Question }
+import ./rules/market { Market }
 import ./rules/sale { Feature, Home }
 import ./rules/tree { Turn }
 
@@ -39,6 +41,16 @@ fn without_zeros(number: F64, places: u8) -> Text {
 expect short_dollars(412_499.0) == "$412k" and short_dollars(999_700.0) == "$1M"
 expect short_dollars(1_250_000.0) == "$1.25M" and short_dollars(20_000_000.0) == "$20M"
 expect short_dollars(2_500.0) == "$2.5k" and short_dollars(350.0) == "$350"
+
+fn month_name(month: time.Month) -> Str { time.month_names[month - 1] }
+
+pub fn day(date: Date) -> Text { "{month_name(date.month)[..3]} {date.day}, {date.year}" }
+
+// As in "as of January 2027, at 6% a year".
+pub fn terms(market: Market) -> Text {
+  change = market.change.text().without_trailing_zeros().replace("-", "−")
+  "as of {month_name(market.as_of.month)} {market.as_of.year}, at {change}% a year"
+}
 
 pub fn sales(count: Int) -> Text { count.with_noun("sale", "sales") }
 

@@ -27,7 +27,10 @@ h3 { margin: 0 0 0.3rem; font: 600 0.85rem var(--font-sans); }
 .summary { display: flex; flex-wrap: wrap; align-items: end; gap: 0.2rem 1.25rem; }
 .summary small { display: block; color: inherit; font-size: inherit; font-weight: 600; }
 .summary strong { color: var(--trail); font-size: 2rem; line-height: 1.1; }
+.terms { display: block; }
 .basis { flex: 1 1 14rem; }
+
+.full-width { grid-column: 1 / -1; }
 
 @keyframes arrive { from { opacity: 0; translate: 0 0.4rem; } }
 

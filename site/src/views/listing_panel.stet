@@ -73,9 +73,14 @@ view Verdict(found: Appraisal, home: Home) {
 
   <div class="verdict">
     <div class="summary" role="status">
-      <p><small>"Suggested price"</small><strong>{words.dollars(found.leaf.price)}</strong></p>
+      <p>
+        <small>"Suggested price"</small>
+        <strong>{words.dollars(found.leaf.price)}</strong>
+        if inputs.market_used is some(market) { <span class="terms">{words.terms(market)}</span> }
+      </p>
       <p class="basis muted">
         "The average of {prices.size.with_noun("comparable sale", "comparable sales")}, "
+        if inputs.has_dates { "adjusted to prices " }
         "from {words.dollars(prices.min() else 0)} to {words.dollars(prices.max() else 0)}."
         if inputs.scores.get(player.step)?.held_aside is some(error) {
           " On sales held aside, this tree typically misses by {words.about_dollars(error)}."
@@ -84,7 +89,11 @@ view Verdict(found: Appraisal, home: Home) {
     </div>
     if listing.traced_sale is some(sold) {
       <p class="actual">
-        "This is sale {sold.id}, which went for " <b>{words.dollars(sold.price)}</b> "."
+        "This is sale {sold.id}, which went for " <b>{words.dollars(sold.sold_for)}</b>
+        if listing.traced_price is some(price) {
+          " and is adjusted to " <b>{words.dollars(price)}</b>
+        }
+        "."
       </p>
     }
     if not found.unfamiliar.is_empty() {
@@ -93,6 +102,15 @@ view Verdict(found: Appraisal, home: Home) {
         "Take care: this is beyond every sale that grew the tree ({traits})."
       </p>
     }
-    <Comparables key={(found.leaf.id, home)} sales={found.comparables}/>
+    if not inputs.has_details {
+      <Comparables key={(found.leaf.id, home)} sales={found.comparables}/>
+    }
   </div>
+
+  // With dates or addresses, the comparables don't fit beside the path.
+  if inputs.has_details {
+    <div class="verdict full-width">
+      <Comparables key={(found.leaf.id, home)} sales={found.comparables}/>
+    </div>
+  }
 }

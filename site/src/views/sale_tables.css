@@ -7,12 +7,19 @@
   .sales :global(:is(td, th)) { padding-inline: 0.4rem; }
 }
 
+/* With dates or addresses there are up to 13 columns, which only fit a small laptop like this. */
+@media (min-width: 40.01rem) and (max-width: 78rem) {
+  .detailed :global(:is(td, th)) { padding-inline: 0.25rem; font-size: 0.75rem; }
+  .detailed :global(th:not([aria-sort$="ending"]) svg) { display: none; }
+  .detailed .badge { margin-inline: 0; font-size: inherit; }
+}
+
 .pages { font-size: 0.8rem; }
 
 .held { background: color-mix(in oklab, var(--held) 14%, var(--card)); color: var(--held); }
 
 @media (max-width: 40rem) {
-  .all :global(td) { padding-block: 0; }
-  .comparables :global(:is(td, th)) { padding-inline: 0.3rem; font-size: 0.78rem; }
+  :is(.all, .detailed) :global(td) { padding-block: 0; }
+  .comparables:not(.detailed) :global(:is(td, th)) { padding-inline: 0.3rem; font-size: 0.78rem; }
   .comparables :global(th:not([aria-sort$="ending"]) svg) { display: none; }
 }

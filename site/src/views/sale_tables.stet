@@ -2,6 +2,7 @@
 import fields
 import icons { Icon }
 import extra/data_table { Column, Query, column }
+import ../inputs
 import ../listing
 import ../player
 import ../rules/sale { Sale }
@@ -22,9 +23,27 @@ fn home_columns(path: Str) -> List<Column> {
   ]
 }
 
+fn id_columns(path: Str, has_addresses: Bool) -> List<Column> {
+  var columns: List<Column> = [column("{path}id", "Sale")]
+  if has_addresses {
+    columns.push(column("{path}address", "Address", cell_class: "wrap"))
+  }
+
+  columns
+}
+
+fn price_columns(path: Str, has_dates: Bool) -> List<Column> {
+  sold_for = column("{path}sold_for", "Sold for")
+  if not has_dates { return [sold_for] }
+  [column("{path}date", "Sold on"), sold_for, column("{path}price", "Adjusted")]
+}
+
 view SaleCell(sold: Sale, field: Text) {
   match field {
     "id" => "{sold.id}"
+    "address" => "{sold.address}"
+    "date" => "{sold.date.map(words.day) else "Undated"}"
+    "sold_for" => "{words.dollars(sold.sold_for)}"
     "home.neighborhood" => "{sold.home.neighborhood}"
     "home.area" => "{sold.home.area.with_commas()}"
     "home.age" => "{sold.home.age}"
@@ -35,7 +54,8 @@ view SaleCell(sold: Sale, field: Text) {
 
 pub view Comparables(sales: List<Sale>) {
   var query = Query { page_size: comparables_per_page }
-  live columns = [column("id", "Sale"), column("price", "Sold for")] + home_columns("")
+  live columns =
+    id_columns("", inputs.has_addresses) + price_columns("", inputs.has_dates) + home_columns("")
   live rows =
     data_table.table(sales, sold => "{sold.id}", @columns, @query, on.query: @query = value)
 
@@ -43,7 +63,8 @@ pub view Comparables(sales: List<Sale>) {
     table={@rows}
     label="Comparable sales, the most similar first"
     class="sales comparables"
-    cards={false}
+    class.detailed={inputs.has_details}
+    cards={inputs.has_details}
     cell={SaleCell}
   />
   if sales.size > comparables_per_page { <data_table.Footer table={@rows} class="pages"/> }
@@ -68,13 +89,15 @@ fn priced_sales(study: Study, open: OpenForks) -> List<Priced> {
 
 pub view AllSales(study: Study) {
   var query = Query { page_size: sales_per_page }
-  live columns = [column("sold.id", "Sale")] + home_columns("sold.") + [
-    column("sold.price", "Sold for"),
-    column("use", "Use", filter: true),
-    column("suggested", "Tree's price"),
-    column("miss", "Miss"),
-    data_table.actions_column("Trace", width: 96),
-  ]
+  live columns = id_columns("sold.", inputs.has_addresses)
+    + home_columns("sold.")
+    + price_columns("sold.", inputs.has_dates)
+    + [
+      column("use", "Use", filter: true),
+      column("suggested", "Tree's price"),
+      column("miss", "Miss"),
+      data_table.actions_column("Trace", width: 96),
+    ]
   live rows = data_table.table(
     priced_sales(study, player.now.open),
     row => "{row.sold.id}",
@@ -83,7 +106,13 @@ pub view AllSales(study: Study) {
     on.query: @query = value,
   )
 
-  <data_table.DataTable table={@rows} label="All the sales" class="sales all" cell={PricedCell}/>
+  <data_table.DataTable
+    table={@rows}
+    label="All the sales"
+    class="sales all"
+    class.detailed={inputs.has_details}
+    cell={PricedCell}
+  />
 }
 
 view PricedCell(row: Priced, field: Text) {

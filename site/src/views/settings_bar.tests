@@ -53,6 +53,7 @@ test "a market change or a month that makes no sense isn't taken" {
 
 test "the month is the current one where she is, until she sets it" {
   set_time_limit(120s)
+
   // That's an hour before February begins in Tokyo.
   _ = tasks.sleep((time.parse("2040-01-31T14:00:00Z") else panic("it's a time")) - Clock.now())
   tab = open_blank_tab()
