@@ -7,7 +7,7 @@ import ./rules/made_up
 import ./rules/market { Change, Market }
 import ./rules/pasted { Reading }
 import ./rules/score
-import ./rules/study { Settings, Study }
+import ./rules/study { HeldBy, Settings, Study }
 import ./rules/tree { Limits }
 
 // The analyst's own sales stay saved behind a made-up town, so that she can go back to them.
@@ -24,7 +24,7 @@ const usual_settings = Settings {
 }
 
 // These count only for a paste with a date column. `as_of` is none until she sets it.
-data DatedSettings { change: Change = 0.0, as_of: YearMonth? = none }
+data DatedSettings { change: Change = 0.0, as_of: YearMonth? = none, held_by: HeldBy = :lot }
 DatedSettings is Json
 
 const sales_key = "price-tree-sales"
@@ -77,6 +77,8 @@ pub live market_used: Market? = if @has_dates {
   none
 }
 
+pub live held_by = if @has_dates { @dated_settings.value.held_by } else { HeldBy.lot }
+
 pub live sales = @market_used?.adjust(@reading.sales) else @reading.sales
 pub live limited_count = @market_used?.count_limited(@reading.sales) else 0
 
@@ -89,7 +91,7 @@ pub live last_paste: Text? = match @saved_source.value {
 pub live has_saved_sales = @last_paste is not none or @saved_source.is_unreadable
 
 // This is none if there are too few sales for even one leaf.
-pub live current = Study.of(@sales, @settings)
+pub live current = Study.of(@sales, @settings, held_by: @held_by)
 
 pub live scores = if @current is some(current) { score.scores(current) } else { [] }
 pub live best_step = score.best_step(@scores)
@@ -135,3 +137,5 @@ pub fn draw_again() {
 pub fn set_market_change(change: Change) { @dated_settings.change(it => it.change = change) }
 
 pub fn price_as_of(month: YearMonth) { @dated_settings.change(it => it.as_of = month) }
+
+pub fn hold_aside_by(choice: HeldBy) { @dated_settings.change(it => it.held_by = choice) }

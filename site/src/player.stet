@@ -50,7 +50,7 @@ task start_over {
 
 // The old step means nothing in the new tree, so this shows all that the new settings allow.
 task regrow {
-  restart on inputs.settings, inputs.market_used
+  restart on inputs.settings, inputs.market_used, inputs.held_by
 
   go_to(if @step == 0 { 0 } else { @fully_grown_step })
 }

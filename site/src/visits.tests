@@ -77,6 +77,14 @@ pub fn open_export(change: Str) -> BrowserTab {
   tab
 }
 
+// This holds aside sales 3 and 6.
+pub fn open_latest(change: Str) -> BrowserTab {
+  tab = open_export(change)
+  tab.type("Held aside", "25")
+  tab.type("Hold sales aside", "the latest")
+  tab
+}
+
 // Each leaf's count and exact price, from left to right.
 pub fn leaf_labels(tab: BrowserTab) -> List<Text> {
   var labels = List<Text>()

@@ -642,7 +642,7 @@ pub proof fn held_rows_have_no_say(
       and held_ids(before.sales.size, settings) returns held
       and differ_only_in(held, a, b, header, separator) {
     reads_the_same(held, a, b, header, separator)
-    study.held_sales_have_no_say(before.sales, after.sales, settings)
+    study.held_sales_have_no_say(before.sales, after.sales, settings, :lot)
   }
 }
 

@@ -26,6 +26,10 @@ pub data Sale {
 
 pub Sale is fields.Fields
 
+pub spec fn is_numbered(sales: [Sale]) -> Bool {
+  every i, sold in sales { sold.id == i + 1 }
+}
+
 pub table Feature | label: Str {
   area            | "Floor area"
   age             | "Age"

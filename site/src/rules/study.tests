@@ -1,3 +1,4 @@
+import time { Date }
 import ./pasted
 import ./samples { Few, Sketch, eight_sales, from_sketches }
 
@@ -152,4 +153,48 @@ test "from the pasted text to the tree, rewriting the rows that are held aside c
 
   (first, second) = (Study.of(before, settings), Study.of(after, settings))
   expect first?.tree == second?.tree and first?.steps == second?.steps
+}
+
+// The days are few, so that ties are common, and they run over the end of a year.
+fn with_dates(drawn: [(Sketch, Few?)]) -> List<Sale> {
+  var sales = from_sketches(drawn.map(((sketch, _)) => sketch))
+  for i, (_, days) in drawn {
+    if days is some(count) { sales[i].date = Date.of(1_969, 12, 28)?.plus_days(count) }
+  }
+
+  sales
+}
+
+test "the latest are as many as the lot would take, newest first" (
+  drawn: List<(Sketch, Few?)>,
+  held_percent: Percent,
+) {
+  (sales, settings) = (with_dates(drawn), holding(held_percent))
+  var left = copy sales, expected = List<Int>()
+  for _ in held_ids(sales.size, settings) {
+    // A date sorts as its text does, and no date comes before any.
+    texts = left.map(sold => sold.date.map(date => "{date}") else "")
+    newest = texts.find_last_where(text => text == texts.max()) else panic("some are left")
+    expected.push(left.remove(newest).id)
+  }
+
+  grown = Study.of(sales, settings, held_by: :latest) else return
+  expect grown.held_aside.map(sold => sold.id) == expected.sorted()
+}
+
+test "the latest change nothing in the tree, so long as they stay the latest" (
+  drawn: List<(Sketch, Few?)>,
+) {
+  sales = with_dates(drawn)
+  first = Study.of(sales, holding(40), held_by: :latest) else return
+
+  home = sale.Home { area: 99_999, age: 999, rooms: 99, neighborhood: "WARD 1" }
+  changed = sales.map(sold => if first.held_aside.has(sold) {
+    Sale { id: sold.id, home, price: 1, sold_for: 1, date: Date.of(9_999, 1, 1), address: "1 Elm" }
+  } else {
+    sold
+  })
+
+  second = Study.of(changed, holding(40), held_by: :latest) else panic("there are as many")
+  expect first.tree == second.tree and first.steps == second.steps
 }

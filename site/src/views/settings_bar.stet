@@ -2,6 +2,7 @@
 import icons { Icon }
 import ../inputs
 import ../rules/market { Market }
+import ../rules/study { HeldBy }
 import ../rules/tree { Limits }
 import ../words
 
@@ -37,7 +38,7 @@ pub view SettingsBar() {
       class="icon ghost"
       aria-label="Hold other sales aside"
       data-tip="Hold other sales aside"
-      disabled={inputs.settings.held_percent == 0}
+      disabled={inputs.settings.held_percent == 0 or inputs.held_by is :latest}
       on.click={inputs.draw_again()}
     >
       <Icon name={icons.shuffle}/>
@@ -69,6 +70,12 @@ pub view DatedSettingsBar(market: Market) {
         value={market.as_of}
         on.change={inputs.price_as_of(value)}
       />
+    </label>
+    <label data-tip="The latest sales show how the tree would do on new listings">
+      "Hold sales aside"
+      <select value={inputs.held_by} on.change={inputs.hold_aside_by(value)}>
+        for choice in HeldBy.all { <option value={choice.name}>{choice.label}</option> }
+      </select>
     </label>
     <p class="limited warning" role="status">
       if inputs.limited_count > 0 {

@@ -1,9 +1,10 @@
 import tasks
-import test_tabs { css, open_blank_tab, open_tab, wait }
+import test_tabs { BrowserTab, css, open_blank_tab, open_tab, wait }
 import time
 import ../rules/samples { export_rows }
 import ../visits {
-  eight_rows, leaf_labels, make_up_town, open_eight_sales, open_export, paste_sales, set_market,
+  eight_rows, leaf_labels, make_up_town, open_eight_sales, open_export, open_latest,
+  half_dated_rows, paste_sales, set_market,
 }
 
 with test_tabs
@@ -96,4 +97,65 @@ test "sales with no date column aren't offered the settings for dates" {
   expect tab.is_visible("Market change") and tab.is_visible("Price as of")
   if each(true, false) { make_up_town(tab) } else { paste_sales(tab, eight_rows) }
   expect not tab.is_visible("Market change") and not tab.is_visible("Price as of")
+}
+
+fn held_aside(tab: BrowserTab) -> List<Text> {
+  tab.click("All the sales")
+  tab.texts(css(".sales tr:has(.held) td:first-child"))
+}
+
+test "the latest sales are held aside, and then there's no lot to draw again" {
+  set_time_limit(120s)
+  tab = open_latest("0")
+  expect held_aside(tab) == ["3", "6"] and tab.is_disabled("Hold other sales aside")
+  expect leaf_labels(tab) == ["2 sales at $205,000", "2 sales at $410,000"]
+  expect tab.texts(css("dl .held .amount")) == ["$43,157"]
+
+  set_market(tab, "6")
+  expect leaf_labels(tab) == ["2 sales at $226,450", "2 sales at $428,300"]
+  expect tab.texts(css("dl .held .amount")) == ["$29,219"]
+
+  tab.reload()
+  expect held_aside(tab) == ["3", "6"]
+  tab.type("Hold sales aside", "by lot")
+  expect held_aside(tab) != ["3", "6"] and tab.is_enabled("Hold other sales aside")
+}
+
+test "a new price and date for one of the latest leave the tree as it was" {
+  set_time_limit(120s)
+  tab = open_latest("6")
+  paste_sales(tab, export_rows.replace("2026-10-02,460000", "2027-06-01,900000"))
+  tab.type("Step", "1")
+  expect leaf_labels(tab) == ["2 sales at $226,450", "2 sales at $428,300"]
+  expect held_aside(tab) == ["3", "6"]
+  expect tab.texts(css(".sales tr:last-child td:nth-child(9)")) == ["$877,500"]
+}
+
+test "undated sales are the oldest, and in a tie the later row is newer" {
+  set_time_limit(120s)
+  tab = open_latest("6")
+  paste_sales(tab, half_dated_rows)
+  expect held_aside(tab) == ["2"]
+}
+
+test "the settings for dates leave a town's tree as it was, and come back with the paste" {
+  set_time_limit(120s)
+  tab = open_latest("6")
+  make_up_town(tab)
+  expect not tab.is_visible("Hold sales aside") and tab.is_enabled("Hold other sales aside")
+
+  // This is the first town, whose figures are from before sales had dates.
+  saved = tab.stored(:local, "price-tree-sales") else panic("the town is saved")
+  seed = saved.cut('[').1?.cut(',').0 else panic("a town has a seed")
+  tab.store(:local, "price-tree-sales", saved.replace(seed, "18"))
+  visits.set_smallest_leaf(tab, "4")
+  expect tab.is_visible("Lowest held aside: $103,744 with 12 leaves")
+
+  visits.set_smallest_leaf(tab, "2")
+  tab.click("Hold other sales aside")
+  tab.click("Change the sales")
+  tab.click("Use 6 sales")
+  tab.type("Step", "1")
+  expect tab.value("Market change").to_float() == 6.0 and tab.value("Hold sales aside") == "latest"
+  expect leaf_labels(tab) == ["2 sales at $226,450", "2 sales at $428,300"]
 }
