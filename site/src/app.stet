@@ -109,6 +109,12 @@ view Footnotes() {
       "Growing can only lower it on the sales that it uses. The sales held aside show whether a split found a pattern or just luck."
     </p>
     <p>
+      <b>"Lean"</b>
+      " is how far the total of the tree's prices for the sales held aside is above or below the total of their own. The "
+      <b>"median miss"</b>
+      " is the middle one of their misses, each as a percent of that sale's own price."
+    </p>
+    <p>
       <b>"Pruning"</b>
       " cuts the branch that saves the least error for each leaf that it adds. "
       "Sales held aside have no say in that, or in any split or price. If you pick a tree by their error, expect new listings to miss by a little more."

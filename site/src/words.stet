@@ -42,6 +42,15 @@ expect short_dollars(412_499.0) == "$412k" and short_dollars(999_700.0) == "$1M"
 expect short_dollars(1_250_000.0) == "$1.25M" and short_dollars(20_000_000.0) == "$20M"
 expect short_dollars(2_500.0) == "$2.5k" and short_dollars(350.0) == "$350"
 
+pub fn percent(tenths: Int) -> Text { "{(tenths / 10).with_commas()}.{tenths % 10}%" }
+
+pub fn lean(tenths: Int) -> Text {
+  if tenths == 0 { return percent(0) }
+  "{percent(tenths.abs())} {if tenths < 0 { "low" } else { "high" }}"
+}
+
+expect lean(-5) == "0.5% low" and lean(0) == "0.0%" and lean(12_340) == "1,234.0% high"
+
 fn month_name(month: time.Month) -> Str { time.month_names[month - 1] }
 
 pub fn day(date: Date) -> Text { "{month_name(date.month)[..3]} {date.day}, {date.year}" }

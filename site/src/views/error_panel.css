@@ -9,6 +9,9 @@ dt, .change { color: var(--muted-foreground); font-size: 0.8rem; font-weight: 40
 dd { margin: 0; }
 .amount { color: var(--line); font-size: 1.5rem; font-weight: 700; font-variant-numeric: tabular-nums; line-height: 1.2; }
 
+.judgment { display: flex; flex-wrap: wrap; gap: 0 0.5rem; margin: 0; color: var(--muted-foreground); font-size: 0.8rem; }
+.judgment b { color: var(--held); font-variant-numeric: tabular-nums; }
+
 svg { display: block; width: 100%; cursor: pointer; }
 text { fill: var(--muted-foreground); font-size: 10.5px; }
 .tick { text-anchor: end; }

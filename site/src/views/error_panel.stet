@@ -34,6 +34,13 @@ pub view ErrorPanel(study: Study) {
         before={before?.growing}
       />
     </dl>
+    if player.judged is some(judged) {
+      <p class="judgment">
+        "Held aside:"
+        <span>"lean " <b>{words.lean(judged.lean)}</b></span>
+        <span>"median miss " <b>{words.percent(judged.median_miss)}</b></span>
+      </p>
+    }
     <div>
       <Chart scores={inputs.scores}/>
       <input

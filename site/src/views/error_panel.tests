@@ -1,5 +1,5 @@
-import test_tabs { BrowserTab, css, open_tab, role }
-import ../visits { leaf_prices, open_eight_sales, step_forward }
+import test_tabs { BrowserTab, css, open_tab, role, wait }
+import ../visits { leaf_prices, open_eight_sales, open_latest, set_market, step_forward }
 
 with test_tabs
 
@@ -61,4 +61,32 @@ test "a click on the chart goes to the nearest step" {
   tab.pointer_down()
   tab.pointer_up()
   expect tab.value("Step") == "4"
+}
+
+fn judgment(tab: BrowserTab) -> List<Text> { tab.texts(css(".judgment span")) }
+
+test "each step has a lean and a median miss, so long as some sales are held aside" {
+  tab = open_eight_sales()
+  expect judgment(tab).is_empty()
+
+  // The sales at $520,000 and $220,000 both get $390,000, and then $640,000 and $140,000.
+  tab.type("Held aside", "25")
+  expect judgment(tab) == ["lean 5.4% high", "median miss 51.1%"]
+  step_forward(tab, 1)
+  expect judgment(tab) == ["lean 5.4% high", "median miss 29.7%"]
+}
+
+test "the latest sales show that old prices lean low, and a market change mends some of that" {
+  set_time_limit(120s)
+  tab = open_latest("0")
+  expect judgment(tab) == ["lean 12.1% low", "median miss 12.7%"]
+  set_market(tab, "6")
+  expect judgment(tab) == ["lean 7.5% low", "median miss 7.2%"]
+
+  tab.click("Price a listing")
+  tab.click("Drop it in")
+  wait(1s)
+  expect tab.has_text(css(".basis"), "misses by $29,219. Its median miss is 7.2%.")
+  tab.type("Held aside", "0")
+  expect judgment(tab).is_empty() and not tab.has_text(css(".basis"), "median miss")
 }

@@ -85,6 +85,9 @@ view Verdict(found: Appraisal, home: Home) {
         if inputs.scores.get(player.step)?.held_aside is some(error) {
           " On sales held aside, this tree typically misses by {words.about_dollars(error)}."
         }
+        if player.judged is some(judged) {
+          " Its median miss is {words.percent(judged.median_miss)}."
+        }
       </p>
     </div>
     if listing.traced_sale is some(sold) {

@@ -150,6 +150,7 @@ test "the settings for dates leave a town's tree as it was, and come back with t
   tab.store(:local, "price-tree-sales", saved.replace(seed, "18"))
   visits.set_smallest_leaf(tab, "4")
   expect tab.is_visible("Lowest held aside: $103,744 with 12 leaves")
+  expect tab.count(css(".judgment b")) == 2
 
   visits.set_smallest_leaf(tab, "2")
   tab.click("Hold other sales aside")

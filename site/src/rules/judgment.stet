@@ -1,0 +1,58 @@
+// Whether a tree's prices run high or low on the sales held aside, and by how much they usually
+// miss.
+import ./sale { Price, Sale, price_sum }
+import ./study { Study }
+import ./tree { Node, OpenForks, Tree, leaf_reached }
+
+// Both are in tenths of a percent. The lean is negative if the tree's prices are low.
+pub data Judgment { lean: Int, median_miss: Int }
+
+// The size of a miss, which is `size / price` of the sale's own price.
+data Miss { size: Int, price: Price } where 0 <= size <= sale.highest_price
+
+// Whether `part / whole` is this many tenths of a percent, to the nearest. A half is rounded up.
+spec fn is_in_tenths(tenths: Int, part: Int, whole: Int) -> Bool {
+  -whole < 2 * (tenths * whole - 1_000 * part) <= whole
+}
+
+pub spec fn is_lean(lean: Int, sales: [Sale], root: Node, open: OpenForks) -> Bool {
+  excess = sales.sum(sold => leaf_reached(root, sold.home, open).price) - price_sum(sales)
+  is_in_tenths(lean.abs(), excess.abs(), price_sum(sales)) and lean * excess >= 0
+}
+
+// Returns none if no sale is held aside. Each is priced as a listing would be.
+pub fn judge(study: Study, open: OpenForks) -> Judgment? {
+  claim (result is none) == study.held_aside.is_empty()
+  claim if result is some(found) { is_lean(found.lean, study.held_aside, study.tree.root, open) }
+
+  sales = study.held_aside
+  if sales.is_empty() { return none }
+
+  prices = sales.map(sold => study.tree.leaf_for(sold.home, open).price)
+  misses = List.filled_by(sales.size, i => Miss {
+    size: (prices[i] - sales[i].price).abs(),
+    price: sales[i].price,
+  })
+
+  Judgment { lean: lean_of(prices.sum(), sale.total_price(sales)), median_miss: median(misses) }
+}
+
+fn lean_of(suggested: Int, own: Int) -> Int {
+  size = in_tenths((suggested - own).abs(), own)
+  if suggested < own { -size } else { size }
+}
+
+// The shares stay exact fractions, so that one that's just on a half is rounded as it should be.
+fn median(take misses: List<Miss>) -> Int {
+  var in_order = misses
+  in_order.sort_with((a, b) => a.size * b.price < b.size * a.price)
+  (low, high) = (in_order[(in_order.size - 1) / 2], in_order[in_order.size / 2])
+  in_tenths(low.size * high.price + high.size * low.price, 2 * low.price * high.price)
+}
+
+fn in_tenths(part: i128, whole: i128) -> Int {
+  require part >= 0 and whole > 0
+  claim is_in_tenths(result, part, whole)
+
+  Int((2_000 * part + whole) / (2 * whole))
+}
