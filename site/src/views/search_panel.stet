@@ -59,5 +59,5 @@ fn verdict(node: Node, limits: Limits) -> Text {
     return "This leaf can't be split, since each side would need {words.sales(limits.min_leaf)}."
   }
 
-  "This leaf can't be split, since no permitted threshold cuts its error."
+  "This leaf can't be split, since no permitted threshold that was tried cuts its error."
 }

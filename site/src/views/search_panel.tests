@@ -94,7 +94,9 @@ test "a fork or a leaf can be picked, and a leaf says why it's the end" {
 test "sales that all have one price can't be split" {
   tab = open_eight_sales()
   paste_sales(tab, "900,1,3,Mill,5000\n950,2,4,Park,5000\n".repeat(2))
-  expect tab.is_visible("This leaf can't be split, since no permitted threshold cuts its error.")
+  expect tab.is_visible(
+    "This leaf can't be split, since no permitted threshold that was tried cuts its error."
+  )
   expect tab.has_text(css(".caption"), "No permitted split that was tried would do better.")
 }
 
