@@ -95,7 +95,10 @@ fn measure(
 }
 
 fn drawn_sales(group: Group, sales_per_dot: Int) -> List<Sale> {
-  group.sales.filter(sold => sold.id % sales_per_dot == 0)
+  claim result.size > 0 and every sold in result { group.sales.has(sold) }
+
+  drawn = group.sales.filter(sold => sold.id % sales_per_dot == 0)
+  if drawn.is_empty() { [group.sales[0]] } else { drawn }
 }
 
 fn leaf_shape(dots: Int) -> Shape {

@@ -41,3 +41,15 @@ test "at every step, nothing overlaps or sticks out, and each sale is a dot in i
     }
   }
 }
+
+test "with more sales than dots, every leaf still has one at every step" {
+  towns = List.filled_by(8, seed => made_up.sales(seed)).flat_map(town => town)
+  sales = List.filled_by(each(401, 1_500), i => Sale { ..towns[i], id: i + 1 })
+  grown = Tree.grow(sales, Limits { min_leaf: 1, max_depth: 7 }) else panic("there are enough")
+  for step in history.steps(grown) {
+    drawn = Set.of(lay_out(grown, step.open, 0.4).dots.map(dot => dot.id))
+    leaves = grown.leaves(step.open)
+    expect leaves.all(leaf => leaf.sales.any(sold => drawn.has(sold.id)))
+    expect drawn.size <= 400 + leaves.size
+  }
+}

@@ -138,7 +138,7 @@ view Legend(tints: Scale, sales_per_dot: Int) {
       if sales_per_dot == 1 {
         "Each dot is a sale:"
       } else {
-        "One sale in {sales_per_dot} is drawn:"
+        "One sale in {sales_per_dot} is drawn, and at least one in each leaf:"
       }
       " {words.short_dollars(tints.low)}"
       <span class="ramp" role="img" aria-label="to"></span>

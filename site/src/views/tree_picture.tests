@@ -38,3 +38,14 @@ test "the house starts at the trunk, and ends under the listing's leaf" {
   wait(2s)
   expect offset(tab, ".house") == offset(tab, "g:has(> [aria-label='2 sales at $210,000'])")
 }
+
+test "a leaf of one sale among 1,500 has its dot" {
+  set_time_limit(120s)
+  tab = open_eight_sales()
+  visits.set_smallest_leaf(tab, "1")
+  visits.paste_sales(tab, "5000,1,3,Mill,900000\n" + "900,1,3,Mill,5000\n".repeat(1_499))
+  tab.type("Step", "1")
+  expect tab.has_text(css(".legend"), "One sale in 4 is drawn, and at least one in each leaf:")
+  expect tab.count(css(".dot")) == 376
+  expect offset(tab, dot(1)) == offset(tab, "g:has(> [aria-label='1 sale at $900,000'])")
+}
