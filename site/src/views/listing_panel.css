@@ -8,15 +8,16 @@ h3 { margin: 0 0 0.3rem; font: 600 0.85rem var(--font-sans); }
 .path { margin: 0; padding: 0; list-style: none; font-size: 0.85rem; }
 .path li {
   position: relative;
-  display: flex;
-  justify-content: space-between;
-  gap: 1rem;
+  display: grid;
+  grid-template-columns: minmax(0, 1fr) auto;
+  column-gap: 1rem;
   margin: 0 0 0 0.3rem;
   padding: 0.3rem 0 0.3rem 0.9rem;
   border-inline-start: 2px solid var(--trail);
   animation: arrive 0.4s both;
 }
 .path li::before { content: ""; position: absolute; top: 0.62rem; left: -0.36rem; width: 0.6rem; height: 0.6rem; border-radius: 50%; background: var(--trail); }
+.path :global(.sides) { grid-column: 1 / -1; margin: 0; }
 .path em { color: var(--trail); font-style: normal; font-weight: 600; }
 .path b { font-weight: 400; font-variant-numeric: tabular-nums; }
 .path li:last-child b { font-weight: 700; }

@@ -8,6 +8,7 @@ import ../rules/sale { Home }
 import ../rules/study { Study }
 import ../rules/tree { Group, Turn }
 import ../words
+import ./fork_sides { ForkSides }
 import ./listing_form { ListingForm }
 import ./sale_tables { Comparables }
 
@@ -35,6 +36,7 @@ view Path(root: Group, home: Home, turns: [Turn]) {
         <li>
           <span>"Is it {words.condition(turn.question)}? " <em>{answer(turn, home)}</em></span>
           <b>{words.dollars(turn.price)}</b>
+          <ForkSides question={turn.question}/>
         </li>
       }
     </ol>

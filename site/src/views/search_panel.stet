@@ -5,6 +5,7 @@ import ../player
 import ../rules/tree { Limits, Node, NodeId, Tree }
 import ../words
 import ./feature_card { FeatureCard }
+import ./fork_sides { ForkSides }
 
 pub view SearchPanel(grown: Tree, id: NodeId) {
   live node = grown.node(id)
@@ -44,6 +45,9 @@ pub view SearchPanel(grown: Tree, id: NodeId) {
       />
     }
   </div>
+  if @is_decided and @node.end is :fork(split, _, _) {
+    <ForkSides question={split.question} is_open/>
+  }
 }
 
 fn verdict(node: Node, limits: Limits) -> Text {
