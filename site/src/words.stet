@@ -16,6 +16,13 @@ pub fn dollars(amount: Int) -> Text {
 
 pub fn about_dollars(amount: F64) -> Text { dollars(whole(amount)) }
 
+// The amounts are rounded first, so that the change agrees with the figures that were shown.
+pub fn error_change(before: F64, after: F64) -> Text {
+  rise = after.round() - before.round()
+  if rise == 0.0 { return "no change" }
+  "{if rise > 0.0 { "up" } else { "down" }} {about_dollars(rise.abs())}"
+}
+
 // A few digits, for a label that has little room.
 pub fn short_dollars(amount: F64) -> Text {
   if amount >= 999_500.0 { return "${without_zeros(amount / 1_000_000.0, 2)}M" }

@@ -18,6 +18,13 @@
 .caption { display: grid; flex: 1 1 20rem; margin: 0 0 0 0.5rem; line-height: 1.3; }
 .caption strong { color: var(--primary-text); font-size: 0.8rem; }
 
+.held-error { display: none; flex-basis: 100%; margin: 0; font-size: 0.85rem; line-height: 1.3; }
+.held-error b { color: var(--held); font-variant-numeric: tabular-nums; }
+
+@media (max-width: 62rem) {
+  .held-error { display: block; }
+}
+
 /* There's room for the longest caption, so that the tree doesn't jump at each step. */
 @media (max-width: 40rem) {
   .next { flex: 1; }

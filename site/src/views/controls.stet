@@ -1,8 +1,10 @@
 // The buttons that step through growing and pruning, and what the last step did.
 import icons { Icon }
+import ../inputs
 import ../player
 import ../rules/study { Study }
 import ../story
+import ../words
 
 pub view Controls(study: Study) {
   live caption = if player.is_searching {
@@ -39,7 +41,20 @@ pub view Controls(study: Study) {
     <p class="caption" role="status" aria-live={if player.is_playing { "off" } else { "polite" }}>
       <strong>{@caption.title}</strong><span>{@caption.detail}</span>
     </p>
+    <HeldError/>
   </div>
+}
+
+// In one column the errors' panel is far below, so this stays in view with the buttons.
+view HeldError() {
+  error = inputs.scores.get(player.step)?.held_aside else return
+
+  <p class="held-error">
+    "Held-aside error " <b>{words.about_dollars(error)}</b>
+    if inputs.scores.get(player.step - 1)?.held_aside is some(before) {
+      ", {words.error_change(before, error)}"
+    }
+  </p>
 }
 
 view NextButton() {

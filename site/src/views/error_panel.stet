@@ -62,19 +62,16 @@ view Figure(title: Str, error: F64?, before: F64?, ...div) {
     if error is some(amount) {
       <dd class="amount">{words.about_dollars(amount)}</dd>
       <dd class="change">
-        if before is some(earlier) { {change(earlier, amount)} } else { "before any split" }
+        if before is some(earlier) {
+          {words.error_change(earlier, amount)}
+        } else {
+          "before any split"
+        }
       </dd>
     } else {
       <dd class="change">"Hold some aside to check the tree."</dd>
     }
   </div>
-}
-
-// The amounts are rounded first, so that the change agrees with the figures that were shown.
-fn change(before: F64, after: F64) -> Text {
-  rise = after.round() - before.round()
-  if rise == 0.0 { return "no change" }
-  "{if rise > 0.0 { "up" } else { "down" }} {words.about_dollars(rise.abs())}"
 }
 
 view Chart(scores: [Score]) {

@@ -90,3 +90,24 @@ test "the latest sales show that old prices lean low, and a market change mends 
   tab.type("Held aside", "0")
   expect judgment(tab).is_empty() and not tab.has_text(css(".basis"), "median miss")
 }
+
+test "on a phone, the held-aside error stays in view with the button that steps" {
+  set_time_limit(120s)
+  (across, down) = each((360, 640), (740, 360))
+  tab = open_eight_sales()
+  tab.type("Held aside", "25")
+  tab.resize(across, down)
+  expect tab.texts(css(".held-error")) == ["Held-aside error $151,327"]
+  step_forward(tab, 1)
+  expect tab.texts(css(".held-error")) == ["Held-aside error $101,980, down $49,347"]
+
+  for scrolled_to in [".legend", ".neighborhood h3", ".lowest-button"] {
+    tab.hover(css(scrolled_to))
+    for box in tab.bounding_boxes(css(".next, .held-error")) {
+      expect box.height > 0.0 and box.y >= 0.0 and box.y + box.height <= F64(down)
+    }
+  }
+
+  tab.resize(1_280, 800)
+  expect not tab.is_visible(css(".held-error"))
+}
