@@ -73,7 +73,7 @@ main {
 }
 
 .footnotes { display: flex; flex-wrap: wrap; gap: 0.75rem 2.5rem; padding: 0.5rem 1rem; color: var(--muted-foreground); font-size: 0.85rem; }
-.footnotes p { flex: 1 1 20rem; margin: 0; }
+.footnotes p { flex: 1 1 16rem; margin: 0; }
 .footnotes .shortcuts { flex: 0 1 11rem; margin: 0; }
 
 /* In one column, the search comes straight after the tree that it's about. */
