@@ -1,5 +1,6 @@
 // The limits on growth, which sales are held aside, and how dated sales are adjusted.
 import icons { Icon }
+import time { YearMonth }
 import ../inputs
 import ../rules/market { Market }
 import ../rules/study { HeldBy }
@@ -64,11 +65,13 @@ pub view DatedSettingsBar(market: Market) {
     </label>
     <label data-tip="Each sale's price is brought to this month">
       "Price as of"
+      // As text, a month that's erased reaches the handler too, and so is put back.
       <input
         type="month"
         placeholder="YYYY-MM"
-        value={market.as_of}
-        on.change={inputs.price_as_of(value)}
+        max="9999-12"
+        value="{market.as_of}"
+        on.change={if YearMonth.parse(value) is some(month) { inputs.price_as_of(month) }}
       />
     </label>
     <label data-tip="The latest sales show how the tree would do on new listings">

@@ -48,8 +48,22 @@ test "a market change or a month that makes no sense isn't taken" {
   tab = open_export("6")
   set_market(tab, each("31", "-30.1", "6.25", ""), as_of: "")
   expect leaf_labels(tab) == ["3 sales at $231,367", "3 sales at $441,167"]
-  tab.reload()
-  expect tab.value("Market change").to_float() == 6.0 and tab.value("Price as of") == "2027-01"
+  tab.click(css("h1"))
+  for _ in 0..2 {
+    expect tab.value("Market change").to_float() == 6.0 and tab.value("Price as of") == "2027-01"
+    tab.reload()
+  }
+}
+
+test "a month can be typed a key at a time, and one that's left half erased comes back" {
+  set_time_limit(120s)
+  tab = open_export("6")
+  tab.focus("Price as of")
+  for key in ["0", "6", "tab", "2", "0", "2", "9"] { tab.press(key) }
+  expect tab.value("Price as of") == "2029-06"
+  tab.press("backspace")
+  tab.click(css("h1"))
+  expect tab.value("Price as of") == "2029-06"
 }
 
 test "the month is the current one where she is, until she sets it" {
