@@ -28,7 +28,13 @@ pub live last_step = max(0, @steps.size - 1)
 pub live fully_grown_step = @steps.count(taken => taken.move is :split(_))
 pub live now = @steps.get(@step) else Step { move: :plant, open: Set() }
 pub live next_move = @steps.get(@step + 1)?.move
-pub live judged = if inputs.current is some(study) { judgment.judge(study, @now.open) } else { none }
+
+pub live judged = if inputs.current is some(study) {
+  judgment.judge(study, @now.open)
+} else {
+  none
+}
+
 pub live is_searching = @search is not none
 pub live is_playing = play.running
 

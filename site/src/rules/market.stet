@@ -1,6 +1,10 @@
 // Brings the price of a past sale up to the market of another month.
 import time { YearMonth }
-import ./sale { Price, Sale, highest_price }
+import ./appraisal
+import ./sale { Home, Price, Sale, highest_price, is_average, is_numbered }
+import ./spelling
+import ./study { HeldBy, Settings, Study }
+import ./tree { OpenForks }
 
 // Percent a year.
 pub type Change = Decimal(1) where -30.0 <= it <= 30.0, "Enter a number from −30 to 30, in tenths."
@@ -60,6 +64,13 @@ pub fn Market.adjust(self, sales: [Sale]) -> List<Sale> {
       and is_adjusted_price(result[i].price, sold, self)
   }
 
+  claim if is_numbered(sales) { is_numbered(result) }
+
+  // With no market change, the tree is grown from just the sales that were pasted.
+  claim if @change.units == 0 and every sold in sales { sold.price == sold.sold_for } {
+    result == sales
+  }
+
   sales.map(sold => Sale { ..sold, price: adjusted(sold, self).price })
 }
 
@@ -67,4 +78,80 @@ pub fn Market.count_limited(self, sales: [Sale]) -> Int {
   claim result == sales.count(sold => within_limits(sold, self) != by_formula(sold, self))
 
   sales.count(sold => adjusted(sold, self).is_limited)
+}
+
+// From the sales as they were pasted to a listing, its price is the average of its comparables'
+// adjusted prices.
+pub proof fn listings_get_adjusted_prices(
+  sales: [Sale],
+  market: Market,
+  settings: Settings,
+  held_by: HeldBy,
+  home: Home,
+  open: OpenForks,
+) {
+  claim if market.adjust(sales) returns brought_up
+      and Study.of(brought_up, settings, held_by: held_by) returns some(grown)
+      and appraisal.appraise(grown.tree, home, open) returns found {
+    is_average(found.leaf.price, found.comparables)
+      and every sold in found.comparables { is_adjusted_price(sold.price, sold, market) }
+  }
+
+  if market.adjust(sales) returns brought_up
+      and study.ids_set_aside(brought_up, settings, held_by) returns held
+      and Study.of(brought_up, settings, held_by: held_by) returns some(grown) {
+    prove are_adjusted(brought_up, market)
+    stay_adjusted(
+      grown.tree.root.group.sales,
+      brought_up.filter(sold => not held.has(sold.id)),
+      market,
+    )
+  }
+}
+
+spec fn are_adjusted(sales: [Sale], market: Market) -> Bool {
+  every sold in sales { is_adjusted_price(sold.price, sold, market) }
+}
+
+proof fn stay_adjusted(respelled: [Sale], sales: [Sale], market: Market) {
+  require spelling.are_same_sales(respelled, sales) and are_adjusted(sales, market)
+  claim are_adjusted(respelled, market)
+}
+
+// Adjusting gives a sale that's held aside no way to reach the tree.
+pub proof fn held_sales_have_no_say_once_adjusted(
+  a: [Sale],
+  b: [Sale],
+  market: Market,
+  settings: Settings,
+  held_by: HeldBy,
+) {
+  require a.size == b.size
+
+  claim if market.adjust(a) returns before
+      and market.adjust(b) returns after
+      and study.ids_set_aside(before, settings, held_by) returns held
+      and study.ids_set_aside(after, settings, held_by) returns still_held
+      and differ_only_aside(a, b, held, still_held)
+      and Study.of(before, settings, held_by: held_by) returns first
+      and Study.of(after, settings, held_by: held_by) returns second {
+    first?.tree == second?.tree and first?.steps == second?.steps
+  }
+
+  if market.adjust(a) returns before
+      and market.adjust(b) returns after
+      and study.ids_set_aside(before, settings, held_by) returns held
+      and study.ids_set_aside(after, settings, held_by) returns still_held
+      and differ_only_aside(a, b, held, still_held) {
+    study.held_sales_have_no_say(before, after, settings, held_by)
+  }
+}
+
+// The same sales are held aside from both, and only those may differ.
+spec fn differ_only_aside(a: [Sale], b: [Sale], held: Set<Int>, still_held: Set<Int>) -> Bool {
+  a.size == b.size and every i, sold in a {
+    sold.id == b[i].id
+      and held.has(sold.id) == still_held.has(sold.id)
+      and (sold == b[i] or held.has(sold.id))
+  }
 }

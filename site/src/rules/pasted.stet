@@ -203,6 +203,8 @@ fn read_rows(rows: [Row], header: Header, separator: Separator) -> Reading {
   for at, row in rows {
     invariant reading.sales.map(facts_of)
       == rows[..at].filter_map(other => sale_in(other, header, separator))
+    invariant reading.undated
+      == rows[..at].filter_map(other => line_if_undated(other, header, separator))
 
     Facts { home, price, date, address } = read_facts(row, header, separator) catch problem {
       reading.skipped.push(Problem { line: row.line, reason: problem.reason })

@@ -26,6 +26,7 @@ fn held_count(count: Size, settings: Settings) -> Size {
 // The lottery sees only how many sales there are, and nothing about them.
 pub fn held_ids(count: Size, settings: Settings) -> Set<Int> {
   // It's the share that was asked for, to the nearest sale.
+  claim result.size == held_count(count, settings)
   claim (100 * result.size - count * settings.held_percent).abs() <= 50
   claim every id in result { 1 <= id <= count }
 
@@ -46,7 +47,7 @@ pub spec fn is_newer(a: Sale, b: Sale) -> Bool {
 }
 
 fn latest_ids(sales: [Sale], settings: Settings) -> Set<Int> {
-  claim result.size == held_ids(sales.size, settings).size
+  claim result.size == held_count(sales.size, settings)
   claim every id in result { 1 <= id <= sales.size }
   claim if is_numbered(sales) {
     every held in sales {
@@ -66,6 +67,9 @@ fn day_of(sold: Sale) -> Int {
 }
 
 pub fn ids_set_aside(sales: [Sale], settings: Settings, held_by: HeldBy) -> Set<Int> {
+  // Either way, as many are held aside.
+  claim result.size == held_count(sales.size, settings)
+
   match held_by {
     :lot => held_ids(sales.size, settings)
     :latest => latest_ids(sales, settings)
