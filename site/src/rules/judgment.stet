@@ -18,8 +18,12 @@ spec fn is_in_tenths(tenths: Int, part: Int, whole: Int) -> Bool {
 }
 
 pub spec fn is_lean(lean: Int, sales: [Sale], root: Node, open: OpenForks) -> Bool {
-  excess = sales.sum(sold => leaf_reached(root, sold.home, open).price) - price_sum(sales)
-  is_in_tenths(lean.abs(), excess.abs(), price_sum(sales)) and lean * excess >= 0
+  compares(lean, sales.sum(sold => leaf_reached(root, sold.home, open).price), price_sum(sales))
+}
+
+spec fn compares(lean: Int, suggested: Int, own: Int) -> Bool {
+  is_in_tenths(lean.abs(), (suggested - own).abs(), own)
+    and if suggested < own { lean <= 0 } else { lean >= 0 }
 }
 
 // Whether the first miss is a smaller share of its own sale's price. The shares stay exact
@@ -73,11 +77,15 @@ pub fn judge(study: Study, open: OpenForks) -> Judgment? {
     Miss { size: (prices[i] - sales[i].price).abs(), price: sales[i].price }
   })
 
+  prove prices.sum() == sales.sum(sold => leaf_reached(study.tree.root, sold.home, open).price)
   prove are_misses(misses, sales, study.tree.root, open)
   Judgment { lean: lean_of(prices.sum(), sale.total_price(sales)), median_miss: median(misses) }
 }
 
 fn lean_of(suggested: Int, own: Int) -> Int {
+  require own > 0
+  claim compares(result, suggested, own)
+
   size = in_tenths((suggested - own).abs(), own)
   if suggested < own { -size } else { size }
 }
