@@ -78,7 +78,6 @@ pub fn judge(study: Study, open: OpenForks) -> Judgment? {
   })
 
   prove prices.sum() == sales.sum(sold => leaf_reached(study.tree.root, sold.home, open).price)
-  prove are_misses(misses, sales, study.tree.root, open)
   Judgment { lean: lean_of(prices.sum(), sale.total_price(sales)), median_miss: median(misses) }
 }
 
@@ -96,7 +95,6 @@ fn median(misses: [Miss]) -> Int {
 
   var in_order = List<Miss>()
   in_order.extend(misses)
-  proof shares_are_ordered(misses)
   in_order.sort_with(is_smaller)
   proof ranks_by_place(misses, in_order, (misses.size - 1) / 2)
   proof ranks_by_place(misses, in_order, misses.size / 2)

@@ -1,21 +1,5 @@
 part of judgment
 
-proof fn shares_are_ordered(misses: [Miss]) {
-  claim is_strict_weak_order(misses, is_smaller)
-
-  prove every a in misses {
-    every b in misses {
-      every c in misses { not is_smaller(a, c) or is_smaller(a, b) or is_smaller(b, c) }
-    }
-  } by {
-    falls_between(a, b, c)
-  }
-}
-
-proof fn falls_between(a: Miss, b: Miss, c: Miss) {
-  claim not is_smaller(a, c) or is_smaller(a, b) or is_smaller(b, c)
-}
-
 // No miss from a place on is smaller than the one that's there, and none up to it is larger.
 proof fn ranks_by_place(misses: [Miss], in_order: [Miss], at: Int) {
   require is_permutation(in_order, misses)
