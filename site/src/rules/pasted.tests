@@ -800,3 +800,8 @@ test "a price that's cut at its comma is skipped where the age is worked out too
   reading = read("date,built,area,rooms,zip,price,notes\n3/4/26,2000,900,3,Fen,412,000")
   expect reading.sales.is_empty() and reading.skipped.size == 1
 }
+
+test "a later header that has Subdivision is judged for its units like any other" {
+  text = "area,age,rooms,zip,price\n900,1,3,Fen,5000\narea,Age 2026,rooms,Subdivision,Price $000"
+  expect read(text) fails Unreadable { reason: unit_refusal("Age 2026", "age", "years", line: 3) }
+}
