@@ -27,6 +27,9 @@ main {
   padding: 0.9rem 1.25rem 2rem;
 }
 
+/* If the page got shorter as a setting was left, it would scroll, and the next click would miss. */
+main:has(> .empty) { align-content: start; min-height: calc(100dvh + 24rem); }
+
 /* An element's --tint, from 0 to 1, picks its color between cheap and dear. */
 .tinted {
   --price-color: color-mix(

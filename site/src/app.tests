@@ -131,6 +131,24 @@ test "no session of random clicks and typing makes the page panic" {
   tab.run_random_steps(120)
 }
 
+test "a click still lands when leaving a setting takes the tree away" {
+  set_time_limit(120s)
+  tab = open_eight_sales()
+  tab.type("Smallest leaf", "9")
+  tab.scroll_by(css("h1"), 0.0, 22.0)
+  wait(500ms)
+  expect tab.bounding_box("Change the sales").y < 5.0
+  tab.click("Change the sales")
+  expect tab.count(css(".empty")) == 1 and tab.is_visible("Past sales")
+}
+
+test "no random session with dated sales makes the page panic" {
+  set_time_limit(180s)
+  tab = visits.open_latest("6")
+  tab.set_frame_rate(4)
+  tab.run_random_steps(120)
+}
+
 test "at any size of price, the labels on a chart's lines go up evenly, as the lines do" {
   set_time_limit(180s)
   tab = open_eight_sales()

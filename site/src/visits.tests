@@ -88,7 +88,7 @@ pub fn open_latest(change: Str) -> BrowserTab {
 // Each leaf's count and exact price, from left to right.
 pub fn leaf_labels(tab: BrowserTab) -> List<Text> {
   var labels = List<Text>()
-  for at in 1..=tab.count(css(".leaf")) + tab.count(css(".fork")) {
+  for at in 1..=tab.count(css(".branch")) {
     leaf = css(".orchard g.moves > g:nth-of-type({at}) > .leaf")
     if tab.count(leaf) == 1 { labels.push(tab.name_of(leaf)) }
   }

@@ -7,4 +7,6 @@ button { margin-inline-start: -0.6rem; }
 
 .dated input { width: 5rem; }
 .dated input[type="month"] { width: 11.5rem; }
-.limited { margin: 0; font-size: 0.85rem; }
+
+/* This keeps its room while it's empty, so that the buttons below don't move from under a click. */
+.limited { flex: 1 1 20rem; align-content: center; min-height: 2lh; margin: 0; font-size: 0.8rem; line-height: 1.25; }

@@ -43,6 +43,18 @@ test "the page says how many sales were limited" {
   expect tab.texts(css(".limited")) == ["2 sales were {limits}"]
 }
 
+test "saying that sales were limited doesn't move the buttons" {
+  set_time_limit(120s)
+  tab = open_export("0")
+  for width in [360, 993, 1_280] {
+    tab.resize(width, 900)
+    set_market(tab, "0", as_of: "2029-01")
+    before = tab.bounding_box(css(".next")).y
+    set_market(tab, "30", as_of: "2029-01")
+    expect tab.has_text(css(".limited"), "2 sales") and tab.bounding_box(css(".next")).y == before
+  }
+}
+
 test "a market change or a month that makes no sense isn't taken" {
   set_time_limit(120s)
   tab = open_export("6")
@@ -94,6 +106,16 @@ test "a market change regrows a tree that had started, here and in another tab" 
   for each_tab in [tab, other_tab] { each_tab.type("Step", "2") }
   set_market(tab, "6")
   expect leaf_labels(tab).size == 2 and leaf_labels(other_tab) == leaf_labels(tab)
+}
+
+test "another way of holding sales aside regrows the tree" {
+  set_time_limit(120s)
+  tab = open_latest("0")
+  visits.set_smallest_leaf(tab, "1")
+  tab.type("Step", "1")
+  expect leaf_labels(tab).size == 2
+  tab.type("Hold sales aside", "by lot")
+  expect leaf_labels(tab).size == 4
 }
 
 test "a market change doesn't clear a listing that's being filled in" {
