@@ -42,6 +42,25 @@ pub const export_rows = """
   A6,6 Elm St,2026-10-02,460000,2050,2000,3,Oak
   """
 
+// Sales 1 and 4 went for $250 a square foot, and 2 and 5 for $270, on average 15 months later.
+// That's 6.4% a year.
+pub const rising_rows = """
+  date,area,age,rooms,neighborhood,price
+  2025-01-10,1000,20,3,Oak,200000
+  2026-01-20,1000,20,3,Oak,214000
+  2025-07-01,1100,20,3,Oak,260000
+  2025-03-05,2000,20,3,Elm,550000
+  2026-09-15,2000,20,3,ELM,596000
+  ,2100,20,3,Elm,600000
+  """
+
+// These are just 3 calendar months apart, and rise by exactly 6.05% a year.
+pub const quarter_rows = """
+  date,area,age,rooms,neighborhood,price
+  2026-01-31,1000,20,3,Oak,200000
+  2026-04-01,1000,20,3,Oak,203025
+  """
+
 // A generated sale has few values to choose from, so that ties are common.
 pub type Few = Int where 1 <= it <= 6
 pub data Sketch { area: Few, age: Few, rooms: Few, neighborhood: Few, price: Few }

@@ -62,7 +62,7 @@ fn latest_ids(sales: [Sale], settings: Settings) -> Set<Int> {
   Set.of(ids[sales.size - held_count(sales.size, settings)..])
 }
 
-fn day_of(sold: Sale) -> Int {
+pub fn day_of(sold: Sale) -> Int {
   sold.date.map(date => Int(date.day_number())) else Int.min_value()
 }
 
