@@ -9,6 +9,7 @@ import ./rules/pasted { Reading }
 import ./rules/score
 import ./rules/study { HeldBy, Settings, Study }
 import ./rules/tree { Limits }
+import ./rules/trend { Trend }
 
 // The analyst's own sales stay saved behind a made-up town, so that she can go back to them.
 pub type Source = town(seed: Int) | paste(text: Text) | town_over_paste(seed: Int, text: Text)
@@ -23,8 +24,15 @@ const usual_settings = Settings {
   draw: 1,
 }
 
-// These count only for a paste with a date column. `as_of` is none until she sets it.
-data DatedSettings { change: Change = 0.0, as_of: YearMonth? = none, held_by: HeldBy = :lot }
+// These count only for a paste with a date column. `as_of` is none until she sets it. `change` is
+// the one that she typed, which is kept while the one from the sales is in use.
+data DatedSettings {
+  change: Change = 0.0,
+  as_of: YearMonth? = none,
+  held_by: HeldBy = :lot,
+  is_from_sales: Bool = false,
+}
+
 DatedSettings is Json
 
 const sales_key = "price-tree-sales"
@@ -67,17 +75,25 @@ pub live has_dates = @reading.has_dates
 pub live has_addresses = @reading.sales.any(sold => not sold.address.is_empty())
 pub live has_details = @has_dates or @has_addresses
 
+pub live held_by = if @has_dates { @dated_settings.value.held_by } else { HeldBy.lot }
+
+pub live is_change_from_sales = @has_dates and @dated_settings.value.is_from_sales
+
+pub live trend_used: Trend? = if @is_change_from_sales {
+  Trend.of(@reading.sales, @settings, @held_by)
+} else {
+  none
+}
+
 // This is none unless the sales have a date column.
 pub live market_used: Market? = if @has_dates {
   Market {
-    change: @dated_settings.value.change,
+    change: @trend_used?.change else @dated_settings.value.change,
     as_of: @dated_settings.value.as_of else @this_month,
   }
 } else {
   none
 }
-
-pub live held_by = if @has_dates { @dated_settings.value.held_by } else { HeldBy.lot }
 
 pub live sales = @market_used?.adjust(@reading.sales) else @reading.sales
 pub live limited_count = @market_used?.count_limited(@reading.sales) else 0
@@ -135,6 +151,10 @@ pub fn draw_again() {
 }
 
 pub fn set_market_change(change: Change) { @dated_settings.change(it => it.change = change) }
+
+pub fn take_change_from_sales(is_ticked: Bool) {
+  @dated_settings.change(it => it.is_from_sales = is_ticked)
+}
 
 pub fn price_as_of(month: YearMonth) { @dated_settings.change(it => it.as_of = month) }
 

@@ -1,9 +1,10 @@
 // How numbers and questions are written on the page.
 import time { Date }
 import ./rules/axis { Axis, Question }
-import ./rules/market { Market }
+import ./rules/market { Change, Market }
 import ./rules/sale { Feature, Home }
 import ./rules/tree { Turn }
+import ./rules/trend { Trend }
 
 // What the page calls a neighborhood that has had no sales. A listing there has "" for its name.
 pub const elsewhere = "Somewhere else"
@@ -62,10 +63,30 @@ fn month_name(month: time.Month) -> Str { time.month_names[month - 1] }
 
 pub fn day(date: Date) -> Text { "{month_name(date.month)[..3]} {date.day}, {date.year}" }
 
+fn yearly(change: Change) -> Text {
+  "{change.text().without_trailing_zeros().replace("-", "−")}% a year"
+}
+
 // As in "as of January 2027, at 6% a year".
 pub fn terms(market: Market) -> Text {
-  change = market.change.text().without_trailing_zeros().replace("-", "−")
-  "as of {month_name(market.as_of.month)} {market.as_of.year}, at {change}% a year"
+  "as of {month_name(market.as_of.month)} {market.as_of.year}, at {yearly(market.change)}"
+}
+
+pub fn finding(found: Trend) -> Text {
+  (change, pooled) = (yearly(found.change), sales(found.pooled))
+  match found.finding {
+    :shown => "The change is {change}, from {pooled}."
+    :limited => "The change was limited to {change}, from {pooled}."
+    :unclear => {
+      reason = if found.pooled == 0 {
+        "no neighborhood has two dated sales that are used for growing"
+      } else {
+        "their older and newer halves are under {trend.least_gap_months} months apart"
+      }
+
+      "The sales can't show a change, so 0% is used. {pooled} were pooled: {reason}."
+    }
+  }
 }
 
 pub fn sales(count: Int) -> Text { count.with_noun("sale", "sales") }

@@ -58,10 +58,19 @@ pub view DatedSettingsBar(market: Market) {
         min="-30"
         max="30"
         step="0.1"
+        disabled={inputs.is_change_from_sales}
         value={market.change}
         on.change={inputs.set_market_change(value)}
       />
       <span id="market-change-unit">"% a year"</span>
+    </label>
+    <label data-tip="Works out the change from each neighborhood's older and newer sales">
+      <input
+        type="checkbox"
+        checked={inputs.is_change_from_sales}
+        on.change={inputs.take_change_from_sales(checked)}
+      />
+      "From the sales"
     </label>
     <label data-tip="Each sale's price is brought to this month">
       "Price as of"
@@ -84,6 +93,12 @@ pub view DatedSettingsBar(market: Market) {
       if inputs.limited_count > 0 {
         "{words.sales(inputs.limited_count)} {if inputs.limited_count == 1 { "was" } else { "were" }} limited "
         "to half or double the sold price, or to the highest price allowed."
+      }
+    </p>
+    <p class="trend" role="status">
+      if inputs.trend_used is some(found) {
+        <span class.warning={found.finding is not :shown}>{words.finding(found)}</span>
+        if inputs.settings.held_percent > 0 { " Sales held aside have no say in it." }
       }
     </p>
   </div>
