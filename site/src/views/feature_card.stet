@@ -1,4 +1,5 @@
 // One feature's search: the sales along it, a threshold that slides, and what each would gain.
+import ../drawing/labels
 import ../drawing/plot { Mark, Plot }
 import ../drawing/scale { Scale, polyline }
 import ../player
@@ -14,7 +15,9 @@ const prices_bottom = 104.0
 const cuts_top = 124.0
 const cuts_bottom = 170.0
 const most_dots = 300
-const letters_across = 56
+
+// This is the font size of `.label` in feature_card.css.
+const label_size = 9.5
 
 // `tallest_cut` is shared by the four cards, so that their curves can be compared by eye.
 pub view FeatureCard(plot: Plot, sales: [Sale], tints: Scale, tallest_cut: F64, is_winner: Bool) {
@@ -118,20 +121,25 @@ view Scatter(plot: Plot, sales: [Sale], tints: Scale, across: Scale, up: Scale) 
 }
 
 view AxisLabels(plot: Plot, across: Scale) {
-  for (position, label) in labels(plot, across) key position {
-    <text class="label" x={across.at(F64(position))} y={height - 3.0}>{label}</text>
-  }
-}
-
-fn labels(plot: Plot, across: Scale) -> List<(Int, Text)> {
   if plot.axis.feature is :neighborhood {
-    names = plot.axis.neighborhoods
-    letters = letters_across / names.size
-    if letters < 4 { return [] }
-    return List.filled_by(names.size, i => (i, words.shortened(names[i], letters)))
+    unit = label_size / 100.0
+    room = ((across.end - across.start) / unit).floor().to_int() else panic("a chart has a width")
+    for label in labels.of_neighborhoods(plot.axis.neighborhoods, room) key label.rank {
+      <text
+        class="label"
+        x={across.at(F64(label.rank))}
+        y={height - 3.0}
+        textLength={F64(label.width) * unit}
+        lengthAdjust="spacingAndGlyphs"
+      >
+        {label.text}
+      </text>
+    }
+  } else {
+    for tick in across.ticks_within(7).filter_map(tick => tick.to_int()) key tick {
+      <text class="label" x={across.at(F64(tick))} y={height - 3.0}>{tick.with_commas()}</text>
+    }
   }
-
-  across.ticks_within(7).filter_map(tick => tick.to_int()).map(tick => (tick, tick.with_commas()))
 }
 
 view Cuts(marks: [Mark], reached: Size, shown: Int, across: Scale, tallest: F64) {

@@ -1,4 +1,5 @@
-import test_tabs { BrowserTab, css, role }
+import test_tabs { BrowserTab, css, open_tab, role }
+import ../rules/samples { rising_rows }
 import ../visits { coordinate, open_eight_sales, paste_sales, step_forward }
 
 with test_tabs
@@ -104,4 +105,34 @@ test "close prices don't give two lines of a chart the same label" {
   tab = open_eight_sales()
   paste_sales(tab, "900,1,3,Mill,400000\n950,2,4,Park,402000")
   expect tab.texts(css(".area .grid + .tick")) == ["$400k", "$401k", "$402k"]
+}
+
+// There are four sales in each, and each is dearer than the one before.
+fn paste_neighborhoods(tab: BrowserTab, names: [Text]) {
+  rows = List.filled_by(4 * names.size, i => "{900 + i},1,3,{names[i / 4]},{200_000 + 1_000 * i}")
+  paste_sales(tab, "area,age,rooms,neighborhood,price\n{rows.join("\n")}")
+}
+
+test "no two labels under the neighborhood chart touch or read alike" {
+  set_time_limit(120s)
+  (tab, label) = (open_tab("/"), css(".neighborhood .label"))
+  tab.resize(each(1_400, 360), 900)
+  expect tab.texts(label).sorted()
+    == ["Cedar Hills", "Foundry Row", "Lakeside", "Millbrook", "Old Town"]
+
+  paste_neighborhoods(tab, List.filled_by(10, i => "Ward {10 + i}"))
+  expect tab.count(css(".neighborhood .sale")) == 30 and tab.texts(label) == []
+
+  for (count, rest) in [
+    (10, "0210"), (14, "WWW"), (5, " MEADOWWOOD"), (7, "ЖШЩЮЖШЩ"), (6, "東京都千代田区"),
+  ] {
+    paste_neighborhoods(tab, List.filled_by(count, i => "{i}{rest}"))
+    boxes = tab.bounding_boxes(label)
+    expect boxes.size >= 2 and Set.of(tab.texts(label)).size == boxes.size
+    for i in 1..boxes.size { expect boxes[i - 1].x + boxes[i - 1].width < boxes[i].x }
+  }
+
+  paste_sales(tab, rising_rows)
+  tab.type("Held aside", "0")
+  expect tab.texts(label) == ["Oak", "Elm"]
 }
