@@ -148,7 +148,7 @@ pub proof fn held_sales_have_no_say_once_adjusted(
 }
 
 // The same sales are held aside from both, and only those may differ.
-spec fn differ_only_aside(a: [Sale], b: [Sale], held: Set<Int>, still_held: Set<Int>) -> Bool {
+pub spec fn differ_only_aside(a: [Sale], b: [Sale], held: Set<Int>, still_held: Set<Int>) -> Bool {
   a.size == b.size and every i, sold in a {
     sold.id == b[i].id
       and held.has(sold.id) == still_held.has(sold.id)

@@ -156,7 +156,7 @@ pub proof fn held_sales_have_no_say(a: [Sale], b: [Sale], settings: Settings, he
   }
 }
 
-proof fn keeps_the_same(a: [Sale], b: [Sale], held: Set<Int>, also_held: Set<Int>) {
+pub proof fn keeps_the_same(a: [Sale], b: [Sale], held: Set<Int>, also_held: Set<Int>) {
   require a.size == b.size
   require every i in 0..a.size { a[i].id == b[i].id and (a[i] == b[i] or held.has(a[i].id)) }
   require every sold in a { held.has(sold.id) == also_held.has(sold.id) }
