@@ -23,6 +23,4 @@ proof fn joins_one_neighborhood(pooled: [Sale], added: [Sale], name: Text) {
 proof fn halves_of_none(older: [Sale], newer: [Sale], sales: [Sale]) {
   require older.size == 0 and newer.size == 0 and sales.size == 0
   claim are_halves(older, newer, sales)
-
-  prove is_permutation(sales, sales) and is_in_order(sales)
 }
