@@ -43,6 +43,25 @@ test "the most sales that can be pasted grow the deepest tree" {
   expect tab.has_text(css(".bench"), "1–10 of 10,000")
 }
 
+// Over three years, prices rise by 6% a year of what they were in the middle of the older half.
+fn largest_dated_paste() -> Text {
+  rows = List.filled_by(pasted.most_sales, i => {
+    (ward, month, area) = (i % 1_000, i / 1_000 * 4, 400 + i % 1_000 * 8)
+    price = area * (1_000 + 5 * (month - 8))
+    "{2024 + month / 12}-{month % 12 + 1}-15,{area},{i % 150},{i % 12},Ward {ward},{price}"
+  })
+
+  "date,area,age,rooms,neighborhood,price\n{rows.join("\n")}"
+}
+
+test "the most sales that can be pasted show their market change" {
+  set_time_limit(180s)
+  tab = open_eight_sales()
+  paste_sales(tab, largest_dated_paste())
+  tab.click("From the sales")
+  expect tab.texts(css(".trend")) == ["The change is 6% a year, from 10,000 sales."]
+}
+
 // A table that's too wide scrolls inside this, which the page's own width doesn't show.
 const table_box = ".bench :has(> table)"
 
@@ -145,6 +164,7 @@ test "a click still lands when leaving a setting takes the tree away" {
 test "no random session with dated sales makes the page panic" {
   set_time_limit(180s)
   tab = visits.open_latest("6")
+  if each(false, true) { tab.click("From the sales") }
   tab.set_frame_rate(4)
   tab.run_random_steps(120)
 }
