@@ -44,3 +44,40 @@ Each of these can give a wrong price, and I saw each. README.md already names th
 - **"Price as of" takes 28 as the year 28.** The price is then "as of June 28", which reads like a day. At 6.4% every dated sale is halved, and the page says that they were limited.
 
 Two more cost only a retry. "Market change" turns down 6.50 with "This isn't valid". The search in "All the sales" finds "214,000", but not "$214,000" or "Undated", though the table shows both.
+
+## 2027-01-09, a second review, at 2b9ddb9
+
+The code hasn't changed since the review above, so its two bugs are still open.
+
+### What I tried
+
+All of it was on the built page, in Chromium.
+
+- I compared every step of growing and pruning with a model of my own, on 40 generated pastes, half of them full of ties. At each of the 591 steps I checked the split or cut, the leaves, both errors, and a listing's path and first five comparables. I checked the step that's marked lowest too. All agreed.
+- With real keys, mouse and clipboard, I tried the settings, the shortcuts in fields and in the dialog, and the charts at five widths. I sorted, filtered and paged the tables while the sales changed. Over 6,000 random actions brought no crash.
+- I tried about 40 more pastes and files, with other names for the columns, second tables and old line endings.
+- Sales of up to 3.3 MB that the previous ticket's build had saved were read, and could be replaced. Files of 100,000 rows, and of 10,000 rows by 257 columns, took under 5 seconds to open.
+
+### Bug
+
+**A falling market change that's pasted in becomes a rising one.** Take case 3 of TICKET.md, with sale 5's price as 506000, so that the page says "The change is −3.2% a year". Copy "−3.2" from that sentence and untick the box, as she might in order to keep the figure. Paste it over "Market change", and press Enter. A figure with an en dash (–3.2), as a report may print it, does the same.
+
+- **Right:** −3.2%, and leaves of $213,957 and $539,445, as typing -3.2 gives. It's the page's own way of writing the figure. Turning it down would do too, as the field does for "6,5" and "1/2".
+- **Seen:** the minus is dropped with no warning, and 3.2% is used and saved. The leaves are $235,376 and $564,555, so case 1's listing is priced 10% too high. The only sign is that the field and the price's "at 3.2% a year" have no minus.
+
+### For the owner to decide
+
+Each of these can give a wrong price, and I saw each. README.md names the rules behind the first three.
+
+- **A listing can get a dearer neighborhood's price, with no "Take care".** With a smallest leaf of 1 and none held aside, I gave it homes of 1,000 sq ft in Oak, Elm and Ash at $100,000, $200,000 and $300,000. Those of 3,000 sq ft were one in Elm at $600,000, and two in Ash at $900,000 and $910,000. A listing of 3,000 sq ft in Oak, the cheapest, got Ash's $905,000. Only its path says that it followed the larger side.
+- **A second table is read in the first one's order, unless three of its names are known.** Under a table of `area,age,rooms,neighborhood,price`, I pasted `Total SqFt,Bedrooms,Age,Subdivision,Closed Price` and `2000,4,35,Elm,400000`. That became a home 4 years old with 35 rooms. The header was only listed as a row that's left out.
+- **A second header may have two prices.** Under a table of `area,age,rooms,neighborhood,price,notes`, a header ending in `price,price` passed, and the left one was used without a word. As the first row, it's refused. README.md's rules can be read either way.
+- **"Price" is taken over "Sales Price" or "Closing Price", without a word.** Under `Sq Ft,Age,Beds,Subdivision,Price,Sales Price`, a home that asked $250,000 and sold for $200,000 counted as $250,000. The dialog said only "Found 1 sale." As with "Area" above, naming the columns that were taken would show it.
+- **A "Closing Date" column is ignored, without a word.** The dated settings don't appear, and nothing is adjusted. With "Date (listed)" beside it, that one is used as the sale's date.
+- **A transfer for $1 counts as a sale.** Beside one at $200,000 it gave a price of $100,001, with no warning. Rows whose status is "Active" or "Leased" count too.
+- **A ditto mark that's copied from a spreadsheet is a neighborhood.** Written as `""""`, the marks under Oak and under Elm made one neighborhood called `"`, and the dialog said only "Found 4 sales."
+
+Two more cost only time.
+
+- Long names that begin alike read the same on the forks. With Washington Park, Heights and Square, a leaf's search is headed "Washington… +1" and "not Washington…". A listing's path has the full names.
+- If she overwrites the text box and cancels while a town is showing, the dialog has only that text. Her saved sales can't be chosen again until a reload.
