@@ -805,3 +805,23 @@ test "a later header that has Subdivision is judged for its units like any other
   text = "area,age,rooms,zip,price\n900,1,3,Fen,5000\narea,Age 2026,rooms,Subdivision,Price $000"
   expect read(text) fails Unreadable { reason: unit_refusal("Age 2026", "age", "years", line: 3) }
 }
+
+test "a listing service's names are judged for their units" {
+  (name, label, unit) = each(
+    ("Sales Price ($000)", "price", "dollars"),
+    ("Closing Price ($M)", "price", "dollars"),
+    ("Closed Price €", "price", "dollars"),
+    ("Total SqFt (lot)", "floor area", "square feet"),
+  )
+  expect read("area,age,rooms,zip,price,{name}\n12,20,3,Oak,250000,200") fails Unreadable {
+    reason: unit_refusal(name, label, unit),
+  }
+}
+
+test "a refusal for a missing column names the header that was passed over as a rate" {
+  expect read(
+    "area,age,rooms,neighborhood,Price (w/o fees)\n1000,20,3,Oak,200000"
+  ) fails Unreadable {
+    reason: "The first row has no column called “price”. “Price (w/o fees)” was passed over as a rate. If it isn't one, rename it.",
+  }
+}

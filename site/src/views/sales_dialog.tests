@@ -1,6 +1,6 @@
 import random
 import test_tabs { BrowserTab, css, open_tab, wait }
-import ../visits { elm_rows, half_dated_rows }
+import ../visits { elm_rows, half_dated_rows, leaf_labels, open_eight_sales }
 
 with test_tabs
 
@@ -161,4 +161,60 @@ test "with the most undated sales, the last can be reached and the buttons stay 
   tab = open_with("area,age,rooms,zip,price,date\n" + "900,1,3,Mill,5000,x\n1\n".repeat(10_000))
   expect_buttons_in_view(tab)
   expect last_of_long_list(tab, ".undated") == "Line 20000 is undated."
+}
+
+const service_rows = """
+  Area,Total SqFt,Age,Beds,Subdivision,Price,Sales Price,Closing Date
+  12,1000,20,3,Oak,250000,200000,2026-01-15
+  14,2000,35,4,Elm,450000,400000,2026-07-15
+  """
+
+// What the dialog says of the columns, as in "Rooms: “Beds”".
+fn columns_named(tab: BrowserTab) -> List<Text> {
+  (things, headers) = (tab.texts(css(".layouts dt")), tab.texts(css(".layouts dd")))
+  List.filled_by(things.size, i => "{things[i]}: {headers[i]}")
+}
+
+fn open_service_rows(text: Str) -> BrowserTab {
+  tab = open_eight_sales()
+  visits.set_smallest_leaf(tab, "1")
+  visits.paste_sales(tab, text)
+  tab.type("Step", "1")
+  visits.set_market(tab, "6")
+  tab
+}
+
+test "a listing service's names for the price, the date and the floor area are known" {
+  set_time_limit(120s)
+  (price, date) = each(
+    ("Sales Price", "Closing Date"),
+    ("Closing Price", "Closing Date"),
+    ("Closed Price", "Closed Date"),
+  )
+  tab = open_service_rows(service_rows.replace("Sales Price", price).replace("Closing Date", date))
+  expect leaf_labels(tab) == ["1 sale at $212,000", "1 sale at $412,000"]
+  expect tab.is_visible("Is it 1,500 sq ft or less?")
+}
+
+test "the dialog names the header that each thing is read from, and those that aren't used" {
+  expect columns_named(open_with(service_rows)) == [
+    "Floor area: “Total SqFt”", "Age: “Age”", "Rooms: “Beds”", "Neighborhood: “Subdivision”",
+    "Price: “Sales Price”", "Date: “Closing Date”", "Not used: “Area”, “Price”",
+  ]
+}
+
+test "a price under a name that isn't known shows as not used" {
+  set_time_limit(120s)
+  tab = open_service_rows(service_rows.replace("Sales Price", "Final"))
+  expect leaf_labels(tab) == ["1 sale at $265,000", "1 sale at $463,500"]
+  tab.click("Change the sales")
+  expect columns_named(tab)[4..]
+    == ["Price: “Price”", "Date: “Closing Date”", "Not used: “Area”, “Final”"]
+}
+
+const assumed_order = "The first row isn't a header, so the order is taken to be floor area, age, rooms, neighborhood and price."
+
+test "with no header, the dialog gives the order that it assumes" {
+  tab = open_with("1000,20,3,Oak,200000")
+  expect tab.texts(css(".layouts")) == [assumed_order] and tab.is_enabled("Use 1 sale")
 }
