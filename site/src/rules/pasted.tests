@@ -825,3 +825,29 @@ test "a refusal for a missing column names the header that was passed over as a 
     reason: "The first row has no column called “price”. “Price (w/o fees)” was passed over as a rate. If it isn't one, rename it.",
   }
 }
+
+test "whichever column is missing, the refusal names just the headers that were passed over as rates" (
+  seed: u16,
+) {
+  var rng = random.new(seed), passed_over = List<Text>()
+  var names: List<Text> = ["Sq Ft", "Age", "Beds", "Sales Price"]
+  for i, edit name in names {
+    if i == seed % 4 or rng.below(3) == 0 {
+      name = "{name} {["(w/o extras)", "(per unit)", "(PSF)"][rng.below(3)]}"
+      passed_over.push(name)
+    }
+  }
+
+  // These have a slash too, but none was passed over for it.
+  names.extend(["Zip (city/town)", "Date (m/d/y)", "A/C"])
+  rng.shuffle(edit names)
+  _ = read(names.join(each(",", "\t"))) catch refusal {
+    for name in names {
+      expect refusal.reason.contains("“{name}”") == passed_over.has(name)
+    }
+
+    return
+  }
+
+  panic("a column is missing")
+}

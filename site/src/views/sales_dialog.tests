@@ -1,5 +1,7 @@
-import random
+import random { Rng }
 import test_tabs { BrowserTab, css, open_tab, wait }
+import ../rules/pasted
+import ../rules/sale { Sale }
 import ../visits { elm_rows, half_dated_rows, leaf_labels, open_eight_sales }
 
 with test_tabs
@@ -217,4 +219,105 @@ const assumed_order = "The first row isn't a header, so the order is taken to be
 test "with no header, the dialog gives the order that it assumes" {
   tab = open_with("1000,20,3,Oak,200000")
   expect tab.texts(css(".layouts")) == [assumed_order] and tab.is_enabled("Use 1 sale")
+}
+
+// Headers that an export may have for each thing. The page needn't know the last of each.
+table Thing    | label: Str     | headers: Str {
+  area         | "Floor area"   | "Area,Size,Sq Ft,Total SqFt,GLA"
+  age          | "Age"          | "Age,House age,Effective age"
+  rooms        | "Rooms"        | "Beds,Rooms,BR"
+  neighborhood | "Neighborhood" | "Zip,Subdivision,Ward"
+  price        | "Price"        | "Price,Sold for,Sales Price,Closed Price,$/SqFt"
+  date         | "Date"         | "Date,Sale date,Closing Date,COE"
+  address      | "Address"      | "Address,Street address,Street"
+  built        | "Year built"   | "Built,Year built,YB"
+}
+
+fn drawn_columns(has_age: Bool, edit rng: Rng) -> List<(Thing, Text)> {
+  var columns = List<(Thing, Text)>()
+  for thing in Thing.all {
+    if thing is :age and not has_age { continue }
+
+    is_needed = if thing is :date | :built { not has_age } else { thing is not :address }
+    for i, header in thing.headers.split(',').list() {
+      if (i == 0 and is_needed) or rng.below(2) == 0 { columns.push((thing, header)) }
+    }
+  }
+
+  rng.shuffle(edit columns)
+  columns
+}
+
+// No two columns have the same cell, so a sale shows which ones it was read from.
+fn cell_at(at: Int, thing: Thing) -> Text {
+  match thing {
+    :date => "2026-01-{(at + 1).zero_pad(2)}"
+    :built => "{1_950 + at}"
+    else => "{at + 1}"
+  }
+}
+
+fn cell_behind(sold: Sale, thing: Thing, has_age: Bool) -> Text? {
+  match thing {
+    :area => "{sold.home.area}"
+    :age => if has_age { "{sold.home.age}" } else { none }
+    :rooms => "{sold.home.rooms}"
+    :neighborhood => sold.home.neighborhood
+    :price => "{sold.price}"
+    :date => sold.date.map(date => "{date}")
+    :address => if sold.address.is_empty() { none } else { sold.address }
+    :built => if has_age { none } else { "{2_026 - sold.home.age}" }
+  }
+}
+
+// This works back from a sale to its columns, and doesn't ask which of them should have won.
+fn columns_behind(sold: Sale, columns: [(Thing, Text)], has_age: Bool) -> List<Text> {
+  var named = List<Text>(), unused = columns.map(column => "“{column.1}”")
+  cells = List.filled_by(columns.size, at => cell_at(at, columns[at].0))
+  for thing in Thing.all {
+    cell = cell_behind(sold, thing, has_age) else continue
+    header = "“{columns[cells.find(cell) else panic("it's from some column")].1}”"
+    named.push("{thing.label}: {header}")
+    unused.retain(other => other != header)
+  }
+
+  named + ["Not used: {unused.join(", ")}"]
+}
+
+test "under any headers, the dialog names just the columns that each sale is read from" {
+  set_time_limit(120s)
+  (separator, has_age) = (each(",", "\t"), each(true, false))
+  var rng = random.new(1)
+  tab = open_with(" ")
+  for _ in 0..10 {
+    first = drawn_columns(has_age, edit rng) + [(Thing.address, "Notes")]
+
+    // The second table has other names for some things, and its last column is its address.
+    second = first[..first.size - 1].map(((thing, header)) => {
+      (
+        thing,
+        if thing is :address { "Old {header}" } else { header.replace("Sale date", "Close date") },
+      )
+    }) + [(Thing.address, "Address")]
+
+    text = [first, second]
+      .flat_map(columns => [
+        columns.map(column => column.1).join(separator),
+        List.filled_by(columns.size, at => cell_at(at, columns[at].0)).join(separator),
+      ])
+      .join("\n")
+
+    tab.press_in("Your sales", "ctrl+a")
+    tab.paste("Your sales", text)
+    sales = pasted.read(text).sales
+    named = columns_behind(sales[0], first, has_age) + columns_behind(sales[1], second, has_age)
+    expect columns_named(tab) == named
+
+    // Nor does any sentence speak of a column that isn't read.
+    for thing in Thing.all {
+      if tab.has_text(css(".report"), "The {thing.label.lower_ascii()} column is") {
+        expect named.any(said => said.starts_with("{thing.label}:"))
+      }
+    }
+  }
 }
