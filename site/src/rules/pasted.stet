@@ -16,12 +16,12 @@ pub const most_sales = 10_000
 // Rows with no header are taken to have the first five, in this order. If a header has several of a
 // column's names, the one that's listed first wins, and the analyst is told.
 table Column   | label: Str     | names: Str {
-  area         | "floor area"   | "floorarea livingarea squarefeet sqft sqftliving areasqft grlivarea size area"
+  area         | "floor area"   | "floorarea livingarea squarefeet sqft sqftliving areasqft grlivarea totalsqft size area"
   age          | "age"          | "age ageyears ageinyears houseage buildingage yearsold"
   rooms        | "rooms"        | "rooms totalrooms numberofrooms bedrooms beds"
   neighborhood | "neighborhood" | "neighborhood neighbourhood district suburb location zipcode zip subdivision"
-  price        | "price"        | "saleprice soldprice sellingprice closeprice soldfor price"
-  date         | "date"         | "saledate closedate solddate datesold date"
+  price        | "price"        | "saleprice soldprice sellingprice closeprice soldfor salesprice closingprice closedprice price"
+  date         | "date"         | "saledate closedate solddate datesold closingdate closeddate date"
   address      | "address"      | "address streetaddress"
   built        | "year built"   | "yearbuilt built"
 }
@@ -365,7 +365,7 @@ fn header_in(cells: [Text]) -> Header? fails Unreadable {
     }
 
     fitting = positions_that_fit(column, cells)
-    best = fitting.first() else fail missing(column, cells)
+    best = fitting.first() else fail Unreadable { reason: missing(column, cells) + rates_in(cells) }
     positions.push(best)
     if column.is_optional() { continue }
 
@@ -386,9 +386,9 @@ fn has_column(column: Column, cells: [Text]) -> Bool {
   not positions_that_fit(column, cells).is_empty()
 }
 
-fn missing(column: Column, cells: [Text]) -> Unreadable {
+fn missing(column: Column, cells: [Text]) -> Text {
   if not column.is_optional() {
-    return Unreadable { reason: "The first row has no column called “{column.label}”." }
+    return "The first row has no column called “{column.label}”."
   }
 
   instead = if has_column(:built, cells) {
@@ -399,8 +399,18 @@ fn missing(column: Column, cells: [Text]) -> Unreadable {
     "a sale date and a year built"
   }
 
-  Unreadable {
-    reason: "The first row has no column called “age”. Add an age column, or {instead}.",
+  "The first row has no column called “age”. Add an age column, or {instead}."
+}
+
+// What the analyst is told of the cells that would have named a column, but for being rates.
+fn rates_in(cells: [Text]) -> Text {
+  rates = cells
+    .filter(cell => Column.all.any(column => column.is_called(cell) and column.passes_over(cell)))
+    .map(cell => "“{cell}”")
+  match rates.size {
+    0 => ""
+    1 => " {rates[0]} was passed over as a rate. If it isn't one, rename it."
+    else => " {rates.join(" and ")} were passed over as rates. Rename any that isn't one."
   }
 }
 
@@ -434,17 +444,22 @@ fn Header.shares_several_names(self, cells: [Text]) -> Bool {
 
 // The one with the best name comes first, and then the leftmost.
 fn positions_that_fit(column: Column, cells: [Text]) -> List<Size> {
-  // A slash doesn't make a rate of "Zip (city/town)" or "Date (m/d/y)".
-  is_amount = column is not :neighborhood and not column.is_optional()
   plain_names = cells.map(cell => plain_name(cell))
   var fitting = List<Size>()
   for name in column.names.words() {
     for at, cell in cells {
-      if plain_names[at] == name and not (is_amount and is_rate(cell)) { fitting.push(at) }
+      if plain_names[at] == name and not column.passes_over(cell) { fitting.push(at) }
     }
   }
 
   fitting
+}
+
+fn Column.is_called(self, cell: Str) -> Bool { @names.words().list().has(plain_name(cell)) }
+
+// A slash doesn't make a rate of "Zip (city/town)" or "Date (m/d/y)".
+fn Column.passes_over(self, cell: Str) -> Bool {
+  self is not :neighborhood and not @is_optional() and is_rate(cell)
 }
 
 // "Price (per sq ft)" isn't a price, and "$/sq ft" isn't an area. Nor is any other name that has

@@ -7,6 +7,10 @@ test "columns are found by name, in any order, among others" {
   expect read(text) == Reading { sales: [Sale { ..sold, address: "1 Elm St, Apt 2" }] }
 }
 
+fn rate_refusal(label: Str, rate: Str) -> Text {
+  "The first row has no column called “{label}”. “{rate}” was passed over as a rate. If it isn't one, rename it."
+}
+
 test "a rate is never taken for the price or the floor area" {
   rate = each("Price (per sq ft)", "Sale price ($/sq ft)", "Price (PSF)", "$/SqFt")
   expected = Reading { sales: numbered([(1_450, 32, 5, "Old Town", 412_000)]) }
@@ -15,17 +19,17 @@ test "a rate is never taken for the price or the floor area" {
   expect read("area,age,rooms,neighborhood,Price (total),{rate}\n1450,32,5,Old Town,412000,284")
     == expected
   expect read("area,age,rooms,neighborhood,{rate}\n1450,32,5,Old Town,284") fails Unreadable {
-    reason: "The first row has no column called “price”.",
+    reason: rate_refusal("price", rate),
   }
 }
 
 test "a rate is a rate without a slash too" {
   expect read("$ Sq Ft,age,rooms,zip,price\n284,32,5,Mill,412000") fails Unreadable {
-    reason: "The first row has no column called “floor area”.",
+    reason: rate_refusal("floor area", "$ Sq Ft"),
   }
 
   expect read("area,age,rooms,zip,Price ($ sq ft)\n1450,32,5,Mill,284") fails Unreadable {
-    reason: "The first row has no column called “price”.",
+    reason: rate_refusal("price", "Price ($ sq ft)"),
   }
 }
 
@@ -609,7 +613,13 @@ fn dates(reading: Reading) -> List<Text> {
 
 test "the date and the address come from the columns with the best names" {
   (names, label) = each(
-    (["Sale date", "Close Date", "SOLD_DATE", "Date sold", "Date (m/d/y)"][..], "date"),
+    (
+      [
+        "Sale date", "Close Date", "SOLD_DATE", "Date sold", "Closing Date", "Closed Date",
+        "Date (m/d/y)",
+      ][..],
+      "date",
+    ),
     (["Address", "Street address"][..], "address"),
   )
   for best in 0..names.size {
@@ -806,6 +816,31 @@ test "a later header that has Subdivision is judged for its units like any other
   expect read(text) fails Unreadable { reason: unit_refusal("Age 2026", "age", "years", line: 3) }
 }
 
+test "a listing service's names rank just above the plain ones" {
+  reading = read("""
+    Size,Total SqFt,GrLivArea,age,rooms,zip,Price,Closed Price,Closing Price,Sales Price,Sold for
+    1,2,3,20,3,Oak,4,5,6,7,8
+    """)
+  expect reading.sales == numbered([(3, 20, 3, "Oak", 8)])
+  expect reading.choices == [
+    "The floor area column is “GrLivArea”, and not “Total SqFt” or “Size”.",
+    "The price column is “Sold for”, and not “Sales Price” or “Closing Price” or “Closed Price” or “Price”.",
+  ]
+}
+
+test "a listing service's names make a later row a header" {
+  above = "area,age,rooms,neighborhood,price\n1000,20,3,Oak,200000"
+  expect read("{above}\nTotal SqFt,Age,Beds,Subdivision,Closed Price\n2000,35,4,Elm,400000").sales
+    == numbered([(1_000, 20, 3, "Oak", 200_000), (2_000, 35, 4, "Elm", 400_000)])
+  expect read("{above}\nTotal SqFt,Beds,Age,Subdivision,Closed Price") fails Unreadable {
+    reason: "Line 3 is a header, and its columns differ from those above it. Paste one table, with its header in the first row.",
+  }
+
+  expect read("{above}\nTotal SqFt,Age,Beds,Subdivision,Sales Price ($000)") fails Unreadable {
+    reason: unit_refusal("Sales Price ($000)", "price", "dollars", line: 3),
+  }
+}
+
 test "a listing service's names are judged for their units" {
   (name, label, unit) = each(
     ("Sales Price ($000)", "price", "dollars"),
@@ -821,9 +856,7 @@ test "a listing service's names are judged for their units" {
 test "a refusal for a missing column names the header that was passed over as a rate" {
   expect read(
     "area,age,rooms,neighborhood,Price (w/o fees)\n1000,20,3,Oak,200000"
-  ) fails Unreadable {
-    reason: "The first row has no column called “price”. “Price (w/o fees)” was passed over as a rate. If it isn't one, rename it.",
-  }
+  ) fails Unreadable { reason: rate_refusal("price", "Price (w/o fees)") }
 }
 
 test "whichever column is missing, the refusal names just the headers that were passed over as rates" (
