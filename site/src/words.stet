@@ -91,6 +91,8 @@ pub fn finding(found: Trend) -> Text {
 
 pub fn sales(count: Int) -> Text { count.with_noun("sale", "sales") }
 
+pub fn capitalized(label: Str) -> Text { label[..1].upper_ascii() + label[1..] }
+
 pub fn leaves(count: Int) -> Text { count.with_noun("leaf", "leaves") }
 
 fn measure(feature: Feature, amount: Int) -> Text {

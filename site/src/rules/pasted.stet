@@ -15,15 +15,15 @@ pub const most_sales = 10_000
 
 // Rows with no header are taken to have the first five, in this order. If a header has several of a
 // column's names, the one that's listed first wins, and the analyst is told.
-table Column   | label: Str     | names: Str {
-  area         | "floor area"   | "floorarea livingarea squarefeet sqft sqftliving areasqft grlivarea totalsqft size area"
-  age          | "age"          | "age ageyears ageinyears houseage buildingage yearsold"
-  rooms        | "rooms"        | "rooms totalrooms numberofrooms bedrooms beds"
-  neighborhood | "neighborhood" | "neighborhood neighbourhood district suburb location zipcode zip subdivision"
-  price        | "price"        | "saleprice soldprice sellingprice closeprice soldfor salesprice closingprice closedprice price"
-  date         | "date"         | "saledate closedate solddate datesold closingdate closeddate date"
-  address      | "address"      | "address streetaddress"
-  built        | "year built"   | "yearbuilt built"
+pub table Column | label: Str     | names: Str {
+  area           | "floor area"   | "floorarea livingarea squarefeet sqft sqftliving areasqft grlivarea totalsqft size area"
+  age            | "age"          | "age ageyears ageinyears houseage buildingage yearsold"
+  rooms          | "rooms"        | "rooms totalrooms numberofrooms bedrooms beds"
+  neighborhood   | "neighborhood" | "neighborhood neighbourhood district suburb location zipcode zip subdivision"
+  price          | "price"        | "saleprice soldprice sellingprice closeprice soldfor salesprice closingprice closedprice price"
+  date           | "date"         | "saledate closedate solddate datesold closingdate closeddate date"
+  address        | "address"      | "address streetaddress"
+  built          | "year built"   | "yearbuilt built"
 }
 
 // With no age column, the age is worked out from the date and the year built.
@@ -47,9 +47,15 @@ table Unit | column: Column | label: Str    | spellings: Str {
 pub data Problem { line: Int, reason: Text }
 pub data Repeat { line: Int, first_line: Int }
 
+// The header on `line`. `taken` has the cell that names each column that's read, and `unused` has
+// the others that aren't blank.
+pub data Layout { line: Int, taken: List<Taken>, unused: List<Text> }
+pub data Taken { column: Column, at: Size, name: Text }
+
 // `rounded` counts the sales that had a fraction of a room, a year or a square foot. `choices` has
 // a sentence for each column that was picked from several. `undated` has the line of each sale
-// that has no date, if there's a column for them.
+// that has no date, if there's a column for them. `assumed` has the order of the columns if the
+// first row isn't a header, and `layouts` has each header that differs from the one above it.
 pub data Reading {
   sales: List<Sale> = [],
   skipped: List<Problem> = [],
@@ -58,6 +64,8 @@ pub data Reading {
   choices: List<Text> = [],
   has_dates: Bool = false,
   undated: List<Int> = [],
+  assumed: List<Column> = [],
+  layouts: List<Layout> = [],
 }
 
 // Why none of the text can be used.
@@ -94,10 +102,17 @@ pub fn read(text: Str) -> Reading fails Unreadable {
   named = header_in(first.cells.map(cell => cell.text))
   header = named else usual_header
 
-  var places = Places {}, choices = Set.of(header.choices)
+  var places = Places {}, choices = Set.of(header.choices), layouts = List<Layout>()
   for edit row in rows {
     refuse_stray_quotes(row, header, separator)
-    if is_usable_header(row, header) { places = places_in(row, edit choices) }
+    if is_usable_header(row, header) {
+      places = places_in(row, header, edit choices)
+      layout = layout_of(row, header, places)
+      if layouts.last()?.taken != layout.taken or layouts.last()?.unused != layout.unused {
+        layouts.push(layout)
+      }
+    }
+
     row.places = places
   }
 
@@ -116,6 +131,8 @@ pub fn read(text: Str) -> Reading fails Unreadable {
     choices: choices.keys(),
     has_dates,
     undated: if has_dates { reading.undated } else { [] },
+    assumed: if named is none { header.columns_in_order() } else { [] },
+    layouts,
   }
 }
 
@@ -148,9 +165,11 @@ fn is_usable_header(row: Row, header: Header) -> Bool fails Unreadable {
   false
 }
 
-fn places_in(header_row: Row, edit choices: Set<Text>) -> Places {
+fn places_in(header_row: Row, header: Header, edit choices: Set<Text>) -> Places {
   names = header_row.cells.map(cell => cell.text)
   for column in Column.all.filter(column => column.is_optional()) {
+    // Beside an age, the year built isn't read.
+    if column is :built and header.ignores(column) { continue }
     if choice_of(column, names) is some(choice) { choices.add(choice) }
   }
 
@@ -158,6 +177,26 @@ fn places_in(header_row: Row, edit choices: Set<Text>) -> Places {
     date: positions_that_fit(:date, names).first(),
     address: positions_that_fit(:address, names).first(),
   }
+}
+
+fn layout_of(header_row: Row, header: Header, places: Places) -> Layout {
+  cells = header_row.cells
+  taken = Column.all.filter_map(column => {
+    at = try match column {
+      :date => places.date
+      :address => places.address
+      else => header.position(column)
+    }
+
+    Taken { column, at, name: text_at(cells, at) }
+  })
+
+  var unused = List<Text>()
+  for at, cell in cells {
+    if not (cell.text.is_empty() or taken.any(used => used.at == at)) { unused.push(cell.text) }
+  }
+
+  Layout { line: header_row.line, taken, unused }
 }
 
 // The row is a header, though it needn't be the first.
@@ -517,6 +556,12 @@ fn without_punctuation(text: Str) -> Text {
 }
 
 fn Header.position(self, column: Column) -> Size? { @positions[Int(column)] }
+
+fn Header.columns_in_order(self) -> List<Column> {
+  Column.all
+    .filter(column => @position(column) is not none)
+    .sorted_by(column => @position(column) else 0)
+}
 
 fn Header.cell(self, cells: [Cell], column: Column) -> Text { text_at(cells, @position(column)) }
 

@@ -1,10 +1,15 @@
 import random { Rng }
 import ./samples { Few, Sketch, export_rows, from_sketches, numbered }
 
+// All that's read but the headers' own names, which have their own tests.
+fn read_past_headers(text: Str) -> Reading { Reading { ..read(text), layouts: [] } }
+
+const usual_order: List<Column> = [:area, :age, :rooms, :neighborhood, :price]
+
 test "columns are found by name, in any order, among others" {
   text = "Address\tList price\tSale Price ($)\tBeds\tNeighbourhood\tSq. Ft.\tAge (years)\r\n1 Elm St, Apt 2\t$1\t$412,000\t3\t Old Town \t1,450\t32\r\n"
   sold = numbered([(1_450, 32, 3, "Old Town", 412_000)])[0]
-  expect read(text) == Reading { sales: [Sale { ..sold, address: "1 Elm St, Apt 2" }] }
+  expect read_past_headers(text) == Reading { sales: [Sale { ..sold, address: "1 Elm St, Apt 2" }] }
 }
 
 fn rate_refusal(label: Str, rate: Str) -> Text {
@@ -14,10 +19,12 @@ fn rate_refusal(label: Str, rate: Str) -> Text {
 test "a rate is never taken for the price or the floor area" {
   rate = each("Price (per sq ft)", "Sale price ($/sq ft)", "Price (PSF)", "$/SqFt")
   expected = Reading { sales: numbered([(1_450, 32, 5, "Old Town", 412_000)]) }
-  expect read("area,age,rooms,neighborhood,{rate},Price (total)\n1450,32,5,Old Town,284,412000")
-    == expected
-  expect read("area,age,rooms,neighborhood,Price (total),{rate}\n1450,32,5,Old Town,412000,284")
-    == expected
+  expect read_past_headers(
+    "area,age,rooms,neighborhood,{rate},Price (total)\n1450,32,5,Old Town,284,412000"
+  ) == expected
+  expect read_past_headers(
+    "area,age,rooms,neighborhood,Price (total),{rate}\n1450,32,5,Old Town,412000,284"
+  ) == expected
   expect read("area,age,rooms,neighborhood,{rate}\n1450,32,5,Old Town,284") fails Unreadable {
     reason: rate_refusal("price", rate),
   }
@@ -44,7 +51,7 @@ test "however a rate is written, its column has no say" {
     "Price (PPSF)",
   )
   text = "{rate},Area (sq ft),age,rooms,zip,Price ($)\n284,1450,32,5,Mill,412000"
-  expect read(text) == Reading { sales: numbered([(1_450, 32, 5, "Mill", 412_000)]) }
+  expect read_past_headers(text) == Reading { sales: numbered([(1_450, 32, 5, "Mill", 412_000)]) }
 }
 
 fn unit_refusal(name: Str, label: Str, unit: Str, line: Int = 1) -> Text {
@@ -69,7 +76,7 @@ test "a floor area or an age in another unit is refused" {
 }
 
 test "the page's own units are taken, and other columns' headers aren't judged" {
-  expect read("""
+  expect read_past_headers("""
     Floor area (Sq. Ft.),Age (yrs),Rooms (all),Zip (city/town),Sale_Price (USD),Lot (acres),List price ($000)
     1450,12,5,Oak,412000,0.2,425
     """)
@@ -186,7 +193,7 @@ test "two columns with one name stop everything" {
 
 test "of columns with different names the better is used, and that's said" {
   text = "Beds,Price,Rooms,Sale price,Bedrooms,Area,Age,Zip (city/town)\n2,430000,5,412000,3,1450,32,Mill"
-  expect read(text) == Reading {
+  expect read_past_headers(text) == Reading {
     sales: numbered([(1_450, 32, 5, "Mill", 412_000)]),
     choices: [
       "The rooms column is “Rooms”, and not “Bedrooms” or “Beds”.",
@@ -199,7 +206,7 @@ test "rows with no header are area, age, rooms, neighborhood and price" {
   separator = each(",", ", ", ";", "\t")
   text = "1450,32,3,Old Town,412000\n\n,,,,\n900,0,2,02139,250k".replace(",", separator)
   expected = numbered([(1_450, 32, 3, "Old Town", 412_000), (900, 0, 2, "02139", 250_000)])
-  expect read(text) == Reading { sales: expected }
+  expect read(text) == Reading { sales: expected, assumed: usual_order }
 }
 
 test "the commas in a neighborhood aren't taken for separators" {
@@ -271,20 +278,21 @@ test "the reason names the number that may have been cut" {
 }
 
 test "numbers that only happen to be side by side are read" {
-  expect read("rooms,baths,area,age,neighborhood,price,lot\n5,2,950,102,Mill,412000,500")
-    == Reading { sales: numbered([(950, 102, 5, "Mill", 412_000)]) }
+  expect read_past_headers(
+    "rooms,baths,area,age,neighborhood,price,lot\n5,2,950,102,Mill,412000,500"
+  ) == Reading { sales: numbered([(950, 102, 5, "Mill", 412_000)]) }
 
   // Here a comma can't have cut anything, or there's no cell to spare.
   text = each(
     "area\tage\trooms\tneighborhood\tprice\tlot\n950\t102\t5\tMill\t412\t500",
     "price,area,age,rooms,neighborhood\n412,950,102,5,Mill",
   )
-  expect read(text) == Reading { sales: numbered([(950, 102, 5, "Mill", 412)]) }
+  expect read_past_headers(text) == Reading { sales: numbered([(950, 102, 5, "Mill", 412)]) }
 }
 
 test "a price in quotes isn't joined to the number after it" {
   (column, first, second) = each(("$/SqFt", 284, 376), ("DOM", 120, 12))
-  reading = read("""
+  reading = read_past_headers("""
     Sq Ft,Age,Beds,Neighborhood,Sale Price,{column}
     1450,32,3,Old Town,"$412,000",{first}
     2100,8,4,Lakeside,"$789,500",{second}
@@ -295,7 +303,7 @@ test "a price in quotes isn't joined to the number after it" {
 }
 
 test "a price in quotes isn't joined to the number before it" {
-  reading = read("""
+  reading = read_past_headers("""
     Neighborhood,Sq Ft,Age,Beds,Baths,Sale Price,Notes
     Old Town,"1,450",32,3,2,"412,000",as is
     """)
@@ -303,7 +311,7 @@ test "a price in quotes isn't joined to the number before it" {
 }
 
 test "a price in quotes isn't joined to the floor area" {
-  reading = read("""
+  reading = read_past_headers("""
     Neighborhood,Sale Price,Sq Ft,Beds,Age,Notes
     Old Town,"412,000",950,2,40,as is
     """)
@@ -312,12 +320,12 @@ test "a price in quotes isn't joined to the floor area" {
 
 test "quotes say where a price ends, even if they have no comma in them" {
   cells = each(`"412",120`, `412,"120"`, ` "412" , 120`)
-  expect read("area,age,rooms,neighborhood,price,notes\n1450,32,5,Old Town,{cells}")
+  expect read_past_headers("area,age,rooms,neighborhood,price,notes\n1450,32,5,Old Town,{cells}")
     == Reading { sales: numbered([(1_450, 32, 5, "Old Town", 412)]) }
 }
 
 test "two cells without quotes may be one number, whatever quotes the others have" {
-  reading = read("""
+  reading = read_past_headers("""
     area,age,rooms,neighborhood,price,notes
     1450,32,5,Old Town,412,000
     "1,450",32,5,"Old Town",412,000
@@ -415,8 +423,11 @@ test "in any layout, a CSV file loses just the rows with a bare comma in a price
 }
 
 test "a neighborhood is kept as it was typed, and fractions are rounded and counted" {
-  expect read("85.5,3,2,Côte,100\n90,3,2.0,CÔTE,100.25")
-    == Reading { sales: numbered([(86, 3, 2, "Côte", 100), (90, 3, 2, "CÔTE", 100)]), rounded: 1 }
+  expect read("85.5,3,2,Côte,100\n90,3,2.0,CÔTE,100.25") == Reading {
+    sales: numbered([(86, 3, 2, "Côte", 100), (90, 3, 2, "CÔTE", 100)]),
+    rounded: 1,
+    assumed: usual_order,
+  }
 }
 
 test "a missing column, an open quote or too many sales stops everything" {
@@ -575,7 +586,7 @@ test "a note in quotes may have any number of lines" (sketches: List<Sketch>, se
     lines.push(cells.join(separator))
   }
 
-  expect read(lines.join("\n")) == Reading { sales, repeats: repeats_among(written) }
+  expect read_past_headers(lines.join("\n")) == Reading { sales, repeats: repeats_among(written) }
 }
 
 test "sales that are written out read back the same" (sketches: List<Sketch>) {
@@ -584,7 +595,8 @@ test "sales that are written out read back the same" (sketches: List<Sketch>) {
     sold => "\"{sold.price.with_commas()}\",{sold.home.neighborhood},{sold.home.rooms},{sold.home.age},{sold.home.area}\n"
   )
   repeats = repeats_among(List.filled_by(lines.size, i => (i + 2, lines[i])))
-  expect read("price,neighborhood,rooms,age,area\n" + lines.join("")) == Reading { sales, repeats }
+  expect read_past_headers("price,neighborhood,rooms,age,area\n" + lines.join(""))
+    == Reading { sales, repeats }
 }
 
 const csv_pieces = ["\"", "\"\"", "\"4\"", ",", "4", " ", "\n", "\r", "\u{feff}"]
@@ -724,7 +736,7 @@ test "a row of optional columns' names is only left out" {
 }
 
 test "with no age column, the age is the sale's year minus the year built" {
-  reading = read(export_rows.replace(",", each(",", "\t")))
+  reading = read_past_headers(export_rows.replace(",", each(",", "\t")))
   expect reading.sales.map(sold => sold.home.age) == [35, 35, 36, 0, 26, 26]
   expect dates(reading)
     == ["2025-01-15", "2025-07-01", "2026-12-05", "2026-01-31", "2026-07-20", "2026-10-02"]
@@ -883,4 +895,11 @@ test "whichever column is missing, the refusal names just the headers that were 
   }
 
   panic("a column is missing")
+}
+
+test "a header is named again only if it differs from the one above, and a blank cell isn't listed" {
+  (first, other) = ("area,age,rooms,zip,price,Date,,Notes", "area,age,rooms,zip,price,Notes,,Date")
+  layouts = read([first, first, other, other, first].join("\n")).layouts
+  expect layouts.map(layout => (layout.line, layout.taken[5].at)) == [(1, 5), (3, 7), (5, 5)]
+  expect layouts.all(layout => layout.unused == ["Notes"])
 }

@@ -3,7 +3,7 @@ import icons { Icon }
 import uploads
 import widgets/dialog
 import ../inputs
-import ../rules/pasted { Reading }
+import ../rules/pasted { Layout, Reading }
 import ../words
 
 const example =
@@ -128,6 +128,9 @@ pub view SalesDialog(on.close) {
 view Report(reading: Reading) {
   (skipped, repeats, undated) = (reading.skipped, reading.repeats, reading.undated)
 
+  if not reading.assumed.is_empty() or not reading.layouts.is_empty() {
+    <Layouts reading={reading}/>
+  }
   <p>
     "Found {words.sales(reading.sales.size)}."
     for choice in reading.choices { " {choice}" }
@@ -173,6 +176,36 @@ view Report(reading: Reading) {
       items={repeats.map(repeat => "Line {repeat.line} repeats line {repeat.first_line}.")}
     />
   }
+}
+
+// A paste may have any number of tables, so only those near the view are drawn.
+view Layouts(reading: Reading) {
+  assumed = reading.assumed.map(column => column.label)
+
+  <div class="layouts" role="group" aria-label="Columns" tabindex="0" aria-live="off">
+    if assumed.last() is some(last) {
+      <div>
+        "The first row isn't a header, so the order is taken to be {assumed[..assumed.size - 1].join(", ")} and {last}."
+      </div>
+    }
+    for layout in reading.layouts key layout.line row_height 70 { <Columns layout={layout}/> }
+  </div>
+}
+
+view Columns(layout: Layout) {
+  <div class="layout">
+    <div class="line">"Columns, by the header on line {layout.line}"</div>
+    <dl>
+      for taken in layout.taken key taken.column {
+        <div><dt>{words.capitalized(taken.column.label)}</dt><dd>"“{taken.name}”"</dd></div>
+      }
+      if not layout.unused.is_empty() {
+        <div class="unused">
+          <dt>"Not used"</dt><dd>{layout.unused.map(name => "“{name}”").join(", ")}</dd>
+        </div>
+      }
+    </dl>
+  </div>
 }
 
 // Only the items near those in view are drawn, so scrolling mustn't count as news in the report.

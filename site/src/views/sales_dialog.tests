@@ -52,7 +52,7 @@ fn expect_buttons_in_view(tab: BrowserTab) {
       expect button.y >= frame.y and button.y + button.height <= frame.y + frame.height
     }
 
-    expect not tab.overflows_horizontally(css(".sales-dialog, .report, .report ul"))
+    expect not tab.overflows_horizontally(css(".sales-dialog, .report, .report ul, .layouts"))
   }
 }
 
@@ -88,7 +88,7 @@ test "one repeat is pointed out too, and with none there's no word of them" {
     "1 row is a repeat. It will count as a sale, and can make the held-aside error look too low:",
   ]
   tab.type("Your sales", "900,1,3,Mill,5000\n900,1,3,Mill,$5000")
-  expect tab.texts(css(".report")) == ["Found 2 sales."]
+  expect tab.texts(css(".report > *")) == [assumed_order, "Found 2 sales."]
 }
 
 // These differ in just one cell, in how a number is written, or in where a cell ends. The last has
@@ -219,6 +219,30 @@ const assumed_order = "The first row isn't a header, so the order is taken to be
 test "with no header, the dialog gives the order that it assumes" {
   tab = open_with("1000,20,3,Oak,200000")
   expect tab.texts(css(".layouts")) == [assumed_order] and tab.is_enabled("Use 1 sale")
+}
+
+test "under a title, the dialog gives the order that it assumes and the header that agrees with it" {
+  tab = open_with("Sales in,2026\nSq Ft,Age,Beds,Zip,Sales Price\n1000,20,3,Oak,200000")
+  expect tab.has_text(css(".layouts"), assumed_order)
+  expect tab.texts(css(".layout .line")) == ["Columns, by the header on line 2"]
+  expect columns_named(tab) == [
+    "Floor area: “Sq Ft”",
+    "Age: “Age”",
+    "Rooms: “Beds”",
+    "Neighborhood: “Zip”",
+    "Price: “Sales Price”",
+  ]
+}
+
+test "with a header for each of the most sales, the last can be reached and the buttons stay in view" {
+  set_time_limit(180s)
+  tables = List.filled_by(10_000, i => "area,age,rooms,zip,price,Note {i}\n900,1,3,Mill,{i + 1}")
+  tab = open_with(tables.join("\n"))
+  expect_buttons_in_view(tab)
+  expect tab.count(css(".layout")) < 200
+  tab.press_in(css(".layouts"), "end")
+  wait(1s)
+  expect columns_named(tab).last() == "Not used: “Note 9999”"
 }
 
 // Headers that an export may have for each thing. The page needn't know the last of each.
