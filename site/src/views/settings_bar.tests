@@ -396,3 +396,43 @@ test "settings that were saved before there was a box still open, with it untick
   expect not tab.is_checked("From the sales") and tab.value("Market change") == "6.0"
   expect tab.value("Price as of") == "2026-05" and tab.value("Hold sales aside") == "latest"
 }
+
+// A real browser may drop characters from what's put in a field, so this moves to Chromium.
+fn paste_over(tab: BrowserTab, field: Str, text: Str) {
+  _ = tab.bounding_box(field)
+  tab.press_in(field, "ctrl+a")
+  tab.paste(field, text)
+  tab.press("enter")
+}
+
+fn refusal(tab: BrowserTab) -> Text { tab.texts(css(".toast")).last() else "" }
+
+test "a market change that's pasted keeps its sign, however that's written" {
+  set_time_limit(120s)
+  tab = open_rising()
+  paste_sales(tab, rising_rows.replace("596000", "506000"))
+  falling: (Str, List<Text>) = ("-3.2", ["3 sales at $213,957", "3 sales at $539,445"])
+  rising: (Str, List<Text>) = ("3.2", ["3 sales at $235,376", "3 sales at $564,555"])
+  for (text, (shown, leaves)) in [
+    ("−3.2", falling), ("+3.2", rising), ("–3.2", falling), ("3.2%", rising), ("-3.2", falling),
+    (" 3.2 ", rising), ("−3.2%", falling),
+  ] {
+    paste_over(tab, "Market change", text)
+    for _ in 0..2 {
+      tab.type("Step", "1")
+      expect tab.value("Market change") == shown and leaf_labels(tab) == leaves
+      tab.reload()
+    }
+  }
+}
+
+test "a market change that isn't a plain number is turned down, and the one in use stays" {
+  set_time_limit(120s)
+  tab = open_rising()
+  for text in ["(3.2)", "1/2", "1 2", "6,5", "down 3.2"] {
+    paste_over(tab, "Market change", text)
+    expect tab.value("Market change") == "2.0" and leaf_labels(tab) == leaves_at_typed_change
+    expect refusal(tab)
+      == "Market change: “{text}” wasn't used. Enter a number from −30 to 30, in tenths."
+  }
+}
