@@ -436,3 +436,37 @@ test "a market change that isn't a plain number is turned down, and the one in u
       == "Market change: “{text}” wasn't used. Enter a number from −30 to 30, in tenths."
   }
 }
+
+// Each of these changes what a number means, or makes it no number, wherever it's put.
+const stray_marks = ["/", ",", "(", "$", "x", "e", "—", "½", "−−", "%%", "_"]
+
+// Without its stray mark, each entry would be a figure that the field takes.
+test "no setting is used as anything but what was written, whether it's pasted or typed" {
+  set_time_limit(180s)
+  (field, digits, kept) = each(("Market change", "12", "2.0"), ("Smallest leaf", "12", "3"))
+  is_typed = each(false, true)
+  tab = open_rising()
+  for i, mark in stray_marks {
+    at = (i + if is_typed { 1 } else { 0 }) % 3
+    text = "{digits[..at]}{mark}{digits[at..]}"
+    if is_typed {
+      tab.type(field, text)
+      tab.press("enter")
+    } else {
+      paste_over(tab, field, text)
+    }
+
+    expect tab.value(field) == kept and leaf_labels(tab) == leaves_at_typed_change
+    expect refusal(tab).starts_with("{field}: “{text}” wasn't used.")
+  }
+}
+
+// Any such field would change what's written before the page could turn it down.
+test "no panel has a browser's own number field" {
+  set_time_limit(120s)
+  tab = open_rising()
+  for panel in ["Find a split", "Price a listing", "All the sales"] {
+    tab.click(panel)
+    expect tab.count(css("input")) > 0 and tab.count(css("input[type=number]")) == 0
+  }
+}
