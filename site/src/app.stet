@@ -2,6 +2,7 @@ import icons { Icon }
 import widgets/dialog
 import widgets/shortcuts
 import widgets/tabs
+import widgets/toasts
 import widgets/tooltips
 import ./bench { Panel }
 import ./inputs
@@ -41,6 +42,7 @@ view Page() {
     <Footnotes/>
     if @is_choosing_sales { <SalesDialog on.close={@is_choosing_sales = false}/> }
     <dialog.ConfirmDialog/>
+    <toasts.ToastList/>
     <tooltips.Tooltips/>
   </main>
 }

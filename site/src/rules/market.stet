@@ -9,6 +9,10 @@ import ./tree { OpenForks }
 // Percent a year.
 pub type Change = Decimal(1) where -30.0 <= it <= 30.0, "Enter a number from −30 to 30, in tenths."
 
+pub fn change_of(tenths: Int) -> Change? {
+  if -300 <= tenths <= 300 { Change.units(tenths) } else { none }
+}
+
 pub data Market { change: Change, as_of: YearMonth }
 
 // A change of a tenth of a percent a year moves a price by one of this many parts each month.

@@ -1,15 +1,11 @@
-.settings { display: flex; flex-wrap: wrap; align-items: center; gap: 0.4rem 0.9rem; }
+.settings { display: flex; flex-wrap: wrap; align-items: center; gap: 0.4rem 0.9rem; --field-width: 4.2rem; }
 
 label { display: flex; align-items: center; gap: 0.45rem; font-size: 0.85rem; white-space: nowrap; }
-input[type="number"] { width: 4.2rem; }
 select { width: auto; }
 button { margin-inline-start: -0.6rem; }
 
-.dated input[type="number"] { width: 5rem; }
+.dated { --field-width: 5rem; }
 .dated input[type="month"] { width: 11.5rem; }
-
-/* The change from the sales can't be edited, but it's in use, so it isn't dimmed. */
-.dated input:disabled { opacity: 1; background: var(--muted); color: var(--foreground); }
 
 /* This keeps its room while it's empty, so that the buttons below don't move from under a click. */
 .limited { flex: 1 1 20rem; align-content: center; min-height: 2lh; margin: 0; font-size: 0.8rem; line-height: 1.25; }

@@ -1,23 +1,41 @@
 // The limits on growth, which sales are held aside, and how dated sales are adjusted.
 import icons { Icon }
 import time { YearMonth }
+import unicode
 import ../inputs
-import ../rules/market { Market }
+import ../rules/market { Market, change_of }
+import ../rules/split { MinLeaf }
 import ../rules/study { HeldBy }
 import ../rules/tree { Limits }
+import ../rules/typed_change
 import ../words
+import ./number_field { NumberField, turn_down }
+
+fn whole_min_leaf(written: Str) -> MinLeaf? { MinLeaf.of(try unicode.trim(written).to_int()) }
 
 pub view SettingsBar() {
   live limits = inputs.settings.limits
 
+  fn enter_min_leaf(written: Str) {
+    min_leaf = whole_min_leaf(written)
+      else return turn_down("Smallest leaf", written, "Enter a whole number, 1 or more.")
+    inputs.set_limits(Limits { ..@limits, min_leaf })
+  }
+
+  fn step_min_leaf(direction: Int) {
+    min_leaf = MinLeaf.of(Int(@limits.min_leaf).checked_add(direction) else return) else return
+    inputs.set_limits(Limits { ..@limits, min_leaf })
+  }
+
   <div class="settings">
     <label data-tip="No split may leave fewer sales than this on either side">
       "Smallest leaf"
-      <input
-        type="number"
-        min="1"
-        value={@limits.min_leaf}
-        on.change={inputs.set_limits(Limits { ..@limits, min_leaf: value })}
+      <NumberField
+        label="Smallest leaf"
+        inputmode="numeric"
+        shown="{@limits.min_leaf}"
+        on.enter={enter_min_leaf(value)}
+        on.step={step_min_leaf(value)}
       />
     </label>
     <label data-tip="The most forks between the trunk and a leaf">
@@ -48,19 +66,27 @@ pub view SettingsBar() {
 }
 
 pub view DatedSettingsBar(market: Market) {
+  fn enter_change(written: Str) {
+    change = typed_change.read(written)
+      else return turn_down("Market change", written, "Enter a number from −30 to 30, in tenths.")
+    inputs.set_market_change(change)
+  }
+
+  fn step_change(tenths: Int) {
+    now = inputs.market_used?.change else return
+    if change_of(now.units + tenths) is some(change) { inputs.set_market_change(change) }
+  }
+
   <div class="settings dated">
     <label data-tip="How fast prices have been rising, or falling if it's negative">
       "Market change"
-      <input
-        type="number"
-        aria-label="Market change"
+      <NumberField
+        label="Market change"
         aria-describedby="market-change-unit"
-        min="-30"
-        max="30"
-        step="0.1"
-        disabled={inputs.is_change_from_sales}
-        value={market.change}
-        on.change={inputs.set_market_change(value)}
+        shown={market.change.text()}
+        is_disabled={inputs.is_change_from_sales}
+        on.enter={enter_change(value)}
+        on.step={step_change(value)}
       />
       <span id="market-change-unit">"% a year"</span>
     </label>

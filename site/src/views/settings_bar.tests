@@ -405,7 +405,8 @@ fn paste_over(tab: BrowserTab, field: Str, text: Str) {
   tab.press("enter")
 }
 
-fn refusal(tab: BrowserTab) -> Text { tab.texts(css(".toast")).last() else "" }
+// The newest toast, without its button.
+fn refusal(tab: BrowserTab) -> Text { tab.texts(css(".toast")).first()?.strip_suffix(" ×") else "" }
 
 test "a market change that's pasted keeps its sign, however that's written" {
   set_time_limit(120s)
@@ -469,4 +470,25 @@ test "no panel has a browser's own number field" {
     tab.click(panel)
     expect tab.count(css("input")) > 0 and tab.count(css("input[type=number]")) == 0
   }
+}
+
+test "the arrows step a setting from what's written, and stop at its limits" {
+  set_time_limit(120s)
+  tab = open_rising()
+  for (field, written, key, expected) in [
+    ("Market change", "−0.1", "up", "0.0"), ("Market change", "0.0", "down", "-0.1"),
+    ("Market change", "30", "up", "30.0"), ("Smallest leaf", "1", "down", "1"),
+    ("Smallest leaf", "2", "up", "3"),
+  ] {
+    tab.type(field, written)
+    tab.press(key)
+    expect tab.value(field) == expected
+  }
+
+  tab.type("Market change", "2.1")
+  tab.click(css(".dated .down"))
+  expect tab.value("Market change") == "2.0" and leaf_labels(tab) == leaves_at_typed_change
+  tab.hover("Smallest leaf")
+  tab.click(css(".masthead .up"))
+  expect tab.value("Smallest leaf") == "4" and refusal(tab) == ""
 }
