@@ -903,3 +903,14 @@ test "a header is named again only if it differs from the one above, and a blank
   expect layouts.map(layout => (layout.line, layout.taken[5].at)) == [(1, 5), (3, 7), (5, 5)]
   expect layouts.all(layout => layout.unused == ["Notes"])
 }
+
+test "an age isn't worked out from a placeholder date" {
+  reading = read("""
+    date,area,year built,rooms,neighborhood,price
+    2026-01-20,1000,2006,3,Oak,214000
+    1/1/1900,1000,1890,3,Oak,205000
+    """)
+  expect reading.sales.map(sold => sold.home.age) == [20]
+  expect reading.skipped.map(problem => "{problem.line}: {problem.reason}")
+    == ["3: Its date, “1/1/1900”, can't be read as a day from 1971 to 2068, so its age isn't known."]
+}

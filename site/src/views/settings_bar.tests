@@ -492,3 +492,23 @@ test "the arrows step a setting from what's written, and stop at its limits" {
   tab.click(css(".masthead .up"))
   expect tab.value("Smallest leaf") == "4" and refusal(tab) == ""
 }
+
+test "a placeholder date has no say in the change from the sales, but a date in range does" {
+  set_time_limit(120s)
+  tab = open_ticked()
+  for date in ["1/1/1900", "12/31/1970", "1/1/70", "2069-01-01", "12/31/9999"] {
+    paste_sales(tab, "{rising_rows}\n{date},1000,20,3,Oak,205000")
+    tab.type("Step", "1")
+    expect finding(tab) == "The change is 6.4% a year, from 4 sales."
+    expect leaf_labels(tab) == ["4 sales at $235,814", "3 sales at $607,749"]
+    tab.click("Change the sales")
+    expect tab.texts(css(".undated li")) == ["Line 7 is undated.", "Line 8 is undated."]
+    expect tab.has_text(css(".report"), "from 1971 to 2068")
+    tab.click("Cancel")
+  }
+
+  for (date, change) in [("1971-01-01", "0.5"), ("2068-12-31", "0.2")] {
+    paste_sales(tab, "{rising_rows}\n{date},1000,20,3,Oak,205000")
+    expect finding(tab) == "The change is {change}% a year, from 6 sales."
+  }
+}
