@@ -96,6 +96,13 @@ const lines_tried = 20
 const fewest_names_in_header = 3
 
 pub fn read(text: Str) -> Reading fails Unreadable {
+  // Whatever the text, no date that can only be a placeholder reaches a sale.
+  claim if succeeds {
+    every sold in result.sales {
+      if sold.date is some(date) { 1_971 <= date.year <= 2_068 }
+    }
+  }
+
   separator = separator_of(text)
   var rows = rows_of(text, separator)
   first = rows.first() else return Reading {}

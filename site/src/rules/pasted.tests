@@ -911,6 +911,27 @@ test "an age isn't worked out from a placeholder date" {
     1/1/1900,1000,1890,3,Oak,205000
     """)
   expect reading.sales.map(sold => sold.home.age) == [20]
-  expect reading.skipped.map(problem => "{problem.line}: {problem.reason}")
-    == ["3: Its date, “1/1/1900”, can't be read as a day from 1971 to 2068, so its age isn't known."]
+  expect reading.skipped.map(problem => "{problem.line}: {problem.reason}") == [
+    "3: Its date, “1/1/1900”, can't be read as a day from 1971 to 2068, so its age isn't known.",
+  ]
+}
+
+test "in every year and form, a date that's out of range is just like one that can't be read" {
+  header = each("date,age,area,rooms,zip,price", "date,built,area,rooms,zip,price")
+  for year in List.filled_by(220, i => 1_890 + i) + [0, 1, 1_601, 1_753, 9_999] {
+    var cells: List<Text> = ["{year.zero_pad(4)}-01-01 00:00", "12/31/{year.zero_pad(4)}"]
+    if 1_969 <= year <= 2_068 { cells.push("1/1/{(year % 100).zero_pad(2)}") }
+
+    rest = "{if header.contains("built") { year } else { 5 }},900,3,Fen,5000"
+    unread = read("{header}\nsoon,{rest}")
+    for cell in cells {
+      reading = read("{header}\n{cell},{rest}")
+      if 1_971 <= year <= 2_068 {
+        expect reading.sales.map(sold => sold.date?.year) == [year]
+      } else {
+        expect reading.sales == unread.sales and reading.undated == unread.undated
+        expect reading.skipped.size == unread.skipped.size
+      }
+    }
+  }
 }
