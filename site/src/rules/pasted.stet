@@ -608,8 +608,10 @@ fn read_age(cells: [Cell], header: Header) -> Age fails BadRow {
   }
 
   cell = filled_cell(cells, header, :date)
-  date = typed_date.read(cell)
-    else fail BadRow { reason: "Its date, “{cell}”, can't be read, so its age isn't known." }
+  date = typed_date.read(cell) else fail BadRow {
+    reason: "Its date, “{cell}”, can't be read as a day {typed_date.years}, so its age isn't known.",
+  }
+
   built = whole_number(cells, header, :built)
   age_when_sold(date.year, built) else fail BadRow {
     reason: "It was built in {built} and sold in {date.year}, but the age should be from 0 to 1,000 years.",

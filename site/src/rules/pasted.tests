@@ -766,7 +766,7 @@ test "a row that gives no permitted age is left out and listed" {
     "2: It was built in 2028 and sold in 2026, but the age should be from 0 to 1,000 years.",
     "3: It was built in 0 and sold in 2026, but the age should be from 0 to 1,000 years.",
     "4: It has no date.",
-    "5: Its date, “20/7/2026”, can't be read, so its age isn't known.",
+    "5: Its date, “20/7/2026”, can't be read as a day from 1971 to 2068, so its age isn't known.",
     "6: It has no year built.",
     "7: Its year built, “old”, can't be read as a number.",
     "8: It was built in 1025 and sold in 2026, but the age should be from 0 to 1,000 years.",

@@ -4,8 +4,18 @@ import time { Date }
 // Two digits stand for a year from 1969 to 2068, as they do in POSIX.
 const earliest_short_year = 69
 
-// Returns none unless it's a real day in one of those forms.
+// Outside these years, a date is an export's way of giving none, such as 1/1/1900 or 1/1/1970.
+const first_year = 1_971
+const last_year = 2_068
+pub const years: Text = "from {first_year} to {last_year}"
+
+// Returns none unless it's a real day of those years, in one of those forms.
 pub fn read(cell: Str) -> Date? {
+  date = try any_day(cell)
+  if first_year <= date.year <= last_year { date } else { none }
+}
+
+fn any_day(cell: Str) -> Date? {
   (date, _) = cell.cut(' ')
   if date.split('-').list() is [year, month, day] {
     return Date.of(try number(year, 4, 4), try number(month, 1, 2), try number(day, 1, 2))
@@ -30,13 +40,13 @@ test "each way to write a date gives the same day" {
 }
 
 test "any day of any year is read back" (drawn: Date) {
-  expect read("{drawn}") == drawn
-  expect read("{drawn.month}/{drawn.day}/{drawn.year.zero_pad(4)}") == drawn
+  expect any_day("{drawn}") == drawn
+  expect any_day("{drawn.month}/{drawn.day}/{drawn.year.zero_pad(4)}") == drawn
 }
 
-test "a year of two digits is from 1969 to 2068" {
-  expect ["69", "99", "00", "68"].filter_map(year => read("1/1/{year}")?.year)
-    == [1_969, 1_999, 2_000, 2_068]
+test "a year of two digits is from 1971 to 2068" {
+  expect ["69", "70", "71", "99", "00", "68"].filter_map(year => read("1/1/{year}")?.year)
+    == [1_971, 1_999, 2_000, 2_068]
 }
 
 test "a day that isn't real, or is in another form, isn't read" {

@@ -4,6 +4,7 @@ import uploads
 import widgets/dialog
 import ../inputs
 import ../rules/pasted { Layout, Reading }
+import ../rules/typed_date
 import ../words
 
 const example =
@@ -153,7 +154,7 @@ view Report(reading: Reading) {
       } else {
         "{words.sales(undated.size)} are undated, and will keep their prices."
       }
-      " A date should be a real day, such as 2026-03-04, 3/4/2026 or 3/4/26:"
+      " A date should be a real day {typed_date.years}, such as 2026-03-04, 3/4/2026 or 3/4/26:"
     </p>
     <LongList
       class="undated warning"

@@ -153,7 +153,7 @@ test "the dialog says which column is the date, and lists the sales that are und
   tab = open_with(half_dated_rows)
   expect tab.texts(css(".report p")) == [
     "Found 4 sales. The date column is “Sale Date”, and not “Date”.",
-    "2 sales are undated, and will keep their prices. A date should be a real day, such as 2026-03-04, 3/4/2026 or 3/4/26:",
+    "2 sales are undated, and will keep their prices. A date should be a real day from 1971 to 2068, such as 2026-03-04, 3/4/2026 or 3/4/26:",
   ]
   expect tab.texts(css(".undated li")) == ["Line 4 is undated.", "Line 5 is undated."]
 }
