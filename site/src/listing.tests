@@ -164,3 +164,22 @@ test "tracing a sale fills in the form, even if it's the listing already" {
     tab.type("Floor area (sq ft)", "1234")
   }
 }
+
+test "extra or hidden spaces don't make another neighborhood" {
+  set_time_limit(120s)
+  tab = open_eight_sales()
+  visits.set_smallest_leaf(tab, "1")
+  paste_sales(tab, """
+    area,age,rooms,neighborhood,price
+    1000,20,3,Old  Town,200000
+    1000,20,3,old town,300000
+    1000,20,3,Old\u{a0}Town,400000
+    1000,20,3,OldTown,700000
+    """)
+  tab.click("Price a listing")
+  expect tab.texts(css("form option")) == ["Old Town", "OldTown", "Somewhere else"]
+  expect tab.attribute(css("form option:first-of-type"), "value") == "Old Town"
+  tab.type("Step", "1")
+  expect tab.is_visible("Fully grown")
+  expect visits.leaf_labels(tab) == ["3 sales at $300,000", "1 sale at $700,000"]
+}
