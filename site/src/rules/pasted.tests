@@ -935,3 +935,40 @@ test "in every year and form, a date that's out of range is just like one that c
     }
   }
 }
+
+// These are all of Unicode's white space.
+const spaces = [
+  " ", "\t", "\n", "\r", "\u{b}", "\u{c}", "\u{85}", "\u{a0}", "\u{1680}", "\u{2000}", "\u{2001}",
+  "\u{2002}", "\u{2003}", "\u{2004}", "\u{2005}", "\u{2006}", "\u{2007}", "\u{2008}", "\u{2009}",
+  "\u{200a}", "\u{2028}", "\u{2029}", "\u{202f}", "\u{205f}", "\u{3000}",
+]
+
+fn with_any_spaces(name: Str, edit rng: Rng) -> Text {
+  var spaced = ""
+  for word in name.split(' ') {
+    spaced.add(word)
+    for _ in 0..=rng.below(3) { spaced.add(spaces[rng.below(spaces.size)]) }
+  }
+
+  spaced
+}
+
+// The tree, the form and the change from the sales all get their names from these sales.
+test "however its words are spaced, a neighborhood is read with one plain space between them" (
+  picks: List<Few>,
+  seed: u16,
+) {
+  separator = each(",", "\t")
+  var rng = random.new(seed), text = "area,age,rooms,zip,price".replace(",", separator)
+  names = picks.map(pick => ["Old Town", "OldTown", "old town", "Côte des Neiges", "Ward 1 2", "Ward 12"][pick - 1])
+  for name in names {
+    text.add("\n" + ["900", "1", "3", "\"{with_any_spaces(name, edit rng)}\"", "5000"].join(separator))
+  }
+
+  expect read(text).sales.map(sold => sold.home.neighborhood) == names.map(name => Text(name))
+}
+
+test "rows that differ in the spaces inside a name aren't repeats" {
+  expect read("9,1,3,Old Town,5\n9,1,3,Old  Town,5\n9,1,3,Old  Town,5").repeats
+    == [Repeat { line: 3, first_line: 2 }]
+}

@@ -25,6 +25,11 @@ test "the change compares the pools' total prices over their total areas" {
   expect trend_in(rising_rows.replace("596000", "506000")) == shown(-3.2, 4)
 }
 
+test "a neighborhood is pooled as one, however its name is spaced" {
+  spaced = quarter_rows.replace("Oak,200000", "Old  Town,200000").replace("Oak", "old\u{a0}town")
+  expect trend_in(spaced) == shown(6.1, 2)
+}
+
 test "half a tenth is rounded away from zero" {
   expect with_second_price("203025") == shown(6.1, 2)
   expect with_second_price("203024") == shown(6.0, 2)
