@@ -595,7 +595,7 @@ fn read_sale(cells: [Cell], header: Header, separator: Separator) -> (Home, Pric
   area = Area.of(whole_number(cells, header, :area)) else fail out_of_range(:area, "1 to 100,000")
   age = read_age(cells, header)
   rooms = Rooms.of(whole_number(cells, header, :rooms)) else fail out_of_range(:rooms, "0 to 100")
-  neighborhood = filled_cell(cells, header, :neighborhood)
+  neighborhood = unicode.words(filled_cell(cells, header, :neighborhood)).join(" ")
   price = Price.of(whole_number(cells, header, :price))
     else fail out_of_range(:price, "$1 to $999,999,999")
   (Home { area, age, rooms, neighborhood }, price)
