@@ -1,4 +1,5 @@
 import test_tabs { BrowserTab, css, open_tab, role, wait }
+import ./rules/samples { rising_rows }
 import ./visits { leaf_prices, open_eight_sales, paste_sales, set_smallest_leaf, step_forward }
 
 with test_tabs
@@ -105,4 +106,24 @@ test "the keys step and play, but not while a field is being typed in" {
   tab.press("p")
   wait(10s)
   expect title(tab) == "Fully grown"
+}
+
+test "correcting a setting that allowed no tree, or no split, brings back the grown tree" {
+  set_time_limit(120s)
+  mistake = each("33", "4")
+  tab = open_eight_sales()
+  paste_sales(tab, rising_rows)
+  set_smallest_leaf(tab, "3")
+  visits.set_market(tab, "2")
+  tab.click("From the sales")
+  tab.type("Step", "1")
+  tab.click("All the sales")
+  tab.click("Trace sale 1")
+  for size in [mistake, "3"] { set_smallest_leaf(tab, size) }
+  wait(2s)
+  expect leaf_prices(tab).size == 2 and tab.texts(css(".summary strong")) == ["$246,085"]
+
+  tab.click("Step back")
+  for size in [mistake, "3"] { set_smallest_leaf(tab, size) }
+  expect visits.leaf_labels(tab) == ["6 sales at $426,917"]
 }
