@@ -1,6 +1,9 @@
+import random
 import test_tabs { BrowserTab, css, open_tab, role, wait }
 import ./rules/samples { rising_rows }
-import ./visits { leaf_prices, open_eight_sales, paste_sales, set_smallest_leaf, step_forward }
+import ./visits {
+  eight_rows, leaf_prices, open_eight_sales, paste_sales, set_smallest_leaf, step_forward,
+}
 
 with test_tabs
 
@@ -126,4 +129,77 @@ test "correcting a setting that allowed no tree, or no split, brings back the gr
   tab.click("Step back")
   for size in [mistake, "3"] { set_smallest_leaf(tab, size) }
   expect visits.leaf_labels(tab) == ["6 sales at $426,917"]
+}
+
+// With the eight sales, these sizes of leaf give a tree of four leaves, two, one and none.
+type Act =
+  | leaf_of_2
+  | leaf_of_4
+  | leaf_of_5
+  | leaf_of_9
+  | forward
+  | back
+  | first_step
+  | play
+  | new_sales
+
+// `leaves` is how many the fully grown tree has, and `step` goes by its growing and pruning.
+data Model { leaves: Int = 4, step: Int = 0, has_begun: Bool = false }
+
+fn Model.regrow(edit self, leaves: Int) {
+  @leaves = leaves
+  @step = if @has_begun { max(0, leaves - 1) } else { 0 }
+}
+
+// Where there's no split, there's no step to choose.
+fn Model.choose(edit self, step: Int) {
+  if @leaves < 2 { return }
+  @step = step.clamp(0, 2 * (@leaves - 1))
+  @has_begun = @step > 0
+}
+
+test "whatever came before, new settings show the full tree just if growth has begun" {
+  set_time_limit(180s)
+  var rng = random.new(each(1, 2)), model = Model {}, text: Text = eight_rows
+  tab = open_eight_sales()
+
+  // With no search to watch, each step is taken at once.
+  tab.click("Price a listing")
+  for _ in 0..60 {
+    act = Act.all[rng.below(Act.all.size)]
+    tab.focus("Change the sales")
+    match act {
+      :leaf_of_2 | :leaf_of_4 | :leaf_of_5 | :leaf_of_9 => {
+        (size, leaves) = [("2", 4), ("4", 2), ("5", 1), ("9", 0)][Int(act)]
+        set_smallest_leaf(tab, size)
+        if leaves != model.leaves { model.regrow(leaves) }
+      }
+      :forward => {
+        tab.press("n")
+        model.choose(model.step + 1)
+      }
+      :back => {
+        tab.press("b")
+        model.choose(model.step - 1)
+      }
+      :first_step => if model.leaves > 0 {
+        tab.type("Step", "0")
+        model.choose(0)
+      }
+      :play => {
+        tab.press("p")
+        if tab.is_visible("Pause") { tab.press("p") }
+        if model.step == 2 * (model.leaves - 1) { model.choose(0) }
+        model.choose(model.step + 1)
+      }
+      :new_sales => {
+        text.add("\n")
+        paste_sales(tab, text)
+        model = Model { leaves: model.leaves }
+      }
+    }
+
+    expect tab.count(css(".empty")) == if model.leaves == 0 { 1 } else { 0 }
+    if model.leaves > 0 { expect tab.value("Step") == "{model.step}" }
+  }
 }
