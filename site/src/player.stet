@@ -19,6 +19,9 @@ data Search { leaf: NodeId, progress: F64 }
 pub var step = 0
 var search: Search? = none
 
+// The step can't tell this, since it's 0 too while the settings allow no split.
+var has_growth_begun = false
+
 // The fork or leaf that the analyst has clicked since the last step.
 var picked: NodeId? = none
 
@@ -53,6 +56,7 @@ pub fn share_searched(feature: Feature) -> F64 {
 task start_over {
   restart on inputs.source
 
+  @has_growth_begun = false
   go_to(0)
 }
 
@@ -60,7 +64,7 @@ task start_over {
 task regrow {
   restart on inputs.settings, inputs.market_used, inputs.held_by
 
-  go_to(if @step == 0 { 0 } else { @fully_grown_step })
+  go_to(if @has_growth_begun { @fully_grown_step } else { 0 })
 }
 
 // Whatever the analyst does takes over from the animation.
@@ -77,6 +81,7 @@ pub fn go_to(wanted: Int) {
 
 fn show(wanted: Int) {
   @step = wanted.clamp(0, @last_step)
+  if @last_step > 0 { @has_growth_begun = @step > 0 }
   @picked = none
   @search = none
 }
