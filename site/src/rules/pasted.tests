@@ -960,9 +960,13 @@ test "however its words are spaced, a neighborhood is read with one plain space 
 ) {
   separator = each(",", "\t")
   var rng = random.new(seed), text = "area,age,rooms,zip,price".replace(",", separator)
-  names = picks.map(pick => ["Old Town", "OldTown", "old town", "Côte des Neiges", "Ward 1 2", "Ward 12"][pick - 1])
+  names = picks.map(
+    pick => ["Old Town", "OldTown", "old town", "Côte des Neiges", "Ward 1 2", "Ward 12"][pick - 1]
+  )
   for name in names {
-    text.add("\n" + ["900", "1", "3", "\"{with_any_spaces(name, edit rng)}\"", "5000"].join(separator))
+    text.add(
+      "\n" + ["900", "1", "3", "\"{with_any_spaces(name, edit rng)}\"", "5000"].join(separator)
+    )
   }
 
   expect read(text).sales.map(sold => sold.home.neighborhood) == names.map(name => Text(name))

@@ -34,8 +34,12 @@ pub view NumberField(
     // These are for a mouse, and the arrow keys do the same.
     if not is_disabled {
       <span class="arrows" aria-hidden="true">
-        <button class="plain up" tabindex="-1" on.click={on.step(1)}><Icon name={icons.chevron_up}/></button>
-        <button class="plain down" tabindex="-1" on.click={on.step(-1)}><Icon name={icons.chevron_down}/></button>
+        <button class="plain up" aria-label="Raise" tabindex="-1" on.click={on.step(1)}>
+          <Icon name={icons.chevron_up}/>
+        </button>
+        <button class="plain down" aria-label="Lower" tabindex="-1" on.click={on.step(-1)}>
+          <Icon name={icons.chevron_down}/>
+        </button>
       </span>
     }
   </span>
