@@ -187,14 +187,25 @@ fn places_in(header_row: Row, header: Header, edit choices: Set<Text>) -> Places
 }
 
 fn layout_of(header_row: Row, header: Header, places: Places) -> Layout {
+  claim every used in result.taken {
+    header.source(used.column, places) == used.at
+      and used.name == text_at(header_row.cells, used.at)
+  }
+
+  claim every column: Column {
+    header.source(column, places) is none or any used in result.taken { used.column == column }
+  }
+
+  // No header goes unmentioned.
+  claim every at, cell in header_row.cells {
+    cell.text.is_empty()
+      or result.unused.has(cell.text)
+      or any used in result.taken { used.at == at }
+  }
+
   cells = header_row.cells
   taken = Column.all.filter_map(column => {
-    at = try match column {
-      :date => places.date
-      :address => places.address
-      else => header.position(column)
-    }
-
+    at = try header.source(column, places)
     Taken { column, at, name: text_at(cells, at) }
   })
 
@@ -564,6 +575,15 @@ fn without_punctuation(text: Str) -> Text {
 
 fn Header.position(self, column: Column) -> Size? { @positions[Int(column)] }
 
+// Where a column is read from, if it's read at all.
+fn Header.source(self, column: Column, places: Places) -> Size? {
+  match column {
+    :date => places.date
+    :address => places.address
+    else => @position(column)
+  }
+}
+
 fn Header.columns_in_order(self) -> List<Column> {
   Column.all
     .filter(column => @position(column) is not none)
@@ -670,6 +690,47 @@ fn has_fraction(cells: [Cell], header: Header) -> Bool {
   [Column.area, Column.age, Column.rooms, Column.built].any(column => {
     typed_number.read(header.cell(cells, column)) is some(number) and number != number.round()
   })
+}
+
+// Each thing that a sale has is from the cell under the header that the dialog names for it, and
+// the dialog names one for each.
+pub proof fn named_columns_are_read(names: Row, row: Row, header: Header, separator: Separator) {
+  claim if layout_of(names, header, row.places) returns layout
+      and sale_in(row, header, separator) is some(facts) {
+    (every used in layout.taken {
+      used.name == text_at(names.cells, used.at)
+        and is_from(text_at(row.cells, used.at), used.column, facts)
+    })
+      and every column: Column {
+        if is_known(column, facts) {
+          any used in layout.taken { used.column == column }
+        }
+      }
+  }
+}
+
+// A sale doesn't keep its year built, so this says nothing of that.
+spec fn is_from(cell: Text, column: Column, facts: Facts) -> Bool {
+  number = typed_number.read(cell)?.round().to_int()
+  match column {
+    :area => number == facts.home.area
+    :age => number == facts.home.age
+    :rooms => number == facts.home.rooms
+    :price => number == facts.price
+    :neighborhood => facts.home.neighborhood == unicode.words(cell).join(" ")
+    :date => facts.date == typed_date.read(cell)
+    :address => facts.address == cell
+    :built => true
+  }
+}
+
+spec fn is_known(column: Column, facts: Facts) -> Bool {
+  match column {
+    :date => facts.date is not none
+    :address => not facts.address.is_empty()
+    :age | :built => false
+    else => true
+  }
 }
 
 // A row of a CSV file gives the same sale as it would between tabs, where no comma can cut a
