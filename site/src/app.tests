@@ -1,8 +1,11 @@
 import random
 import test_tabs { BrowserTab, css, open_tab, wait }
 import ./rules/pasted
+import ./rules/samples { eight_rows }
 import ./rules/typed_number
-import ./visits { eight_rows, make_up_town, open_eight_sales, paste_sales, step_forward }
+import ./visits {
+  make_up_town, open_eight_sales, open_latest, paste_sales, set_market, step_forward,
+}
 
 with test_tabs
 
@@ -131,7 +134,7 @@ test "every panel fits a laptop and a phone, with dates, long addresses and larg
   })
 
   paste_sales(tab, "area,age,rooms,zip,price,date,address\n{rows.join("\n")}")
-  visits.set_market(tab, "30")
+  set_market(tab, "30")
   tab.type("Step", "1")
   expect parts_cut_off(tab, [".dated"]) == []
   expect_panels_to_fit(tab)
@@ -163,7 +166,7 @@ test "a click still lands when leaving a setting takes the tree away" {
 
 test "no random session with dated sales makes the page panic" {
   set_time_limit(180s)
-  tab = visits.open_latest("6")
+  tab = open_latest("6")
   if each(false, true) { tab.click("From the sales") }
   tab.set_frame_rate(4)
   tab.run_random_steps(120)

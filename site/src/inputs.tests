@@ -1,7 +1,6 @@
 import test_tabs { BrowserTab, TabStorageArea, css, open_tab, wait }
-import ./visits {
-  eight_rows, elm_rows, leaf_prices, open_eight_sales, paste_sales, set_smallest_leaf, step_forward,
-}
+import ./rules/samples { eight_rows, elm_rows }
+import ./visits { leaf_prices, open_eight_sales, paste_sales, set_smallest_leaf, step_forward }
 
 with test_tabs
 

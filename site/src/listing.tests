@@ -1,5 +1,6 @@
 import test_tabs { BrowserTab, css, role, wait }
-import ./visits { eight_rows, open_eight_sales, paste_sales }
+import ./rules/samples { eight_rows }
+import ./visits { leaf_labels, open_eight_sales, paste_sales, set_smallest_leaf }
 
 with test_tabs
 
@@ -168,7 +169,7 @@ test "tracing a sale fills in the form, even if it's the listing already" {
 test "extra or hidden spaces don't make another neighborhood" {
   set_time_limit(120s)
   tab = open_eight_sales()
-  visits.set_smallest_leaf(tab, "1")
+  set_smallest_leaf(tab, "1")
   paste_sales(tab, """
     area,age,rooms,neighborhood,price
     1000,20,3,Old  Town,200000
@@ -181,5 +182,5 @@ test "extra or hidden spaces don't make another neighborhood" {
   expect tab.attribute(css("form option:first-of-type"), "value") == "Old Town"
   tab.type("Step", "1")
   expect tab.is_visible("Fully grown")
-  expect visits.leaf_labels(tab) == ["3 sales at $300,000", "1 sale at $700,000"]
+  expect leaf_labels(tab) == ["3 sales at $300,000", "1 sale at $700,000"]
 }

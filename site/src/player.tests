@@ -1,8 +1,9 @@
 import random
 import test_tabs { BrowserTab, css, open_tab, role, wait }
-import ./rules/samples { rising_rows }
+import ./rules/samples { eight_rows, rising_rows }
 import ./visits {
-  eight_rows, leaf_prices, open_eight_sales, paste_sales, set_smallest_leaf, step_forward,
+  leaf_labels, leaf_prices, open_eight_sales, paste_sales, set_market, set_smallest_leaf,
+  step_forward,
 }
 
 with test_tabs
@@ -117,7 +118,7 @@ test "correcting a setting that allowed no tree, or no split, brings back the gr
   tab = open_eight_sales()
   paste_sales(tab, rising_rows)
   set_smallest_leaf(tab, "3")
-  visits.set_market(tab, "2")
+  set_market(tab, "2")
   tab.click("From the sales")
   tab.type("Step", "1")
   tab.click("All the sales")
@@ -128,7 +129,7 @@ test "correcting a setting that allowed no tree, or no split, brings back the gr
 
   tab.click("Step back")
   for size in [mistake, "3"] { set_smallest_leaf(tab, size) }
-  expect visits.leaf_labels(tab) == ["6 sales at $426,917"]
+  expect leaf_labels(tab) == ["6 sales at $426,917"]
 }
 
 // With the eight sales, these sizes of leaf give a tree of four leaves, two, one and none.

@@ -1,39 +1,6 @@
 // Ways to begin a page test, with sales that are few enough to work through by hand.
 import test_tabs { BrowserTab, css, open_tab }
-import ./rules/samples { export_rows }
-
-// With leaves of two, these grow into
-//   area ≤ 1,650?  yes: in Mill?     yes $110,000, no $210,000
-//                  no:  age ≤ 32?    yes $710,000, no $510,000
-pub const eight_rows = """
-  area,age,rooms,neighborhood,price
-  2000,50,5,Park,500000
-  1000,10,3,Mill,100000
-  2200,5,4,Mill,700000
-  1100,40,4,Park,200000
-  2400,60,4,Mill,520000
-  1200,30,4,Mill,120000
-  2600,15,5,Park,720000
-  1300,20,3,Park,220000
-  """
-
-// The third and fourth sales repeat the first.
-pub const elm_rows = """
-  address,area,age,rooms,neighborhood,price
-  1 Elm,1450,12,5,Oak,412000
-  2 Elm,1450,12,5,Oak,412000
-  "1 Elm",1450,12,5,Oak, 412000
-  1 Elm,1450,12,5,Oak,412000
-  """
-
-// The last two have no real date.
-pub const half_dated_rows = """
-  Date,Sale Date,area,age,Year Built,rooms,neighborhood,price
-  x,2026-12-01,1450,12,1950,5,Oak,100100
-  x,12/1/26,1500,12,1950,5,Oak,300000
-  x,25/03/2026,1550,12,1950,5,Oak,310000
-  x,2026-02-29,1600,12,1950,5,Oak,320000
-  """
+import ./rules/samples { eight_rows, export_rows }
 
 pub fn paste_sales(tab: BrowserTab, text: Str) {
   tab.click("Change the sales")

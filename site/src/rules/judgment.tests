@@ -1,11 +1,6 @@
-import ./samples { Sketch, from_sketches, numbered }
-import ./study { Settings }
-import ./tree { Limits }
+import ./samples { Sketch, from_sketches, holding, numbered }
 
-fn holding_half(sales: [Sale]) -> Study? {
-  settings = Settings { limits: Limits { min_leaf: 1, max_depth: 4 }, held_percent: 50, draw: 1 }
-  Study.of(sales, settings, held_by: :latest)
-}
+fn holding_half(sales: [Sale]) -> Study? { Study.of(sales, holding(50), held_by: :latest) }
 
 // The lean and the median miss of a tree that gives every sale the one price.
 fn judged(suggested: Price, own: [Price]) -> (Int, Int)? {

@@ -1,5 +1,8 @@
-// Sales for the tests of the rules.
+// The sales, pastes and settings that several files of tests share.
+import ./pasted
 import ./sale { Age, Area, Home, Price, Rooms, Sale }
+import ./study { Percent, Settings }
+import ./tree { Limits }
 
 pub fn numbered(rows: [(Area, Age, Rooms, Str, Price)]) -> List<Sale> {
   var sales = List<Sale>()
@@ -15,20 +18,42 @@ pub fn numbered(rows: [(Area, Age, Rooms, Str, Price)]) -> List<Sale> {
   sales
 }
 
-// These are few enough to work through by hand. Area matters most, and then the neighborhood of a
-// small home and the age of a large one.
+// These are few enough to work through by hand. With leaves of two, they grow into
+//   area ≤ 1,650?  yes: in Mill?     yes $110,000, no $210,000
+//                  no:  age ≤ 32?    yes $710,000, no $510,000
+pub const eight_rows = """
+  area,age,rooms,neighborhood,price
+  2000,50,5,Park,500000
+  1000,10,3,Mill,100000
+  2200,5,4,Mill,700000
+  1100,40,4,Park,200000
+  2400,60,4,Mill,520000
+  1200,30,4,Mill,120000
+  2600,15,5,Park,720000
+  1300,20,3,Park,220000
+  """
+
 pub fn eight_sales() -> List<Sale> {
-  numbered([
-    (2_000, 50, 5, "Park", 500_000),
-    (1_000, 10, 3, "Mill", 100_000),
-    (2_200, 5, 4, "Mill", 700_000),
-    (1_100, 40, 4, "Park", 200_000),
-    (2_400, 60, 4, "Mill", 520_000),
-    (1_200, 30, 4, "Mill", 120_000),
-    (2_600, 15, 5, "Park", 720_000),
-    (1_300, 20, 3, "Park", 220_000),
-  ])
+  pasted.read(eight_rows).sales catch _ { panic("a sample can be read") }
 }
+
+// The third and fourth sales repeat the first.
+pub const elm_rows = """
+  address,area,age,rooms,neighborhood,price
+  1 Elm,1450,12,5,Oak,412000
+  2 Elm,1450,12,5,Oak,412000
+  "1 Elm",1450,12,5,Oak, 412000
+  1 Elm,1450,12,5,Oak,412000
+  """
+
+// The last two have no real date.
+pub const half_dated_rows = """
+  Date,Sale Date,area,age,Year Built,rooms,neighborhood,price
+  x,2026-12-01,1450,12,1950,5,Oak,100100
+  x,12/1/26,1500,12,1950,5,Oak,300000
+  x,25/03/2026,1550,12,1950,5,Oak,310000
+  x,2026-02-29,1600,12,1950,5,Oak,320000
+  """
 
 // An export that has dates and years built, and no ages. With leaves of two, its one question is
 // whether a home is 1,550 sq ft or less.
@@ -75,6 +100,10 @@ pub fn from_sketches(sketches: [Sketch]) -> List<Sale> {
   }
 
   sales
+}
+
+pub fn holding(held_percent: Percent, draw: Int = 1) -> Settings {
+  Settings { limits: Limits { min_leaf: 1, max_depth: 4 }, held_percent, draw }
 }
 
 // The textbook's definition, which shares nothing with the sweep's shortcut.

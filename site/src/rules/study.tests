@@ -1,10 +1,6 @@
 import time { Date }
 import ./pasted
-import ./samples { Few, Sketch, eight_sales, from_sketches }
-
-fn holding(held_percent: Percent, draw: Int = 1) -> Settings {
-  Settings { limits: Limits { min_leaf: 1, max_depth: 4 }, held_percent, draw }
-}
+import ./samples { Few, Sketch, eight_sales, from_sketches, holding }
 
 test "the share that's held aside is rounded to the nearest sale" {
   expect held_ids(200, holding(25)).size == 50

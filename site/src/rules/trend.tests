@@ -1,13 +1,7 @@
 import time { Date }
 import ./pasted
 import ./sale { Home, highest_price }
-import ./samples { Few, quarter_rows, rising_rows }
-import ./study { Percent }
-import ./tree { Limits }
-
-fn holding(held_percent: Percent, draw: Int = 1) -> Settings {
-  Settings { limits: Limits { min_leaf: 1, max_depth: 3 }, held_percent, draw }
-}
+import ./samples { Few, holding, quarter_rows, rising_rows }
 
 fn trend_in(rows: Str) -> Trend { Trend.of(pasted.read(rows).sales, holding(0), :lot) }
 
@@ -93,7 +87,8 @@ fn from_deals(deals: [Deal]) -> List<Sale> {
   })
 }
 
-// This follows the ticket's words, in floats. It places each sale by counting, and sorts nothing.
+// This follows README.md's rules for the change from the sales, in floats. It places each sale by
+// counting, and sorts nothing.
 fn slow_trend(sales: [Sale]) -> Trend {
   var older = List<(Sale, Date)>(), newer = List<(Sale, Date)>()
   for row, sold in sales {

@@ -1,4 +1,5 @@
 import test_tabs { BrowserTab, css, wait }
+import ../rules/samples { eight_rows }
 import ../visits { open_eight_sales, paste_sales }
 
 with test_tabs
@@ -43,7 +44,7 @@ test "a listing's path opens to every neighborhood on each side of a fork" {
 
 test "only a fork that asks about neighborhoods lists them, and just those that reach it" {
   tab = open_eight_sales()
-  paste_sales(tab, visits.eight_rows.replace("50,5,Park", "50,5,Fen"))
+  paste_sales(tab, eight_rows.replace("50,5,Park", "50,5,Fen"))
   tab.type("Step", "1")
   expect tab.count(css(".sides")) == 0
   tab.type("Step", "3")

@@ -1,7 +1,6 @@
 import test_tabs { BrowserTab, css, open_tab, role, wait }
-import ../visits {
-  elm_rows, half_dated_rows, open_eight_sales, open_export, paste_sales, set_market,
-}
+import ../rules/samples { elm_rows, half_dated_rows }
+import ../visits { open_eight_sales, open_export, paste_sales, set_market }
 
 with test_tabs
 

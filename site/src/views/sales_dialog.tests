@@ -2,7 +2,8 @@ import random { Rng }
 import test_tabs { BrowserTab, css, open_tab, wait }
 import ../rules/pasted
 import ../rules/sale { Sale }
-import ../visits { elm_rows, half_dated_rows, leaf_labels, open_eight_sales }
+import ../rules/samples { elm_rows, half_dated_rows }
+import ../visits { leaf_labels, open_eight_sales, paste_sales, set_market, set_smallest_leaf }
 
 with test_tabs
 
@@ -179,10 +180,10 @@ fn columns_named(tab: BrowserTab) -> List<Text> {
 
 fn open_service_rows(text: Str) -> BrowserTab {
   tab = open_eight_sales()
-  visits.set_smallest_leaf(tab, "1")
-  visits.paste_sales(tab, text)
+  set_smallest_leaf(tab, "1")
+  paste_sales(tab, text)
   tab.type("Step", "1")
-  visits.set_market(tab, "6")
+  set_market(tab, "6")
   tab
 }
 

@@ -1,10 +1,10 @@
 import tasks
 import test_tabs { BrowserTab, css, open_blank_tab, open_tab, wait }
 import time
-import ../rules/samples { export_rows, quarter_rows, rising_rows }
+import ../rules/samples { eight_rows, export_rows, half_dated_rows, quarter_rows, rising_rows }
 import ../visits {
-  eight_rows, leaf_labels, make_up_town, open_eight_sales, open_export, open_latest,
-  half_dated_rows, paste_sales, set_market,
+  leaf_labels, make_up_town, open_eight_sales, open_export, open_latest, paste_sales, set_market,
+  set_smallest_leaf,
 }
 
 with test_tabs
@@ -111,7 +111,7 @@ test "a market change regrows a tree that had started, here and in another tab" 
 test "another way of holding sales aside regrows the tree" {
   set_time_limit(120s)
   tab = open_latest("0")
-  visits.set_smallest_leaf(tab, "1")
+  set_smallest_leaf(tab, "1")
   tab.type("Step", "1")
   expect leaf_labels(tab).size == 2
   tab.type("Hold sales aside", "by lot")
@@ -184,11 +184,11 @@ test "the settings for dates leave a town's tree as it was, and come back with t
   saved = tab.stored(:local, "price-tree-sales") else panic("the town is saved")
   seed = saved.cut('[').1?.cut(',').0 else panic("a town has a seed")
   tab.store(:local, "price-tree-sales", saved.replace(seed, "18"))
-  visits.set_smallest_leaf(tab, "4")
+  set_smallest_leaf(tab, "4")
   expect tab.is_visible("Lowest held aside: $103,744 with 12 leaves")
   expect tab.count(css(".judgment b")) == 2
 
-  visits.set_smallest_leaf(tab, "2")
+  set_smallest_leaf(tab, "2")
   tab.click("Hold other sales aside")
   tab.click("Change the sales")
   tab.click("Use 6 sales")
@@ -201,7 +201,7 @@ test "the settings for dates leave a town's tree as it was, and come back with t
 fn open_rising() -> BrowserTab {
   tab = open_export("2")
   paste_sales(tab, rising_rows)
-  visits.set_smallest_leaf(tab, "3")
+  set_smallest_leaf(tab, "3")
   tab.type("Step", "1")
   tab
 }
@@ -320,7 +320,7 @@ test "a town isn't offered the box or adjusted, and the tick comes back with the
 test "the page says when the change from the sales was limited" {
   set_time_limit(120s)
   tab = open_ticked()
-  visits.set_smallest_leaf(tab, "1")
+  set_smallest_leaf(tab, "1")
   for (price, change, said) in [
     ("203025", "6.1", "The change is 6.1% a year, from 2 sales."),
     ("196975", "-6.1", "The change is −6.1% a year, from 2 sales."),
@@ -335,7 +335,7 @@ test "the page says when the change from the sales was limited" {
 test "sales that can't show a change get 0%, and not the change that was typed" {
   set_time_limit(120s)
   tab = open_ticked()
-  visits.set_smallest_leaf(tab, "1")
+  set_smallest_leaf(tab, "1")
   for (from, to, reason) in [
     ("2026-04-01", "2026-03-31", "2 sales were pooled: their older and newer halves are under 3"),
     ("Oak,203025", "Elm,203025", "0 sales were pooled: no neighborhood has two dated sales"),
@@ -349,7 +349,7 @@ test "sales that can't show a change get 0%, and not the change that was typed" 
 test "the figure follows which sales are held aside, and their prices move neither it nor the tree" {
   set_time_limit(120s)
   tab = open_ticked()
-  visits.set_smallest_leaf(tab, "2")
+  set_smallest_leaf(tab, "2")
   tab.type("Held aside", "15")
   tab.type("Hold sales aside", "the latest")
 
@@ -367,7 +367,7 @@ test "the figure follows which sales are held aside, and their prices move neith
 test "in any lot, the box gives the tree and the prices that typing its figure would" {
   set_time_limit(120s)
   tab = open_ticked()
-  visits.set_smallest_leaf(tab, "2")
+  set_smallest_leaf(tab, "2")
   tab.type("Held aside", "15")
   var figures = Set<Text>()
   for _ in 0..4 {
