@@ -4,7 +4,8 @@ import ./rules/pasted
 import ./rules/samples { eight_rows }
 import ./rules/typed_number
 import ./visits {
-  make_up_town, open_eight_sales, open_latest, paste_sales, set_market, step_forward,
+  hold_none_aside, make_up_town, open_eight_sales, open_latest, paste_sales, set_market,
+  step_forward,
 }
 
 with test_tabs
@@ -59,7 +60,8 @@ fn largest_dated_paste() -> Text {
 
 test "the most sales that can be pasted show their market change" {
   set_time_limit(180s)
-  tab = open_eight_sales()
+  tab = open_tab("/")
+  hold_none_aside(tab)
   paste_sales(tab, largest_dated_paste())
   tab.click("From the sales")
   expect tab.texts(css(".trend")) == ["The change is 6% a year, from 10,000 sales."]
@@ -174,7 +176,8 @@ test "no random session with dated sales makes the page panic" {
 
 test "at any size of price, the labels on a chart's lines go up evenly, as the lines do" {
   set_time_limit(180s)
-  tab = open_eight_sales()
+  tab = open_tab("/")
+  hold_none_aside(tab)
   for low in [400, 9_850, 400_250, 999_000, 2_504_000] {
     // The split is worth `rise`, and `noise` is left over, which keeps the errors close together.
     for (rise, noise) in [

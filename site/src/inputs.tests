@@ -1,6 +1,9 @@
 import test_tabs { BrowserTab, TabStorageArea, css, open_tab, wait }
 import ./rules/samples { eight_rows, elm_rows }
-import ./visits { leaf_prices, open_eight_sales, paste_sales, set_smallest_leaf, step_forward }
+import ./visits {
+  hold_none_aside, leaf_prices, open_eight_sales, paste_sales, rewrite_saved, set_smallest_leaf,
+  step_forward,
+}
 
 with test_tabs
 
@@ -47,8 +50,7 @@ test "the analyst is told when more than one column could be the price" {
 
 test "a saved paste that's now refused is kept, with the reason" {
   tab = open_eight_sales()
-  saved = tab.stored(:local, "price-tree-sales") else panic("the paste is saved")
-  tab.store(:local, "price-tree-sales", saved.replace("neighborhood,price", "zip,price,price"))
+  rewrite_saved(tab, "neighborhood,price", "zip,price,price")
   tab.reload()
   expect tab.has_text(css(".empty"), "The sales that were saved can't be read.")
   tab.click("Change the sales")
@@ -62,8 +64,7 @@ test "sales in another unit can't be used, and if they were saved their text is 
     tab.click("Change the sales")
     tab.type("Your sales", in_millions)
   } else {
-    saved = tab.stored(:local, "price-tree-sales") else panic("the paste is saved")
-    tab.store(:local, "price-tree-sales", saved.replace("price", "Price ($M)"))
+    rewrite_saved(tab, "price", "Price ($M)")
     tab.reload()
     expect tab.count(css(".leaf")) == 0
     tab.click("Change the sales")
@@ -101,8 +102,7 @@ test "a spreadsheet's CSV file gives all its sales, whether it's pasted or opene
 
   expect tab.texts(css(".report p")) == ["Found 2 sales."]
   tab.click("Use 2 sales")
-  tab.type("Held aside", "0")
-  set_smallest_leaf(tab, "2")
+  hold_none_aside(tab)
   expect leaf_prices(tab) == ["$601k"]
 }
 
@@ -114,8 +114,7 @@ test "new settings regrow a tree that had started, and new sales start over" {
   tab.type("Most questions", "1")
   expect leaf_prices(tab) == ["$160k", "$610k"]
 
-  tab.click("Change the sales")
-  tab.click("Make up a town")
+  visits.make_up_town(tab)
   expect leaf_prices(tab).size == 1 and tab.count(css(".dot")) == 200
 }
 
@@ -149,8 +148,7 @@ test "sales that are pasted in another tab start this one over" {
 
 test "her own sales are still there after a made-up town and a reload" {
   tab = open_eight_sales()
-  tab.click("Change the sales")
-  tab.click("Make up a town")
+  visits.make_up_town(tab)
   tab.reload()
   expect tab.is_visible("How a listing gets its suggested price, from 200 made-up sales.")
   tab.click("Change the sales")
@@ -226,13 +224,6 @@ type Keeping =
   | replaced_by_earlier_build
   | storage_full
 
-fn rewrite_saved(tab: BrowserTab, from: Str, to: Str) {
-  saved = tab.stored(:local, "price-tree-sales") else panic("the paste is saved")
-  expect saved.contains(from)
-  tab.store(:local, "price-tree-sales", saved.replace(from, to))
-  tab.reload()
-}
-
 test "however her sales came to be kept, none is left in any tab once they're forgotten" {
   set_time_limit(180s)
   keeping = Keeping.all[each(0..Keeping.all.size)]
@@ -246,6 +237,7 @@ test "however her sales came to be kept, none is left in any tab once they're fo
     else => {}
   }
 
+  if keeping is :refused | :from_later_build | :set_aside { tab.reload() }
   if keeping is :behind_town | :set_aside { visits.make_up_town(tab) }
 
   expect all_that_is_stored(tab).contains("Elm")

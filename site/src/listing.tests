@@ -1,17 +1,8 @@
 import test_tabs { BrowserTab, css, role, wait }
 import ./rules/samples { eight_rows }
-import ./visits { leaf_labels, open_eight_sales, paste_sales, set_smallest_leaf }
+import ./visits { drop_listing, leaf_labels, open_eight_sales, open_sales, paste_sales }
 
 with test_tabs
-
-fn drop_listing(tab: BrowserTab, area: Str, age: Str, neighborhood: Str) {
-  tab.click("Price a listing")
-  tab.type("Floor area (sq ft)", area)
-  tab.type("Age (years)", age)
-  tab.type("Rooms", "4")
-  tab.type("Neighborhood", neighborhood)
-  tab.click("Drop it in")
-}
 
 fn price(tab: BrowserTab) -> List<Text> { tab.texts(css(".summary strong")) }
 
@@ -88,8 +79,7 @@ test "a stranger isn't said to follow the larger side where there isn't one" {
 
 test "whatever the sizes of the sides, a stranger's reason and its price agree with them" {
   (cheap, dear) = (each(2, 3), each(2, 3))
-  tab = open_eight_sales()
-  paste_sales(tab, "900,1,4,Mill,5000\n".repeat(cheap) + "900,1,4,Park,7000\n".repeat(dear))
+  tab = open_sales("900,1,4,Mill,5000\n".repeat(cheap) + "900,1,4,Park,7000\n".repeat(dear))
   tab.type("Step", "1")
   drop_listing(tab, "900", "1", "")
   wait(5s)
@@ -125,8 +115,7 @@ test "a listing is kept through a look at another panel, but not for new sales" 
 }
 
 test "a listing keeps its neighborhood when other sales are held aside, and that's respelled" {
-  tab = open_eight_sales()
-  paste_sales(tab, eight_rows.replace("60,4,Mill", "60,4,FEN").replace("30,4,Mill", "30,4,Fen"))
+  tab = open_sales(eight_rows.replace("60,4,Mill", "60,4,FEN").replace("30,4,Mill", "30,4,Fen"))
   tab.type("Step", "1")
   drop_listing(tab, "2300", "12", "FEN")
   expect tab.texts(css("form option")) == ["FEN", "Mill", "Park", "Somewhere else"]
@@ -168,15 +157,14 @@ test "tracing a sale fills in the form, even if it's the listing already" {
 
 test "extra or hidden spaces don't make another neighborhood" {
   set_time_limit(120s)
-  tab = open_eight_sales()
-  set_smallest_leaf(tab, "1")
-  paste_sales(tab, """
+  text = """
     area,age,rooms,neighborhood,price
     1000,20,3,Old  Town,200000
     1000,20,3,old town,300000
     1000,20,3,Old\u{a0}Town,400000
     1000,20,3,OldTown,700000
-    """)
+    """
+  tab = open_sales(text, smallest_leaf: "1")
   tab.click("Price a listing")
   expect tab.texts(css("form option")) == ["Old Town", "OldTown", "Somewhere else"]
   expect tab.attribute(css("form option:first-of-type"), "value") == "Old Town"

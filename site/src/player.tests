@@ -1,8 +1,8 @@
 import random
 import test_tabs { BrowserTab, css, open_tab, role, wait }
-import ./rules/samples { eight_rows, rising_rows }
+import ./rules/samples { eight_rows }
 import ./visits {
-  leaf_labels, leaf_prices, open_eight_sales, paste_sales, set_market, set_smallest_leaf,
+  leaf_labels, leaf_prices, open_eight_sales, open_ticked, paste_sales, set_smallest_leaf,
   step_forward,
 }
 
@@ -115,12 +115,7 @@ test "the keys step and play, but not while a field is being typed in" {
 test "correcting a setting that allowed no tree, or no split, brings back the grown tree" {
   set_time_limit(120s)
   mistake = each("33", "4")
-  tab = open_eight_sales()
-  paste_sales(tab, rising_rows)
-  set_smallest_leaf(tab, "3")
-  set_market(tab, "2")
-  tab.click("From the sales")
-  tab.type("Step", "1")
+  tab = open_ticked()
   tab.click("All the sales")
   tab.click("Trace sale 1")
   for size in [mistake, "3"] { set_smallest_leaf(tab, size) }

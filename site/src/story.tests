@@ -3,7 +3,7 @@ import ./rules/sale { Age, Area, Price, Rooms }
 import ./rules/samples
 import ./rules/study { Settings }
 import ./rules/tree { Limits }
-import ./visits { leaf_prices, open_eight_sales, paste_sales, step_forward }
+import ./visits { leaf_prices, open_eight_sales, open_sales, step_forward }
 
 with test_tabs
 
@@ -29,10 +29,8 @@ test "each step is told, from one leaf and back to it" {
 }
 
 test "a cut that takes several forks counts all their leaves" {
-  tab = open_eight_sales()
-  paste_sales(
-    tab,
-    "100,1,3,Mill,100\n100,2,3,Mill,900\n200,1,3,Mill,910\n200,2,3,Mill,110\n".repeat(2),
+  tab = open_sales(
+    "100,1,3,Mill,100\n100,2,3,Mill,900\n200,1,3,Mill,910\n200,2,3,Mill,110\n".repeat(2)
   )
   step_forward(tab, 4)
   expect caption_of(tab)
@@ -40,9 +38,8 @@ test "a cut that takes several forks counts all their leaves" {
 }
 
 test "a tree that can't grow speaks only for the splits that were tried" {
-  tab = open_eight_sales()
   middle = "1500,10,5,Mid,300000\n".repeat(4)
-  paste_sales(tab, "1500,10,5,Low,100000\n{middle}1500,10,5,High,900000")
+  tab = open_sales("1500,10,5,Low,100000\n{middle}1500,10,5,High,900000")
   expect leaf_prices(tab) == ["$367k"] and tab.is_disabled(css(".next"))
   expect caption_of(tab)
     == "One leaf: Every listing gets $366,667, the average of 6 sales. No permitted split that was tried would do better."

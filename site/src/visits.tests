@@ -1,6 +1,42 @@
-// Ways to begin a page test, with sales that are few enough to work through by hand.
+// The steps and readings that several files of page tests share.
 import test_tabs { BrowserTab, css, open_tab }
-import ./rules/samples { eight_rows, export_rows }
+import ./rules/samples { eight_rows, export_rows, rising_rows }
+
+// No sale is held aside.
+pub fn open_sales(text: Str, smallest_leaf: Str = "2") -> BrowserTab {
+  tab = open_tab("/")
+  paste_sales(tab, text)
+  hold_none_aside(tab, smallest_leaf: smallest_leaf)
+  tab
+}
+
+pub fn open_eight_sales() -> BrowserTab { open_sales(eight_rows) }
+
+// The tree is fully grown, and no sale is held aside.
+pub fn open_dated(text: Str, change: Str, smallest_leaf: Str = "2") -> BrowserTab {
+  tab = open_sales(text, smallest_leaf: smallest_leaf)
+  tab.type("Step", "1")
+  set_market(tab, change)
+  tab
+}
+
+pub fn open_export(change: Str) -> BrowserTab { open_dated(export_rows, change) }
+
+// This holds aside sales 3 and 6.
+pub fn open_latest(change: Str) -> BrowserTab {
+  tab = open_export(change)
+  tab.type("Held aside", "25")
+  tab.type("Hold sales aside", "the latest")
+  tab
+}
+
+pub fn open_rising() -> BrowserTab { open_dated(rising_rows, "2", smallest_leaf: "3") }
+
+pub fn open_ticked() -> BrowserTab {
+  tab = open_rising()
+  tab.click("From the sales")
+  tab
+}
 
 pub fn paste_sales(tab: BrowserTab, text: Str) {
   tab.click("Change the sales")
@@ -20,12 +56,9 @@ pub fn set_smallest_leaf(tab: BrowserTab, size: Str) {
   tab.press("enter")
 }
 
-pub fn open_eight_sales() -> BrowserTab {
-  tab = open_tab("/")
-  paste_sales(tab, eight_rows)
+pub fn hold_none_aside(tab: BrowserTab, smallest_leaf: Str = "2") {
   tab.type("Held aside", "0")
-  set_smallest_leaf(tab, "2")
-  tab
+  set_smallest_leaf(tab, smallest_leaf)
 }
 
 pub fn set_market(tab: BrowserTab, change: Str, as_of: Str = "2027-01") {
@@ -35,21 +68,36 @@ pub fn set_market(tab: BrowserTab, change: Str, as_of: Str = "2027-01") {
   }
 }
 
-// The tree is fully grown, and no sale is held aside.
-pub fn open_export(change: Str) -> BrowserTab {
-  tab = open_eight_sales()
-  paste_sales(tab, export_rows)
-  tab.type("Step", "1")
-  set_market(tab, change)
-  tab
+// This skips each search.
+pub fn step_forward(tab: BrowserTab, times: Int) {
+  for _ in 0..times {
+    tab.click(css(".next"))
+    if tab.is_visible("Split now") { tab.click("Split now") }
+  }
 }
 
-// This holds aside sales 3 and 6.
-pub fn open_latest(change: Str) -> BrowserTab {
-  tab = open_export(change)
-  tab.type("Held aside", "25")
-  tab.type("Hold sales aside", "the latest")
-  tab
+pub fn fill_in_listing(tab: BrowserTab, area: Str, age: Str, rooms: Str, neighborhood: Str) {
+  tab.click("Price a listing")
+  tab.type("Floor area (sq ft)", area)
+  tab.type("Age (years)", age)
+  tab.type("Rooms", rooms)
+  tab.type("Neighborhood", neighborhood)
+}
+
+pub fn drop_listing(tab: BrowserTab, area: Str, age: Str, neighborhood: Str, rooms: Str = "4") {
+  fill_in_listing(tab, area, age, rooms, neighborhood)
+  tab.click("Drop it in")
+}
+
+// The page hears this as it would hear another tab's save.
+pub fn rewrite_saved(tab: BrowserTab, from: Str, to: Str) {
+  saved = saved_text(tab)
+  expect saved.contains(from)
+  tab.store(:local, "price-tree-sales", saved.replace(from, to))
+}
+
+pub fn saved_text(tab: BrowserTab) -> Text {
+  tab.stored(:local, "price-tree-sales") else panic("some sales are saved")
 }
 
 // Each leaf's count and exact price, from left to right.
@@ -61,14 +109,6 @@ pub fn leaf_labels(tab: BrowserTab) -> List<Text> {
   }
 
   labels
-}
-
-// This skips each search.
-pub fn step_forward(tab: BrowserTab, times: Int) {
-  for _ in 0..times {
-    tab.click(css(".next"))
-    if tab.is_visible("Split now") { tab.click("Split now") }
-  }
 }
 
 pub fn leaf_prices(tab: BrowserTab) -> List<Text> { tab.texts(css(".leaf text")) }

@@ -1,6 +1,6 @@
 import test_tabs { BrowserTab, css, wait }
 import ../rules/samples { eight_rows }
-import ../visits { open_eight_sales, paste_sales }
+import ../visits { open_sales }
 
 with test_tabs
 
@@ -9,10 +9,9 @@ fn wards(from: Int, to: Int) -> List<Text> { List.filled_by(to - from, i => "War
 // Wards 10 to 54 are cheap, and wards 55 to 59 are dear. In each lot the prices fall as the numbers
 // rise.
 fn open_fifty_wards() -> BrowserTab {
-  tab = open_eight_sales()
   rows =
     List.filled_by(50, i => "900,1,3,Ward {i + 10},{(if i < 45 { 5_000 } else { 90_000 }) - i}")
-  paste_sales(tab, rows.join("\n"))
+  tab = open_sales(rows.join("\n"))
   tab.type("Step", "1")
   tab
 }
@@ -43,8 +42,7 @@ test "a listing's path opens to every neighborhood on each side of a fork" {
 }
 
 test "only a fork that asks about neighborhoods lists them, and just those that reach it" {
-  tab = open_eight_sales()
-  paste_sales(tab, eight_rows.replace("50,5,Park", "50,5,Fen"))
+  tab = open_sales(eight_rows.replace("50,5,Park", "50,5,Fen"))
   tab.type("Step", "1")
   expect tab.count(css(".sides")) == 0
   tab.type("Step", "3")

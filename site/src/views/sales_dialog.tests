@@ -3,7 +3,7 @@ import test_tabs { BrowserTab, css, open_tab, wait }
 import ../rules/pasted
 import ../rules/sale { Sale }
 import ../rules/samples { elm_rows, half_dated_rows }
-import ../visits { leaf_labels, open_eight_sales, paste_sales, set_market, set_smallest_leaf }
+import ../visits { leaf_labels, open_dated }
 
 with test_tabs
 
@@ -178,15 +178,6 @@ fn columns_named(tab: BrowserTab) -> List<Text> {
   List.filled_by(things.size, i => "{things[i]}: {headers[i]}")
 }
 
-fn open_service_rows(text: Str) -> BrowserTab {
-  tab = open_eight_sales()
-  set_smallest_leaf(tab, "1")
-  paste_sales(tab, text)
-  tab.type("Step", "1")
-  set_market(tab, "6")
-  tab
-}
-
 test "a listing service's names for the price, the date and the floor area are known" {
   set_time_limit(120s)
   (price, date) = each(
@@ -194,7 +185,11 @@ test "a listing service's names for the price, the date and the floor area are k
     ("Closing Price", "Closing Date"),
     ("Closed Price", "Closed Date"),
   )
-  tab = open_service_rows(service_rows.replace("Sales Price", price).replace("Closing Date", date))
+  tab = open_dated(
+    service_rows.replace("Sales Price", price).replace("Closing Date", date),
+    "6",
+    smallest_leaf: "1",
+  )
   expect leaf_labels(tab) == ["1 sale at $212,000", "1 sale at $412,000"]
   expect tab.is_visible("Is it 1,500 sq ft or less?")
 }
@@ -208,7 +203,7 @@ test "the dialog names the header that each thing is read from, and those that a
 
 test "a price under a name that isn't known shows as not used" {
   set_time_limit(120s)
-  tab = open_service_rows(service_rows.replace("Sales Price", "Final"))
+  tab = open_dated(service_rows.replace("Sales Price", "Final"), "6", smallest_leaf: "1")
   expect leaf_labels(tab) == ["1 sale at $265,000", "1 sale at $463,500"]
   tab.click("Change the sales")
   expect columns_named(tab)[4..]

@@ -1,6 +1,6 @@
 import test_tabs { BrowserTab, css, open_tab, role }
 import ../rules/samples { rising_rows }
-import ../visits { coordinate, open_eight_sales, paste_sales, step_forward }
+import ../visits { coordinate, open_eight_sales, open_sales, paste_sales, step_forward }
 
 with test_tabs
 
@@ -93,8 +93,7 @@ test "a fork or a leaf can be picked, and a leaf says why it's the end" {
 }
 
 test "sales that all have one price can't be split" {
-  tab = open_eight_sales()
-  paste_sales(tab, "900,1,3,Mill,5000\n950,2,4,Park,5000\n".repeat(2))
+  tab = open_sales("900,1,3,Mill,5000\n950,2,4,Park,5000\n".repeat(2))
   expect tab.is_visible(
     "This leaf can't be split, since no permitted threshold that was tried cuts its error."
   )
@@ -102,8 +101,7 @@ test "sales that all have one price can't be split" {
 }
 
 test "close prices don't give two lines of a chart the same label" {
-  tab = open_eight_sales()
-  paste_sales(tab, "900,1,3,Mill,400000\n950,2,4,Park,402000")
+  tab = open_sales("900,1,3,Mill,400000\n950,2,4,Park,402000")
   expect tab.texts(css(".area .grid + .tick")) == ["$400k", "$401k", "$402k"]
 }
 

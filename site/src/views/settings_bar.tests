@@ -3,15 +3,14 @@ import test_tabs { BrowserTab, css, open_blank_tab, open_tab, wait }
 import time
 import ../rules/samples { eight_rows, export_rows, half_dated_rows, quarter_rows, rising_rows }
 import ../visits {
-  leaf_labels, make_up_town, open_eight_sales, open_export, open_latest, paste_sales, set_market,
-  set_smallest_leaf,
+  fill_in_listing, leaf_labels, make_up_town, open_dated, open_export, open_latest, open_rising,
+  open_sales, open_ticked, paste_sales, rewrite_saved, saved_text, set_market, set_smallest_leaf,
 }
 
 with test_tabs
 
 test "with no market change, an export grows its tree from the sold prices" {
-  tab = open_eight_sales()
-  paste_sales(tab, export_rows)
+  tab = open_sales(export_rows)
   tab.type("Step", "1")
   expect tab.value("Market change").to_float() == 0.0
   expect tab.is_visible("Is it 1,550 sq ft or less?")
@@ -181,9 +180,9 @@ test "the settings for dates leave a town's tree as it was, and come back with t
   expect not tab.is_visible("Hold sales aside") and tab.is_enabled("Hold other sales aside")
 
   // This is the first town, whose figures are from before sales had dates.
-  saved = tab.stored(:local, "price-tree-sales") else panic("the town is saved")
+  saved = saved_text(tab)
   seed = saved.cut('[').1?.cut(',').0 else panic("a town has a seed")
-  tab.store(:local, "price-tree-sales", saved.replace(seed, "18"))
+  rewrite_saved(tab, seed, "18")
   set_smallest_leaf(tab, "4")
   expect tab.is_visible("Lowest held aside: $103,744 with 12 leaves")
   expect tab.count(css(".judgment b")) == 2
@@ -195,21 +194,6 @@ test "the settings for dates leave a town's tree as it was, and come back with t
   tab.type("Step", "1")
   expect tab.value("Market change").to_float() == 6.0 and tab.value("Hold sales aside") == "latest"
   expect leaf_labels(tab) == ["2 sales at $226,450", "2 sales at $428,300"]
-}
-
-// The tree is fully grown, at a typed change of 2%, and no sale is held aside.
-fn open_rising() -> BrowserTab {
-  tab = open_export("2")
-  paste_sales(tab, rising_rows)
-  set_smallest_leaf(tab, "3")
-  tab.type("Step", "1")
-  tab
-}
-
-fn open_ticked() -> BrowserTab {
-  tab = open_rising()
-  tab.click("From the sales")
-  tab
 }
 
 const leaves_at_typed_change: List<Text> = ["3 sales at $231,360", "3 sales at $590,047"]
@@ -235,13 +219,7 @@ test "the box puts the change from the sales in place of the one that was typed"
   expect adjusted_prices(tab)
     == ["$225,600", "$227,696", "$284,960", "$614,533", "$608,715", "$600,000"]
 
-  tab.click("Price a listing")
-  for (label, text) in [
-    ("Floor area (sq ft)", "1000"), ("Age (years)", "20"), ("Rooms", "3"), ("Neighborhood", "Oak"),
-  ] {
-    tab.type(label, text)
-  }
-
+  fill_in_listing(tab, "1000", "20", "3", "Oak")
   tab.press_in("Rooms", "enter")
   wait(3s)
   expect tab.is_visible("$246,085")
@@ -410,8 +388,7 @@ fn refusal(tab: BrowserTab) -> Text { tab.texts(css(".toast")).first()?.strip_su
 
 test "a market change that's pasted keeps its sign, however that's written" {
   set_time_limit(120s)
-  tab = open_rising()
-  paste_sales(tab, rising_rows.replace("596000", "506000"))
+  tab = open_dated(rising_rows.replace("596000", "506000"), "2", smallest_leaf: "3")
   falling: (Str, List<Text>) = ("-3.2", ["3 sales at $213,957", "3 sales at $539,445"])
   rising: (Str, List<Text>) = ("3.2", ["3 sales at $235,376", "3 sales at $564,555"])
   for (text, (shown, leaves)) in [

@@ -1,5 +1,5 @@
 import test_tabs { BrowserTab, css, wait }
-import ../visits { open_eight_sales, paste_sales, set_smallest_leaf }
+import ../visits { open_eight_sales, open_sales }
 
 with test_tabs
 
@@ -41,9 +41,8 @@ test "the house starts at the trunk, and ends under the listing's leaf" {
 
 test "a leaf of one sale among 1,500 has its dot" {
   set_time_limit(120s)
-  tab = open_eight_sales()
-  set_smallest_leaf(tab, "1")
-  paste_sales(tab, "5000,1,3,Mill,900000\n" + "900,1,3,Mill,5000\n".repeat(1_499))
+  text = "5000,1,3,Mill,900000\n" + "900,1,3,Mill,5000\n".repeat(1_499)
+  tab = open_sales(text, smallest_leaf: "1")
   tab.type("Step", "1")
   expect tab.has_text(css(".legend"), "One sale in 4 is drawn, and at least one in each leaf:")
   expect tab.count(css(".dot")) == 376
