@@ -1,14 +1,34 @@
 import random
 import test_tabs { BrowserTab, css, open_tab, wait }
 import ./rules/pasted
-import ./rules/samples { eight_rows }
+import ./rules/samples { eight_rows, rising_rows }
 import ./rules/typed_number
 import ./visits {
-  hold_none_aside, make_up_town, open_eight_sales, open_latest, paste_sales, set_market,
-  step_forward,
+  drop_listing, hold_none_aside, make_up_town, open_eight_sales, open_latest, open_sales,
+  paste_sales, set_market, step_forward,
 }
 
 with test_tabs
+
+test "the example in README.md gives what it says" {
+  set_time_limit(120s)
+  tab = open_sales(rising_rows, smallest_leaf: "3")
+  tab.type("Price as of", "2027-01")
+  tab.click("From the sales")
+  expect tab.texts(css(".trend")) == ["The change is 6.4% a year, from 4 sales."]
+  tab.click("Grow a split")
+  wait(4s)
+  expect tab.is_visible("Fully grown")
+
+  drop_listing(tab, "1050", "20", "Oak", rooms: "3")
+  wait(1s)
+  expect tab.texts(css(".path span"))
+    == ["All 6 sales", "Is it 1,550 sq ft or less? Yes, 1,050 sq ft."]
+  expect tab.texts(css(".summary strong, .terms"))
+    == ["$246,085", "as of January 2027, at 6.4% a year"]
+  expect tab.texts(css(".comparables td:nth-child(1)")) == ["1", "2", "3"]
+  expect tab.texts(css(".comparables td:nth-child(4)")) == ["$225,600", "$227,696", "$284,960"]
+}
 
 test "the tree grows a leaf at a time, and every sale stays in it" {
   tab = open_tab("/")

@@ -2,8 +2,8 @@ import random
 import test_tabs { BrowserTab, css, open_tab, role, wait }
 import ./rules/samples { eight_rows }
 import ./visits {
-  leaf_labels, leaf_prices, open_eight_sales, open_ticked, paste_sales, set_smallest_leaf,
-  step_forward,
+  leaf_labels, leaf_prices, open_eight_sales, open_sales, open_ticked, paste_sales,
+  set_smallest_leaf, step_forward,
 }
 
 with test_tabs
@@ -37,6 +37,23 @@ test "a search is of the leaf that will be split, and a second press ends it wit
   tab.click("Split now")
   wait(10s)
   expect title(tab) == "Split 2 of 3"
+}
+
+test "of two sides that tie, the left is split first and cut first" {
+  text = """
+    area,age,rooms,neighborhood,price
+    1000,10,3,Oak,100000
+    1000,30,3,Oak,200000
+    2000,10,3,Oak,500000
+    2000,30,3,Oak,600000
+    """
+  tab = open_sales(text, smallest_leaf: "1")
+  step_forward(tab, 2)
+  expect leaf_labels(tab) == ["1 sale at $100,000", "1 sale at $200,000", "2 sales at $550,000"]
+  step_forward(tab, 2)
+  expect leaf_labels(tab) == ["2 sales at $150,000", "1 sale at $500,000", "1 sale at $600,000"]
+  step_forward(tab, 1)
+  expect leaf_labels(tab) == ["2 sales at $150,000", "2 sales at $550,000"]
 }
 
 test "a search that's interrupted never splits anything later" {

@@ -3,7 +3,7 @@ import test_tabs { BrowserTab, css, open_tab, wait }
 import ../rules/pasted
 import ../rules/sale { Sale }
 import ../rules/samples { elm_rows, half_dated_rows }
-import ../visits { leaf_labels, open_dated }
+import ../visits { hold_none_aside, leaf_labels, open_dated, open_sales }
 
 with test_tabs
 
@@ -210,6 +210,80 @@ test "a price under a name that isn't known shows as not used" {
     == ["Price: “Price”", "Date: “Closing Date”", "Not used: “Area”, “Final”"]
 }
 
+test "every row that can be read is a sale, even a $1 transfer, an active listing or a total" {
+  text = [
+    "area,age,rooms,neighborhood,price,status",
+    "1000,20,3,Oak,200000,Sold",
+    "1000,20,3,Oak,1,Sold",
+    `1200,20,3,"""",300000,Active`,
+    "3200,60,9,Total,500001,",
+  ].join("\n")
+  tab = open_sales(text, smallest_leaf: "4")
+  expect leaf_labels(tab) == ["4 sales at $250,001"]
+  tab.click("Price a listing")
+  expect tab.texts(css("form option")) == ["\"", "Oak", "Total", "Somewhere else"]
+
+  tab.click("Change the sales")
+  expect tab.texts(css(".report p")) == ["Found 4 sales."]
+  expect columns_named(tab).last() == "Not used: “status”"
+}
+
+fn headers_named(tab: BrowserTab) -> List<Text> { tab.texts(css(".layout .line")) }
+
+fn header_on(line: Int) -> Text { "Columns, by the header on line {line}" }
+
+test "a later header with fewer than three known names is only a row that's left out" {
+  tab = open_with("""
+    area,age,rooms,neighborhood,price
+    1000,20,3,Oak,200000
+    GLA,BR,Age,Ward,Final
+    2000,4,35,Elm,400000
+    """)
+  expect headers_named(tab) == [header_on(1)]
+  expect tab.texts(css(".report li"))
+    == ["Line 3: Its floor area, “GLA”, can't be read as a number."]
+
+  tab.click("Use 2 sales")
+  hold_none_aside(tab)
+  tab.click("All the sales")
+  expect tab.texts(css(".sales tbody tr:nth-child(2) td"))[..5] == ["2", "Elm", "2,000", "4", "35"]
+}
+
+test "a later header may have two prices, and the second is listed as not used" {
+  tab = open_with("""
+    area,age,rooms,neighborhood,price,notes
+    1000,20,3,Oak,200000,
+    area,age,rooms,neighborhood,price,price
+    2000,35,4,Elm,400000,450000
+    """)
+  expect headers_named(tab) == [header_on(1), header_on(3)]
+  expect tab.texts(css(".unused dd")) == ["“notes”", "“price”"]
+  expect tab.texts(css(".report p")) == ["Found 2 sales. 1 row will be left out:"]
+
+  tab.click("Use 2 sales")
+  hold_none_aside(tab)
+  tab.click("All the sales")
+  expect tab.texts(css(".sales td:nth-child(6)")) == ["$200,000", "$400,000"]
+}
+
+test "a date column that only a later header has dates just the sales under it" {
+  set_time_limit(120s)
+  text = """
+    area,age,rooms,neighborhood,price,notes
+    1000,20,3,Oak,200000,2026-01-15
+    area,age,rooms,neighborhood,price,Close Date
+    2000,20,3,Oak,400000,2026-01-15
+    """
+  tab = open_dated(text, "6", smallest_leaf: "1")
+  expect leaf_labels(tab) == ["1 sale at $200,000", "1 sale at $424,000"]
+
+  tab.click("Change the sales")
+  expect headers_named(tab) == [header_on(1), header_on(3)]
+  named = columns_named(tab)
+  expect named[5] == "Not used: “notes”" and named[11..] == ["Date: “Close Date”"]
+  expect tab.texts(css(".undated li")) == ["Line 2 is undated."]
+}
+
 const assumed_order = "The first row isn't a header, so the order is taken to be floor area, age, rooms, neighborhood and price."
 
 test "with no header, the dialog gives the order that it assumes" {
@@ -220,7 +294,7 @@ test "with no header, the dialog gives the order that it assumes" {
 test "under a title, the dialog gives the order that it assumes and the header that agrees with it" {
   tab = open_with("Sales in,2026\nSq Ft,Age,Beds,Zip,Sales Price\n1000,20,3,Oak,200000")
   expect tab.has_text(css(".layouts"), assumed_order)
-  expect tab.texts(css(".layout .line")) == ["Columns, by the header on line 2"]
+  expect headers_named(tab) == [header_on(2)]
   expect columns_named(tab) == [
     "Floor area: “Sq Ft”",
     "Age: “Age”",

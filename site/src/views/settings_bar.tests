@@ -42,6 +42,14 @@ test "the page says how many sales were limited" {
   expect tab.texts(css(".limited")) == ["2 sales were {limits}"]
 }
 
+test "a year of 28 is the year 28, which limits every dated sale" {
+  set_time_limit(120s)
+  tab = open_rising()
+  set_market(tab, "6", as_of: "0028-06")
+  expect tab.has_text(css(".limited"), "5 sales were limited")
+  expect leaf_labels(tab) == ["3 sales at $112,333", "3 sales at $391,000"]
+}
+
 test "saying that sales were limited doesn't move the buttons" {
   set_time_limit(120s)
   tab = open_export("0")
@@ -413,6 +421,25 @@ test "a market change that isn't a plain number is turned down, and the one in u
     expect refusal(tab)
       == "Market change: “{text}” wasn't used. Enter a number from −30 to 30, in tenths."
   }
+}
+
+test "a needless zero and outer spaces are harmless, but not an inner space or an exponent" {
+  set_time_limit(120s)
+  tab = open_rising()
+  set_market(tab, "6.50")
+  expect tab.value("Market change") == "6.5"
+  expect leaf_labels(tab) == ["3 sales at $246,420", "3 sales at $608,152"]
+  for text in ["3.2 %", "1e1"] {
+    set_market(tab, text)
+    expect tab.value("Market change") == "6.5"
+    expect refusal(tab)
+      == "Market change: “{text}” wasn't used. Enter a number from −30 to 30, in tenths."
+  }
+
+  set_smallest_leaf(tab, "3.0")
+  expect refusal(tab) == "Smallest leaf: “3.0” wasn't used. Enter a whole number, 1 or more."
+  set_smallest_leaf(tab, " 2 ")
+  expect tab.value("Smallest leaf") == "2"
 }
 
 // Each of these changes what a number means, or makes it no number, wherever it's put.
