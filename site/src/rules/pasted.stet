@@ -2,6 +2,8 @@
 import csv { Separator }
 import time { Date }
 import unicode
+import ./paste/columns { Column, Name }
+import ./paste/units { Unit }
 import ./sale { Age, Area, Home, Price, Rooms, Sale }
 import ./study { Settings, Study, held_ids }
 import ./typed_date
@@ -12,37 +14,6 @@ part proofs/pasted
 // The page grows the whole tree before it draws, and with more sales than this it would seem to
 // hang.
 pub const most_sales = 10_000
-
-// Rows with no header are taken to have the first five, in this order. If a header has several of a
-// column's names, the one that's listed first wins, and the analyst is told.
-pub table Column | label: Str     | names: Str {
-  area           | "floor area"   | "floorarea livingarea squarefeet sqft sqftliving areasqft grlivarea totalsqft size area"
-  age            | "age"          | "age ageyears ageinyears houseage buildingage yearsold"
-  rooms          | "rooms"        | "rooms totalrooms numberofrooms bedrooms beds"
-  neighborhood   | "neighborhood" | "neighborhood neighbourhood district suburb location zipcode zip subdivision"
-  price          | "price"        | "saleprice soldprice sellingprice closeprice soldfor salesprice closingprice closedprice price"
-  date           | "date"         | "saledate closedate solddate datesold closingdate closeddate date"
-  address        | "address"      | "address streetaddress"
-  built          | "year built"   | "yearbuilt built"
-}
-
-// With no age column, the age is worked out from the date and the year built.
-table Column.is_needed(self, has_age: Bool) -> Bool {
-  :age                                | true  => true
-  :date or :built                     | false => true
-  :age or :date or :built or :address | _     => false
-  _                                   | _     => true
-}
-
-fn Column.is_optional(self) -> Bool { self is :date | :address | :built }
-
-// The columns whose numbers have a unit, and what a header may have beside the name. That's spelled
-// as `without_punctuation` leaves it.
-table Unit | column: Column | label: Str    | spellings: Str {
-  area     | :area          | "square feet" | "sqft sf ft² squarefeet total"
-  age      | :age           | "years"       | "years yrs"
-  price    | :price         | "dollars"     | "$ usd dollars total"
-}
 
 pub data Problem { line: Int, reason: Text }
 pub data Repeat { line: Int, first_line: Int }
@@ -106,7 +77,7 @@ pub fn read(text: Str) -> Reading fails Unreadable {
   separator = separator_of(text)
   var rows = rows_of(text, separator)
   first = rows.first() else return Reading {}
-  named = header_in(first.cells.map(cell => cell.text))
+  named = header_in(first.names())
   header = named else usual_header
 
   var places = Places {}, choices = Set.of(header.choices), layouts = List<Layout>()
@@ -157,13 +128,13 @@ fn is_usable_header(row: Row, header: Header) -> Bool fails Unreadable {
   // A row that has a price is no header.
   if typed_number.read(header.cell(row.cells, :price)) is not none { return false }
 
-  texts = row.cells.map(cell => cell.text)
-  if header.is_named_by(texts) {
+  names = row.names()
+  if header.is_named_by(names) {
     refuse_other_units(row, header)
     return true
   }
 
-  if header.shares_several_names(texts) {
+  if header.shares_several_names(names) {
     fail Unreadable {
       reason: "Line {row.line} is a header, and its columns differ from those above it. Paste one table, with its header in the first row.",
     }
@@ -173,17 +144,14 @@ fn is_usable_header(row: Row, header: Header) -> Bool fails Unreadable {
 }
 
 fn places_in(header_row: Row, header: Header, edit choices: Set<Text>) -> Places {
-  names = header_row.cells.map(cell => cell.text)
-  for column in Column.all.filter(column => column.is_optional()) {
+  names = header_row.names()
+  for column in Column.all.filter(column => not column.is_basic) {
     // Beside an age, the year built isn't read.
-    if column is :built and header.ignores(column) { continue }
-    if choice_of(column, names) is some(choice) { choices.add(choice) }
+    if column is :built and not header.needs(column) { continue }
+    if column.choice_among(names) is some(choice) { choices.add(choice) }
   }
 
-  Places {
-    date: positions_that_fit(:date, names).first(),
-    address: positions_that_fit(:address, names).first(),
-  }
+  Places { date: Column.date.position_in(names), address: Column.address.position_in(names) }
 }
 
 fn layout_of(header_row: Row, header: Header, places: Places) -> Layout {
@@ -338,7 +306,7 @@ fn separator_of(text: Str) -> Separator {
 fn is_header_or_sale(line: Str, separator: Separator) -> Bool {
   rows = rows_of(line, separator) catch _ { return false }
   first = rows.first() else return false
-  named = header_in(first.cells.map(cell => cell.text)) catch _ { return false }
+  named = header_in(first.names()) catch _ { return false }
   named is not none or is_sale(first.cells, usual_header, separator)
 }
 
@@ -406,51 +374,53 @@ fn is_sale(cells: [Cell], header: Header, separator: Separator) -> Bool {
   true
 }
 
+fn Row.names(self) -> List<Name> { @cells.map(cell => Name(cell.text)) }
+
 // Returns none if the row is a sale and not a header.
-fn header_in(cells: [Text]) -> Header? fails Unreadable {
-  if cells.any(cell => typed_number.read(cell) is not none)
-      and cells.count(cell => usual_header.is_column_name(cell)) < 2 {
+fn header_in(names: [Name]) -> Header? fails Unreadable {
+  if names.any(name => typed_number.read(name.text) is not none)
+      and names.count(name => usual_header.knows(name)) < 2 {
     return none
   }
 
-  has_age = has_column(:age, cells)
-  var positions = List<Size?>(), choices = List<Text>()
-  for column in Column.all {
-    if not column.is_needed(has_age) {
-      positions.push(none)
-      continue
-    }
-
-    fitting = positions_that_fit(column, cells)
-    best = fitting.first() else fail Unreadable { reason: missing(column, cells) + rates_in(cells) }
-    positions.push(best)
-    if column.is_optional() { continue }
-
-    rival = fitting.get(1) else continue
-    if plain_name(cells[rival]) == plain_name(cells[best]) {
-      fail Unreadable {
-        reason: "Both “{cells[best]}” and “{cells[rival]}” could be the {column.label}. Rename or remove one of them.",
-      }
-    }
-
-    if choice_of(column, cells) is some(choice) { choices.push(choice) }
+  var header = Header {
+    positions: Column.all.map(column => column.position_in(names)),
+    width: names.size,
   }
 
-  Header { positions, width: cells.size, choices }
+  for column in Column.all {
+    if not header.needs(column) {
+      header.positions[Int(column)] = none
+    } else if header.position(column) is none {
+      if column is not :age {
+        fail Unreadable { reason: missing(column, names) + rates_in(names) }
+      }
+    } else if column.is_basic {
+      refuse_twins(column, names)
+      if column.choice_among(names) is some(choice) { header.choices.push(choice) }
+    }
+  }
+
+  header
 }
 
-fn has_column(column: Column, cells: [Text]) -> Bool {
-  not positions_that_fit(column, cells).is_empty()
+fn refuse_twins(column: Column, names: [Name]) fails Unreadable {
+  [best, rival, ..] = column.candidates(names).map(at => names[at]) else return
+  if best.plain == rival.plain {
+    fail Unreadable {
+      reason: "Both “{best.text}” and “{rival.text}” could be the {column.label}. Rename or remove one of them.",
+    }
+  }
 }
 
-fn missing(column: Column, cells: [Text]) -> Text {
-  if not column.is_optional() {
+fn missing(column: Column, names: [Name]) -> Text {
+  if column.is_basic {
     return "The first row has no column called “{column.label}”."
   }
 
-  instead = if has_column(:built, cells) {
+  instead = if Column.built.position_in(names) is not none {
     "a sale date to go with the year built"
-  } else if has_column(:date, cells) {
+  } else if Column.date.position_in(names) is not none {
     "a year built to go with the sale date"
   } else {
     "a sale date and a year built"
@@ -459,11 +429,8 @@ fn missing(column: Column, cells: [Text]) -> Text {
   "The first row has no column called “age”. Add an age column, or {instead}."
 }
 
-// What the analyst is told of the cells that would have named a column, but for being rates.
-fn rates_in(cells: [Text]) -> Text {
-  rates = cells
-    .filter(cell => Column.all.any(column => column.is_called(cell) and column.passes_over(cell)))
-    .map(cell => "“{cell}”")
+fn rates_in(names: [Name]) -> Text {
+  rates = columns.rates_among(names).map(name => "“{name.text}”")
   match rates.size {
     0 => ""
     1 => " {rates[0]} was passed over as a rate. If it isn't one, rename it."
@@ -471,106 +438,28 @@ fn rates_in(cells: [Text]) -> Text {
   }
 }
 
-// What the analyst is told if several of a header's cells could name the column.
-fn choice_of(column: Column, cells: [Text]) -> Text? {
-  names = positions_that_fit(column, cells).map(at => cells[at])
-  [best, rival, ..] = names else return none
-  which = if plain_name(best) == plain_name(rival) { "the leftmost " } else { "" }
-  others = names[1..].map(name => "“{name}”").join(" or ")
-  "The {column.label} column is {which}“{best}”, and not {others}."
+// Whether a sale's figures depend on where the column is. With no age column, the age is worked out
+// from the date and the year built.
+fn Header.needs(self, column: Column) -> Bool {
+  column.is_basic or (column is :date | :built and @position(:age) is none)
 }
 
-// Whether the row names every column that a sale needs, each where this header has it.
-fn Header.is_named_by(self, cells: [Text]) -> Bool {
-  Column.all.all(column => {
-    @ignores(column) or positions_that_fit(column, cells).first() == @position(column)
-  })
+// Whether the row has every column that a sale needs just where this header has it.
+fn Header.is_named_by(self, names: [Name]) -> Bool {
+  Column.all.all(column => not @needs(column) or column.position_in(names) == @position(column))
 }
 
-fn Header.ignores(self, column: Column) -> Bool {
-  column.is_optional() and @position(column) is none
-}
-
-fn Header.shares_several_names(self, cells: [Text]) -> Bool {
+fn Header.shares_several_names(self, names: [Name]) -> Bool {
   // "3 beds" and "District 5" aren't names of columns.
-  names = cells.count(
-    cell => not cell.cut('(').0.bytes.any(byte => byte.is_digit()) and @is_column_name(cell)
+  known = names.count(
+    name => not name.text.cut('(').0.bytes.any(byte => byte.is_digit()) and @knows(name)
   )
-  names >= fewest_names_in_header
+  known >= fewest_names_in_header
 }
 
-// The one with the best name comes first, and then the leftmost.
-fn positions_that_fit(column: Column, cells: [Text]) -> List<Size> {
-  plain_names = cells.map(cell => plain_name(cell))
-  var fitting = List<Size>()
-  for name in column.names.words() {
-    for at, cell in cells {
-      if plain_names[at] == name and not column.passes_over(cell) { fitting.push(at) }
-    }
-  }
-
-  fitting
-}
-
-fn Column.is_called(self, cell: Str) -> Bool { @names.words().list().has(plain_name(cell)) }
-
-// A slash doesn't make a rate of "Zip (city/town)" or "Date (m/d/y)".
-fn Column.passes_over(self, cell: Str) -> Bool {
-  self is not :neighborhood and not @is_optional() and is_rate(cell)
-}
-
-// "Price (per sq ft)" isn't a price, and "$/sq ft" isn't an area. Nor is any other name that has
-// both money and a unit of area.
-fn is_rate(cell: Str) -> Bool {
-  name = cell.lower_ascii()
-  words = name.bytes.map(byte => if byte is 'a'..='z' { byte } else { ' ' })
-  has_money = name.has('$') or name.contains("price")
-  has_area = ["sq", "m²", "m2"].any(unit => name.contains(unit))
-    or words.words().any(word => word.ends_with("sf"))
-  name.has('/')
-    or words.words().any(word => word == "per" or word == "psf")
-    or (has_money and has_area)
-}
-
-// Whether the cell is a sign that its row is a header. No paste is refused over a column that it
-// does without. Nor is one over "Subdivision", which pastes that are saved may have anywhere.
-fn Header.is_column_name(self, cell: Str) -> Bool {
-  name = plain_name(cell)
-  name != "subdivision"
-    and Column.all.any(column => not @ignores(column) and column.names.words().list().has(name))
-}
-
-// "Floor area (sq ft)" becomes "floorarea".
-fn plain_name(cell: Str) -> Text {
-  (name, _) = cell.cut('(')
-  name.lower_ascii().bytes.filter(byte => byte is 'a'..='z').utf8_lossy()
-}
-
-// Whether a column's header has nothing beside its name but punctuation and this unit.
-fn Unit.allows(self, cell: Str) -> Bool {
-  (name, rest) = cell.cut('(')
-  (inside, after) = (rest else "").cut_last(')')
-
-  // A bracket that's left open may have been cut at a comma, as in "Price ($,000)".
-  if rest is not none and after is none { return false }
-
-  beside_name = without_punctuation(name).bytes.filter(byte => byte is not 'a'..='z').utf8_lossy()
-  bare = beside_name + without_punctuation(after else "")
-  unit = bare + without_punctuation(inside)
-  (bare is "" | "$") and (unit.is_empty() or @spellings.words().list().has(unit))
-}
-
-// "Sq. Ft." becomes "sqft". Unicode calls a percent sign punctuation, but here it's a unit.
-fn without_punctuation(text: Str) -> Text {
-  var kept = ""
-  for char in text.lower_ascii().chars {
-    is_punctuation = unicode.category(char).label.starts_with("P") and char is not '%' | '％' | '‰'
-    if not (is_punctuation or char.is_space() or unicode.is_default_ignorable(char)) {
-      kept.push_char(char)
-    }
-  }
-
-  kept
+// No paste is refused over a column that it does without.
+fn Header.knows(self, name: Name) -> Bool {
+  Column.all.any(column => @needs(column) and column.is_suggested_by(name))
 }
 
 fn Header.position(self, column: Column) -> Size? { @positions[Int(column)] }
