@@ -2,7 +2,7 @@ import random { Rng }
 import ./samples { Few, Sketch, export_rows, from_sketches, numbered }
 
 // All that's read but the headers' own names, which have their own tests.
-fn read_past_headers(text: Str) -> Reading { Reading { ..read(text), layouts: [] } }
+fn read_past_headers(text: Str) -> Reading { Reading { ..read(text), headers: [] } }
 
 const usual_order: List<Column> = [:area, :age, :rooms, :neighborhood, :price]
 
@@ -523,17 +523,17 @@ test "tables that are pasted together are read if their columns agree, and other
 ) {
   (separator, has_title) = (each("\t", ","), each(false, true))
   var rng = random.new(seed), lines = List<Text>(), sales = List<Sale>()
-  var layouts = List<List<Text>>()
+  var orders = List<List<Text>>()
 
   // A title leaves the paste with no header, so it's taken to have the usual columns.
   if has_title {
     lines.push("Sales in{separator}2026")
-    layouts.push(["area", "age", "rooms", "zip", "price"])
+    orders.push(["area", "age", "rooms", "zip", "price"])
   }
 
   for (sketches, is_like_first) in tables {
-    columns = if is_like_first and layouts.size > 0 {
-      copy layouts[0]
+    columns = if is_like_first and orders.size > 0 {
+      copy orders[0]
     } else {
       shuffled_columns([], edit rng)
     }
@@ -544,10 +544,10 @@ test "tables that are pasted together are read if their columns agree, and other
       sales.push(Sale { ..sold, id: sales.size + 1 })
     }
 
-    layouts.push(columns)
+    orders.push(columns)
   }
 
-  if layouts.all(columns => columns == layouts[0]) {
+  if orders.all(columns => columns == orders[0]) {
     expect read(lines.join("\n")).sales == sales
   } else {
     expect read(lines.join("\n")) fails Unreadable { .. }
@@ -899,9 +899,10 @@ test "whichever column is missing, the refusal names just the headers that were 
 
 test "a header is named again only if it differs from the one above, and a blank cell isn't listed" {
   (first, other) = ("area,age,rooms,zip,price,Date,,Notes", "area,age,rooms,zip,price,Notes,,Date")
-  layouts = read([first, first, other, other, first].join("\n")).layouts
-  expect layouts.map(layout => (layout.line, layout.taken[5].at)) == [(1, 5), (3, 7), (5, 5)]
-  expect layouts.all(layout => layout.unused == ["Notes"])
+  headers = read([first, first, other, other, first].join("\n")).headers
+  expect headers.map(header => header.line) == [1, 3, 5]
+  expect headers.filter_map(header => header.format.position(:date)) == [5, 7, 5]
+  expect headers.all(header => header.unused() == ["Notes"])
 }
 
 test "an age isn't worked out from a placeholder date" {

@@ -16,9 +16,9 @@ textarea {
 }
 
 .report { flex: none; min-height: 1.5rem; overflow-wrap: anywhere; }
-.report p, .report ul, .layouts { margin-block: 0.25rem; }
+.report p, .report ul, .headers { margin-block: 0.25rem; }
 
-.report ul, .layouts {
+.report ul, .headers {
   max-height: clamp(3.75rem, 15dvh, 7.5rem);
   overflow-y: auto;
   padding: 0.25rem 0.6rem;
@@ -27,12 +27,12 @@ textarea {
   list-style: none;
 }
 
-.layouts { max-height: 11rem; margin-top: 0.5rem; font-size: 0.85rem; }
-.layout { padding-block: 0.15rem; }
-.layout .line { font-weight: 600; }
-.layout dl { display: flex; flex-wrap: wrap; gap: 0.1rem 1.1rem; margin: 0; }
-.layout dt, .layout dd { margin: 0; }
-.layout dt { color: var(--muted-foreground); font-size: 0.75rem; font-weight: 400; }
+.headers { max-height: 11rem; margin-top: 0.5rem; font-size: 0.85rem; }
+.header { padding-block: 0.15rem; }
+.header .line { font-weight: 600; }
+.header dl { display: flex; flex-wrap: wrap; gap: 0.1rem 1.1rem; margin: 0; }
+.header dt, .header dd { margin: 0; }
+.header dt { color: var(--muted-foreground); font-size: 0.75rem; font-weight: 400; }
 .unused { display: flex; flex-basis: 100%; align-items: baseline; gap: 0.5rem; }
 .unused dt { flex: none; }
 

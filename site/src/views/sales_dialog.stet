@@ -3,7 +3,8 @@ import icons { Icon }
 import uploads
 import widgets/dialog
 import ../inputs
-import ../rules/pasted { Layout, Reading }
+import ../rules/paste/header { Header }
+import ../rules/pasted { Reading }
 import ../rules/typed_date
 import ../words
 
@@ -129,8 +130,8 @@ pub view SalesDialog(on.close) {
 view Report(reading: Reading) {
   (skipped, repeats, undated) = (reading.skipped, reading.repeats, reading.undated)
 
-  if not reading.assumed.is_empty() or not reading.layouts.is_empty() {
-    <Layouts reading={reading}/>
+  if not reading.assumed.is_empty() or not reading.headers.is_empty() {
+    <Headers reading={reading}/>
   }
   <p>
     "Found {words.sales(reading.sales.size)}."
@@ -180,29 +181,31 @@ view Report(reading: Reading) {
 }
 
 // A paste may have any number of tables, so only those near the view are drawn.
-view Layouts(reading: Reading) {
+view Headers(reading: Reading) {
   assumed = reading.assumed.map(column => column.label)
 
-  <div class="layouts" role="group" aria-label="Columns" tabindex="0" aria-live="off">
+  <div class="headers" role="group" aria-label="Columns" tabindex="0" aria-live="off">
     if assumed.last() is some(last) {
       <div>
         "The first row isn't a header, so the order is taken to be {assumed[..assumed.size - 1].join(", ")} and {last}."
       </div>
     }
-    for layout in reading.layouts key layout.line row_height 70 { <Columns layout={layout}/> }
+    for header in reading.headers key header.line row_height 70 { <Columns header={header}/> }
   </div>
 }
 
-view Columns(layout: Layout) {
-  <div class="layout">
-    <div class="line">"Columns, by the header on line {layout.line}"</div>
+view Columns(header: Header) {
+  unused = header.unused()
+
+  <div class="header">
+    <div class="line">"Columns, by the header on line {header.line}"</div>
     <dl>
-      for taken in layout.taken key taken.column {
-        <div><dt>{words.capitalized(taken.column.label)}</dt><dd>"“{taken.name}”"</dd></div>
+      for named in header.used() key named.column {
+        <div><dt>{words.capitalized(named.column.label)}</dt><dd>"“{named.name}”"</dd></div>
       }
-      if not layout.unused.is_empty() {
+      if not unused.is_empty() {
         <div class="unused">
-          <dt>"Not used"</dt><dd>{layout.unused.map(name => "“{name}”").join(", ")}</dd>
+          <dt>"Not used"</dt><dd>{unused.map(name => "“{name}”").join(", ")}</dd>
         </div>
       }
     </dl>

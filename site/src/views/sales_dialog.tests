@@ -53,7 +53,7 @@ fn expect_buttons_in_view(tab: BrowserTab) {
       expect button.y >= frame.y and button.y + button.height <= frame.y + frame.height
     }
 
-    expect not tab.overflows_horizontally(css(".sales-dialog, .report, .report ul, .layouts"))
+    expect not tab.overflows_horizontally(css(".sales-dialog, .report, .report ul, .headers"))
   }
 }
 
@@ -174,7 +174,7 @@ const service_rows = """
 
 // What the dialog says of the columns, as in "Rooms: “Beds”".
 fn columns_named(tab: BrowserTab) -> List<Text> {
-  (things, headers) = (tab.texts(css(".layouts dt")), tab.texts(css(".layouts dd")))
+  (things, headers) = (tab.texts(css(".headers dt")), tab.texts(css(".headers dd")))
   List.filled_by(things.size, i => "{things[i]}: {headers[i]}")
 }
 
@@ -228,7 +228,7 @@ test "every row that can be read is a sale, even a $1 transfer, an active listin
   expect columns_named(tab).last() == "Not used: “status”"
 }
 
-fn headers_named(tab: BrowserTab) -> List<Text> { tab.texts(css(".layout .line")) }
+fn headers_named(tab: BrowserTab) -> List<Text> { tab.texts(css(".header .line")) }
 
 fn header_on(line: Int) -> Text { "Columns, by the header on line {line}" }
 
@@ -288,12 +288,12 @@ const assumed_order = "The first row isn't a header, so the order is taken to be
 
 test "with no header, the dialog gives the order that it assumes" {
   tab = open_with("1000,20,3,Oak,200000")
-  expect tab.texts(css(".layouts")) == [assumed_order] and tab.is_enabled("Use 1 sale")
+  expect tab.texts(css(".headers")) == [assumed_order] and tab.is_enabled("Use 1 sale")
 }
 
 test "under a title, the dialog gives the order that it assumes and the header that agrees with it" {
   tab = open_with("Sales in,2026\nSq Ft,Age,Beds,Zip,Sales Price\n1000,20,3,Oak,200000")
-  expect tab.has_text(css(".layouts"), assumed_order)
+  expect tab.has_text(css(".headers"), assumed_order)
   expect headers_named(tab) == [header_on(2)]
   expect columns_named(tab) == [
     "Floor area: “Sq Ft”",
@@ -309,8 +309,8 @@ test "with a header for each of the most sales, the last can be reached and the 
   tables = List.filled_by(10_000, i => "area,age,rooms,zip,price,Note {i}\n900,1,3,Mill,{i + 1}")
   tab = open_with(tables.join("\n"))
   expect_buttons_in_view(tab)
-  expect tab.count(css(".layout")) < 200
-  tab.press_in(css(".layouts"), "end")
+  expect tab.count(css(".header")) < 200
+  tab.press_in(css(".headers"), "end")
   wait(1s)
   expect columns_named(tab).last() == "Not used: “Note 9999”"
 }
