@@ -1,4 +1,8 @@
+import csv
 import random { Rng }
+import unicode
+import ./paste/cells { rows_of }
+import ./sale { Age, Area, Price, Rooms }
 import ./samples { Few, Sketch, export_rows, from_sketches, numbered }
 
 // All that's read but the headers' own names, which have their own tests.

@@ -1,10 +1,10 @@
-part of pasted
+part of tally
 
 proof fn reads_the_same(ids: Set<Int>, a: [Entry], b: [Entry]) {
   require differ_only_in(ids, a, b)
 
-  spec first = a.filter_map(row => row.facts())
-  spec second = b.filter_map(row => row.facts())
+  spec first = a.filter_map(entry => entry.facts())
+  spec second = b.filter_map(entry => entry.facts())
   claim first.size == second.size
   claim every i in 0..first.size {
     first[i] == second[i] or any id in ids { id == i + 1 }
