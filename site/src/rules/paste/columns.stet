@@ -14,6 +14,11 @@ pub table Column | label: Str     | is_basic: Bool | weak_names: Str | names: St
   built          | "year built"   | false          | ""              | "yearbuilt built"
 }
 
+// Every row without a price is searched for these, so they're split up once, at build time.
+const ranked_names: List<List<Text>> = Column.all.map(column => {
+  "{column.names} {column.weak_names}".words().list().map(name => Text(name))
+})
+
 // A cell of a row that may be a header. `plain` is spelled as in the table above, so for
 // "Floor area (sq ft)" it's "floorarea".
 pub data Name { text: Text, plain: Text }
@@ -23,15 +28,17 @@ pub fn Name.new(text: Str) -> Name {
   Name { text, plain: name.lower_ascii().bytes.filter(byte => byte is 'a'..='z').utf8_lossy() }
 }
 
-fn Column.ranked_names(self) -> List<Str> { @names.words().list() + @weak_names.words().list() }
+fn Column.is_called(self, name: Name) -> Bool { ranked_names[Int(self)].has(name.plain) }
 
 // Whether the name is a sign that its row is a header with this column.
-pub fn Column.is_suggested_by(self, name: Name) -> Bool { @names.words().list().has(name.plain) }
+pub fn Column.is_suggested_by(self, name: Name) -> Bool {
+  @is_called(name) and not @weak_names.words().list().has(name.plain)
+}
 
 // The one with the best name comes first, and then the leftmost.
 pub fn Column.candidates(self, names: [Name]) -> List<Size> {
   var found = List<Size>()
-  for known in @ranked_names() {
+  for known in ranked_names[Int(self)] {
     for at, name in names {
       if name.plain == known and not @passes_over(name) { found.push(at) }
     }
@@ -54,7 +61,7 @@ pub fn Column.choice_among(self, names: [Name]) -> Text? {
 // The cells that would have named a column, but for being rates.
 pub fn rates_among(names: [Name]) -> List<Name> {
   names.filter(name => {
-    Column.all.any(column => column.ranked_names().has(name.plain) and column.passes_over(name))
+    Column.all.any(column => column.is_called(name) and column.passes_over(name))
   })
 }
 

@@ -86,20 +86,14 @@ fn age_when_sold(year: time.Year, built: Int) -> Age? {
 // the row leaves off a last column such as notes. This looks at the one row, since judging it by
 // the others would give a say to sales that are held aside.
 fn cut_number(cells: [Cell], format: Format) -> Text? {
-  needed = Column.all.filter_map(column => if format.needs(column) {
-    format.position(column)
-  } else {
-    none
-  })
-
-  if needed.any(at => at >= cells.size - 1) { return none }
+  if format.needs_any_cell(at => at >= cells.size - 1) { return none }
 
   (area, price) = (try format.position(:area), try format.position(:price))
   if joined(cells, area) is some((text, number)) and Area.of(number) is not none { return text }
   if joined(cells, price) is some((text, _)) { return text }
 
   // The price's cell may also be the end of a number that isn't used, such as a list price.
-  if price == 0 or needed.has(price - 1) { return none }
+  if price == 0 or format.needs_any_cell(at => at == price - 1) { return none }
   joined(cells, price - 1)?.0
 }
 

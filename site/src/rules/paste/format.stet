@@ -22,6 +22,10 @@ pub fn Format.needs(self, column: Column) -> Bool {
   column.is_basic or (column is :date | :built and not @has(:age))
 }
 
+pub fn Format.needs_any_cell(self, is_wanted: fn(Size) -> Bool) -> Bool {
+  Column.all.any(column => @position(column) is some(at) and is_wanted(at) and @needs(column))
+}
+
 // This is empty if the column isn't read, or if the row leaves it off.
 pub fn Format.cell(self, cells: [Cell], column: Column) -> Text {
   text_at(cells, @position(column))
