@@ -6,11 +6,14 @@ import ./spelling
 import ./study { HeldBy, Settings, Study }
 import ./tree { OpenForks }
 
+// The largest change either way, in tenths of a percent.
+pub const most_tenths = 300
+
 // Percent a year.
-pub type Change = Decimal(1) where -30.0 <= it <= 30.0, "Enter a number from −30 to 30, in tenths."
+pub type Change = Decimal(1) where -most_tenths <= it.units <= most_tenths
 
 pub fn change_of(tenths: Int) -> Change? {
-  if -300 <= tenths <= 300 { Change.units(tenths) } else { none }
+  if -most_tenths <= tenths <= most_tenths { Change.units(tenths) } else { none }
 }
 
 pub data Market { change: Change, as_of: YearMonth }

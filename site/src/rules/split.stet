@@ -4,7 +4,7 @@ import ./sale { Feature, Sale }
 import ./sweep { Trial, error_removed, left_of, right_of }
 
 // The fewest sales that a leaf may hold.
-pub type MinLeaf = Int where it >= 1, "Enter a whole number, 1 or more."
+pub type MinLeaf = Int where it >= 1
 
 pub data Split { question: Question, gain: i128 }
 

@@ -1,6 +1,6 @@
 // Works out the market change that the sales themselves show.
 import unicode { name_key }
-import ./market { Change, Market }
+import ./market { Change, Market, most_tenths }
 import ./sale { Sale }
 import ./study { HeldBy, Settings }
 
@@ -17,7 +17,6 @@ type Pools { older: List<Sale>, newer: List<Sale> }
   claim @older.size == @newer.size
 
 pub const least_gap_months = 3
-const most_tenths = 300
 
 spec fn is_trend(found: Trend, sales: [Sale]) -> Bool {
   any pools: Pools {

@@ -1,24 +1,21 @@
 // The limits on growth, which sales are held aside, and how dated sales are adjusted.
 import icons { Icon }
 import time { YearMonth }
-import unicode
 import ../inputs
 import ../rules/market { Market, change_of }
 import ../rules/split { MinLeaf }
 import ../rules/study { HeldBy }
 import ../rules/tree { Limits }
-import ../rules/typed_change
+import ../rules/typed_setting { change_advice, min_leaf_advice, read_change, read_min_leaf }
 import ../words
 import ./number_field { NumberField, turn_down }
-
-fn whole_min_leaf(written: Str) -> MinLeaf? { MinLeaf.of(try unicode.trim(written).to_int()) }
 
 pub view SettingsBar() {
   live limits = inputs.settings.limits
 
   fn enter_min_leaf(written: Str) {
-    min_leaf = whole_min_leaf(written)
-      else return turn_down("Smallest leaf", written, "Enter a whole number, 1 or more.")
+    min_leaf =
+      read_min_leaf(written) else return turn_down("Smallest leaf", written, min_leaf_advice)
     inputs.set_limits(Limits { ..@limits, min_leaf })
   }
 
@@ -67,8 +64,7 @@ pub view SettingsBar() {
 
 pub view DatedSettingsBar(market: Market) {
   fn enter_change(written: Str) {
-    change = typed_change.read(written)
-      else return turn_down("Market change", written, "Enter a number from −30 to 30, in tenths.")
+    change = read_change(written) else return turn_down("Market change", written, change_advice)
     inputs.set_market_change(change)
   }
 
