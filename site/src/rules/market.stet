@@ -105,7 +105,7 @@ pub proof fn listings_get_adjusted_prices(
   }
 
   if market.adjust(sales) returns brought_up
-      and study.ids_set_aside(brought_up, settings, held_by) returns held
+      and study.ids_held_aside(brought_up, settings, held_by) returns held
       and Study.of(brought_up, settings, held_by: held_by) returns some(grown) {
     prove are_adjusted(brought_up, market)
     stay_adjusted(
@@ -137,9 +137,9 @@ pub proof fn held_sales_have_no_say_once_adjusted(
 
   claim if market.adjust(a) returns before
       and market.adjust(b) returns after
-      and study.ids_set_aside(before, settings, held_by) returns held
-      and study.ids_set_aside(after, settings, held_by) returns still_held
-      and differ_only_aside(a, b, held, still_held)
+      and study.ids_held_aside(before, settings, held_by) returns held
+      and study.ids_held_aside(after, settings, held_by) returns still_held
+      and study.differ_only_aside(a, b, held, still_held)
       and Study.of(before, settings, held_by: held_by) returns first
       and Study.of(after, settings, held_by: held_by) returns second {
     first?.tree == second?.tree and first?.steps == second?.steps
@@ -147,18 +147,9 @@ pub proof fn held_sales_have_no_say_once_adjusted(
 
   if market.adjust(a) returns before
       and market.adjust(b) returns after
-      and study.ids_set_aside(before, settings, held_by) returns held
-      and study.ids_set_aside(after, settings, held_by) returns still_held
-      and differ_only_aside(a, b, held, still_held) {
+      and study.ids_held_aside(before, settings, held_by) returns held
+      and study.ids_held_aside(after, settings, held_by) returns still_held
+      and study.differ_only_aside(a, b, held, still_held) {
     study.held_sales_have_no_say(before, after, settings, held_by)
-  }
-}
-
-// The same sales are held aside from both, and only those may differ.
-pub spec fn differ_only_aside(a: [Sale], b: [Sale], held: Set<Int>, still_held: Set<Int>) -> Bool {
-  a.size == b.size and every i, sold in a {
-    sold.id == b[i].id
-      and held.has(sold.id) == still_held.has(sold.id)
-      and (sold == b[i] or held.has(sold.id))
   }
 }

@@ -30,6 +30,22 @@ pub spec fn is_numbered(sales: [Sale]) -> Bool {
   every i, sold in sales { sold.id == i + 1 }
 }
 
+// Undated sales are the oldest, and in a tie the later row is newer.
+pub spec fn is_newer(a: Sale, b: Sale) -> Bool {
+  match (a.date, b.date) {
+    (some(day), some(other)) =>
+      day.day_number() > other.day_number() or (day == other and a.id > b.id)
+    (some(_), none) => true
+    (none, some(_)) => false
+    (none, none) => a.id > b.id
+  }
+}
+
+// Sorting by this puts the oldest first, as `is_newer` has them.
+pub fn date_order(sold: Sale) -> (Int, Int) {
+  (sold.date.map(date => Int(date.day_number())) else Int.min_value(), sold.id)
+}
+
 pub table Feature | label: Str {
   area            | "Floor area"
   age             | "Age"

@@ -2,7 +2,7 @@
 import json { Json }
 import random
 import ./history { Step }
-import ./sale { Sale, is_numbered }
+import ./sale { Sale, date_order, is_newer, is_numbered }
 import ./spelling { Spellings, are_same_sales }
 import ./tree { Limits, Tree }
 
@@ -24,7 +24,7 @@ fn held_count(count: Size, settings: Settings) -> Size {
 }
 
 // The lottery sees only how many sales there are, and nothing about them.
-pub fn held_ids(count: Size, settings: Settings) -> Set<Int> {
+pub fn ids_by_lot(count: Size, settings: Settings) -> Set<Int> {
   // It's the share that was asked for, to the nearest sale.
   claim result.size == held_count(count, settings)
   claim (100 * result.size - count * settings.held_percent).abs() <= 50
@@ -35,18 +35,7 @@ pub fn held_ids(count: Size, settings: Settings) -> Set<Int> {
   Set.of(ids[..held_count(count, settings)])
 }
 
-// Undated sales are the oldest, and in a tie the later row is newer.
-pub spec fn is_newer(a: Sale, b: Sale) -> Bool {
-  match (a.date, b.date) {
-    (some(day), some(other)) =>
-      day.day_number() > other.day_number() or (day == other and a.id > b.id)
-    (some(_), none) => true
-    (none, some(_)) => false
-    (none, none) => a.id > b.id
-  }
-}
-
-fn latest_ids(sales: [Sale], settings: Settings) -> Set<Int> {
+fn ids_of_latest(sales: [Sale], settings: Settings) -> Set<Int> {
   claim result.size == held_count(sales.size, settings)
   claim every id in result { 1 <= id <= sales.size }
   claim if is_numbered(sales) {
@@ -57,22 +46,19 @@ fn latest_ids(sales: [Sale], settings: Settings) -> Set<Int> {
     }
   }
 
+  orders = sales.map(date_order)
   var ids = List.filled_by(sales.size, i => i + 1)
-  ids.sort_by(id => (day_of(sales[id - 1]), id))
+  ids.sort_by(id => orders[id - 1])
   Set.of(ids[sales.size - held_count(sales.size, settings)..])
 }
 
-pub fn day_of(sold: Sale) -> Int {
-  sold.date.map(date => Int(date.day_number())) else Int.min_value()
-}
-
-pub fn ids_set_aside(sales: [Sale], settings: Settings, held_by: HeldBy) -> Set<Int> {
+pub fn ids_held_aside(sales: [Sale], settings: Settings, held_by: HeldBy) -> Set<Int> {
   // Either way, as many are held aside.
   claim result.size == held_count(sales.size, settings)
 
   match held_by {
-    :lot => held_ids(sales.size, settings)
-    :latest => latest_ids(sales, settings)
+    :lot => ids_by_lot(sales.size, settings)
+    :latest => ids_of_latest(sales, settings)
   }
 }
 
@@ -94,7 +80,7 @@ pub type Study {
 
 // Returns none if too few sales are left to grow even one leaf.
 pub fn Study.of(sales: [Sale], settings: Settings, held_by: HeldBy = :lot) -> Study? {
-  spec ids = ids_set_aside(sales, settings, held_by)
+  spec ids = ids_held_aside(sales, settings, held_by)
   claim (result is none) == (sales.count(sold => not ids.has(sold.id)) < settings.limits.min_leaf)
   claim if result is some(study) {
     are_same_sales(study.held_aside, sales.filter(sold => ids.has(sold.id)))
@@ -109,7 +95,7 @@ pub fn Study.of(sales: [Sale], settings: Settings, held_by: HeldBy = :lot) -> St
     }
   }
 
-  held = ids_set_aside(sales, settings, held_by)
+  held = ids_held_aside(sales, settings, held_by)
 
   // The sales for growing are spelled first, so that not even a name in the tree comes from the
   // rest.
@@ -125,28 +111,34 @@ pub fn Study.all_sales(self) -> List<Sale> {
   (@tree.root.group.sales + @held_aside).sorted_by(sold => sold.id)
 }
 
+// The same sales are held aside from both, and only those may differ.
+pub spec fn differ_only_aside(a: [Sale], b: [Sale], held: Set<Int>, still_held: Set<Int>) -> Bool {
+  a.size == b.size and every i, sold in a {
+    sold.id == b[i].id
+      and held.has(sold.id) == still_held.has(sold.id)
+      and (sold == b[i] or held.has(sold.id))
+  }
+}
+
 // Change anything about the sales that are held aside, and every split, every price and the order
 // of growing and pruning all stay as they were. A new date may make other sales the latest, so
-// there the same ones have to stay aside.
+// there the same ones have to stay aside. The lot needs no such condition.
 pub proof fn held_sales_have_no_say(a: [Sale], b: [Sale], settings: Settings, held_by: HeldBy) {
-  require a.size == b.size
-  require every i in 0..a.size {
-    a[i].id == b[i].id and (a[i] == b[i] or ids_set_aside(a, settings, held_by).has(a[i].id))
-  }
-
-  require held_by is :lot or every sold in a {
-    ids_set_aside(a, settings, held_by).has(sold.id)
-      == ids_set_aside(b, settings, held_by).has(sold.id)
-  }
+  require differ_only_aside(
+    a,
+    b,
+    ids_held_aside(a, settings, held_by),
+    ids_held_aside(if held_by is :lot { a } else { b }, settings, held_by),
+  )
 
   claim if Study.of(a, settings, held_by: held_by) returns first
       and Study.of(b, settings, held_by: held_by) returns second {
     first?.tree == second?.tree and first?.steps == second?.steps
   }
 
-  if ids_set_aside(a, settings, held_by) returns held
-      and ids_set_aside(b, settings, held_by) returns also_held {
-    keeps_the_same(a, b, held, also_held)
+  if ids_held_aside(a, settings, held_by) returns held
+      and ids_held_aside(b, settings, held_by) returns still_held {
+    keeps_the_same(a, b, held, still_held)
   }
 
   // Without this step, the search takes much longer.
@@ -156,16 +148,14 @@ pub proof fn held_sales_have_no_say(a: [Sale], b: [Sale], settings: Settings, he
   }
 }
 
-pub proof fn keeps_the_same(a: [Sale], b: [Sale], held: Set<Int>, also_held: Set<Int>) {
-  require a.size == b.size
-  require every i in 0..a.size { a[i].id == b[i].id and (a[i] == b[i] or held.has(a[i].id)) }
-  require every sold in a { held.has(sold.id) == also_held.has(sold.id) }
+pub proof fn keeps_the_same(a: [Sale], b: [Sale], held: Set<Int>, still_held: Set<Int>) {
+  require differ_only_aside(a, b, held, still_held)
   claim identical(
     a.filter(sold => not held.has(sold.id)),
-    b.filter(sold => not also_held.has(sold.id)),
+    b.filter(sold => not still_held.has(sold.id)),
   )
 
   if a.size > 0 {
-    keeps_the_same(a[..a.size - 1], b[..b.size - 1], held, also_held)
+    keeps_the_same(a[..a.size - 1], b[..b.size - 1], held, still_held)
   }
 }

@@ -3,22 +3,22 @@ import ./pasted
 import ./samples { Few, Sketch, eight_sales, from_sketches, holding }
 
 test "the share that's held aside is rounded to the nearest sale" {
-  expect held_ids(200, holding(25)).size == 50
-  expect held_ids(10, holding(25)).size == 3
-  expect held_ids(9, holding(25)).size == 2
-  expect held_ids(200, holding(0)).is_empty()
-  expect held_ids(0, holding(50)).is_empty()
+  expect ids_by_lot(200, holding(25)).size == 50
+  expect ids_by_lot(10, holding(25)).size == 3
+  expect ids_by_lot(9, holding(25)).size == 2
+  expect ids_by_lot(200, holding(0)).is_empty()
+  expect ids_by_lot(0, holding(50)).is_empty()
 }
 
 test "another draw holds other sales aside" {
-  expect held_ids(200, holding(25, draw: 1)) != held_ids(200, holding(25, draw: 2))
+  expect ids_by_lot(200, holding(25, draw: 1)) != ids_by_lot(200, holding(25, draw: 2))
 }
 
 // How many of the draws hold each sale aside.
 fn times_held(count: Size, held_percent: Percent, draws: Int) -> List<Int> {
   var times = List.filled(count, 0)
   for draw in 1..=draws {
-    for id in held_ids(count, holding(held_percent, draw: draw)) { times[id - 1] += 1 }
+    for id in ids_by_lot(count, holding(held_percent, draw: draw)) { times[id - 1] += 1 }
   }
 
   times
@@ -76,7 +76,7 @@ test "a neighborhood is the same whatever its case, and is spelled as it first w
 
 test "the spelling in a sale that's held aside doesn't settle a tie" {
   settings = holding(25, draw: 4)
-  expect held_ids(5, settings) == Set.of([1])
+  expect ids_by_lot(5, settings) == Set.of([1])
 
   rest = ",1\n9,1,1,Bay,100\n9,1,1,Fen,100\n9,1,1,Ash,50\n9,1,1,Mill,900"
   lefts = ["Bay", "bay"].map(spelling => {
@@ -139,7 +139,7 @@ test "from the pasted text to the tree, rewriting the rows that are held aside c
 ) {
   separator = each(",", "\t", ";")
   settings = Settings { limits: Limits { min_leaf, max_depth: 4 }, held_percent: 40, draw }
-  held = held_ids(choices.size, settings)
+  held = ids_by_lot(choices.size, settings)
   rows = choices.map(((row, _)) => row)
   rewritten = List.filled_by(rows.size, i => if held.has(i + 1) { choices[i].1 } else { rows[i] })
 
@@ -167,7 +167,7 @@ test "the latest are as many as the lot would take, newest first" (
 ) {
   (sales, settings) = (with_dates(drawn), holding(held_percent))
   var left = copy sales, expected = List<Int>()
-  for _ in held_ids(sales.size, settings) {
+  for _ in ids_by_lot(sales.size, settings) {
     // A date sorts as its text does, and no date comes before any.
     texts = left.map(sold => sold.date.map(date => "{date}") else "")
     newest = texts.find_last_where(text => text == texts.max()) else panic("some are left")

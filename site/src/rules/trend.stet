@@ -1,7 +1,7 @@
 // Works out the market change that the sales themselves show.
 import unicode { name_key }
 import ./market { Change, Market, most_tenths }
-import ./sale { Sale }
+import ./sale { Sale, date_order, is_newer }
 import ./study { HeldBy, Settings }
 
 part proofs/trend
@@ -65,7 +65,7 @@ spec fn all_sold_at(rate: Int, sales: [Sale]) -> Bool {
 
 // The change moves every price in the tree, so the sales held aside are left out of it.
 pub fn Trend.of(sales: [Sale], settings: Settings, held_by: HeldBy) -> Trend {
-  spec ids = study.ids_set_aside(sales, settings, held_by)
+  spec ids = study.ids_held_aside(sales, settings, held_by)
   claim is_trend(result, sales.filter(sold => not ids.has(sold.id)))
 
   // At one price per square foot, larger homes selling later never pass for a rising market.
@@ -73,7 +73,7 @@ pub fn Trend.of(sales: [Sale], settings: Settings, held_by: HeldBy) -> Trend {
     if all_sold_at(rate, sales) { result.change.units == 0 }
   }
 
-  held = study.ids_set_aside(sales, settings, held_by)
+  held = study.ids_held_aside(sales, settings, held_by)
   shown_by(sales.filter(sold => not held.has(sold.id)))
 }
 
@@ -127,7 +127,7 @@ spec fn are_halves(older: [Sale], newer: [Sale], sales: [Sale]) -> Bool {
 
 spec fn is_in_order(sales: [Sale]) -> Bool {
   every later in 0..sales.size {
-    every earlier in 0..later { not study.is_newer(sales[earlier], sales[later]) }
+    every earlier in 0..later { not is_newer(sales[earlier], sales[later]) }
   }
 }
 
@@ -172,7 +172,7 @@ fn halve(sales: [Sale]) -> Pools {
   claim are_halves(result.older, result.newer, sales)
   claim every sold in result.older + result.newer { sales.has(sold) }
 
-  in_order = sales.sorted_by(sold => (study.day_of(sold), sold.id))
+  in_order = sales.sorted_by(date_order)
   half = sales.size / 2
   Pools { older: in_order[..half], newer: in_order[sales.size - half..] }
 }
@@ -235,17 +235,17 @@ pub proof fn held_sales_have_no_say_in_the_change(
   settings: Settings,
   held_by: HeldBy,
 ) {
-  claim if study.ids_set_aside(a, settings, held_by) returns held
-      and study.ids_set_aside(b, settings, held_by) returns still_held
-      and market.differ_only_aside(a, b, held, still_held)
+  claim if study.ids_held_aside(a, settings, held_by) returns held
+      and study.ids_held_aside(b, settings, held_by) returns still_held
+      and study.differ_only_aside(a, b, held, still_held)
       and Trend.of(a, settings, held_by) returns first
       and Trend.of(b, settings, held_by) returns second {
     first == second
   }
 
-  if study.ids_set_aside(a, settings, held_by) returns held
-      and study.ids_set_aside(b, settings, held_by) returns still_held
-      and market.differ_only_aside(a, b, held, still_held) {
+  if study.ids_held_aside(a, settings, held_by) returns held
+      and study.ids_held_aside(b, settings, held_by) returns still_held
+      and study.differ_only_aside(a, b, held, still_held) {
     study.keeps_the_same(a, b, held, still_held)
   }
 }
@@ -258,8 +258,12 @@ pub proof fn adjusting_keeps_the_same_aside(
   held_by: HeldBy,
 ) {
   claim if used.adjust(sales) returns adjusted
-      and study.ids_set_aside(sales, settings, held_by) returns before
-      and study.ids_set_aside(adjusted, settings, held_by) returns after {
+      and study.ids_held_aside(sales, settings, held_by) returns before
+      and study.ids_held_aside(adjusted, settings, held_by) returns after {
     before == after
+  }
+
+  if used.adjust(sales) returns adjusted {
+    prove identical(adjusted.map(date_order), sales.map(date_order))
   }
 }

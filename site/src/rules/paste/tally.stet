@@ -1,6 +1,6 @@
 // Makes each row a numbered sale, or says why it's left out.
 import ../sale { Sale }
-import ../study { Settings, Study, held_ids }
+import ../study { Settings, Study, ids_by_lot }
 import ./entry { Entry, Facts, read_facts }
 
 part proofs/tally
@@ -61,7 +61,7 @@ pub proof fn held_rows_have_no_say(a: [Entry], b: [Entry], settings: Settings) {
 
   claim if Tally.of(a) returns before
       and Tally.of(b) returns after
-      and held_ids(before.sales.size, settings) returns held
+      and ids_by_lot(before.sales.size, settings) returns held
       and differ_only_in(held, a, b)
       and Study.of(before.sales, settings) returns first
       and Study.of(after.sales, settings) returns second {
@@ -70,7 +70,7 @@ pub proof fn held_rows_have_no_say(a: [Entry], b: [Entry], settings: Settings) {
 
   if Tally.of(a) returns before
       and Tally.of(b) returns after
-      and held_ids(before.sales.size, settings) returns held
+      and ids_by_lot(before.sales.size, settings) returns held
       and differ_only_in(held, a, b) {
     reads_the_same(held, a, b)
     study.held_sales_have_no_say(before.sales, after.sales, settings, :lot)
