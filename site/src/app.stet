@@ -4,11 +4,14 @@ import widgets/shortcuts
 import widgets/tabs
 import widgets/toasts
 import widgets/tooltips
-import ./bench { Panel }
-import ./inputs
 import ./keys
-import ./player
 import ./rules/study { Study }
+import ./state/adjustment
+import ./state/bench { Panel }
+import ./state/player
+import ./state/results
+import ./state/saved_sales
+import ./state/saved_settings
 import ./views/controls { Controls }
 import ./views/error_panel { ErrorPanel }
 import ./views/listing_panel { ListingPanel }
@@ -19,15 +22,15 @@ import ./views/settings_bar { DatedSettingsBar, SettingsBar }
 import ./views/tree_picture { TreePicture }
 import ./words
 
-claim before inputs.forget_sales() { dialog.confirm returned true }
+claim before saved_sales.forget() { dialog.confirm returned true }
 
 var is_choosing_sales = false
 
 view Page() {
   <main on.keydown={keys.press(event)}>
     <Masthead/>
-    if inputs.market_used is some(market) { <DatedSettingsBar market={market}/> }
-    if inputs.current is some(study) {
+    if adjustment.market_used is some(market) { <DatedSettingsBar market={market}/> }
+    if results.current is some(study) {
       <Controls study={study}/>
       <div class="stage">
         <section class="panel tree-panel" aria-label="Tree">
@@ -48,8 +51,8 @@ view Page() {
 }
 
 view Masthead() {
-  count = inputs.sales.size
-  origin = if inputs.source is :paste(_) {
+  count = adjustment.sales.size
+  origin = if saved_sales.source is :paste(_) {
     "your {words.sales(count)}"
   } else {
     "{count} made-up sales"
@@ -92,11 +95,11 @@ view TooFewSales() {
   <section class="panel empty" role="alert">
     <Icon name={icons.sprout}/>
     <h2>"There aren't enough sales to grow a tree"</h2>
-    if inputs.sales.is_empty() {
+    if adjustment.sales.is_empty() {
       <p>"The sales that were saved can't be read. Choose “Change the sales” to see why."</p>
     } else {
       <p>
-        "The smallest leaf needs {words.sales(inputs.settings.limits.min_leaf)} that aren't held aside. "
+        "The smallest leaf needs {words.sales(saved_settings.settings.limits.min_leaf)} that aren't held aside. "
         "Make it smaller, hold fewer aside, or paste more sales."
       </p>
     }

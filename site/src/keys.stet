@@ -1,6 +1,6 @@
 // The keyboard shortcuts. They're letters, since the arrows belong to the sliders and to the tree.
 import widgets/shortcuts { Command }
-import ./player
+import ./state/player
 
 pub type Shortcut = forward | back | play
 

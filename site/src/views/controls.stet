@@ -1,8 +1,8 @@
 // The buttons that step through growing and pruning, and what the last step did.
 import icons { Icon }
-import ../inputs
-import ../player
 import ../rules/study { Study }
+import ../state/player
+import ../state/results
 import ../story
 import ../words
 
@@ -47,11 +47,11 @@ pub view Controls(study: Study) {
 
 // In one column the errors' panel is far below, so this stays in view with the buttons.
 view HeldError() {
-  error = inputs.scores.get(player.step)?.held_aside else return
+  error = results.scores.get(player.step)?.held_aside else return
 
   <p class="held-error">
     "Held-aside error " <b>{words.about_dollars(error)}</b>
-    if inputs.scores.get(player.step - 1)?.held_aside is some(before) {
+    if results.scores.get(player.step - 1)?.held_aside is some(before) {
       ", {words.error_change(before, error)}"
     }
   </p>

@@ -1,10 +1,10 @@
 // The pricing error at each step, on the sales that are held aside and on those used for growing.
 import icons { Icon }
 import ../drawing/scale { Scale, polyline }
-import ../inputs
-import ../player
 import ../rules/score { Score }
 import ../rules/study { Study }
+import ../state/player
+import ../state/results
 import ../words
 
 const width = 360.0
@@ -15,8 +15,8 @@ const plot_top = 20.0
 const plot_bottom = 180.0
 
 pub view ErrorPanel(study: Study) {
-  now = inputs.scores.get(player.step) else return
-  before = inputs.scores.get(player.step - 1)
+  now = results.scores.get(player.step) else return
+  before = results.scores.get(player.step - 1)
 
   <section class="panel errors" aria-label="Pricing error">
     <h2>"Typical pricing error " <small>"with {words.leaves(now.leaves)}"</small></h2>
@@ -42,7 +42,7 @@ pub view ErrorPanel(study: Study) {
       </p>
     }
     <div>
-      <Chart scores={inputs.scores}/>
+      <Chart scores={results.scores}/>
       <input
         type="range"
         aria-label="Step"
@@ -111,7 +111,7 @@ view Chart(scores: [Score]) {
           {words.short_dollars(tick)}
         </text>
       }
-      if inputs.best_step is some(best) and @held.get(best) is some(lowest) {
+      if results.best_step is some(best) and @held.get(best) is some(lowest) {
         <circle class="lowest" cx={@across.at(F64(best))} cy={@up.at(lowest)} r="7"/>
       }
       <Line class="growing" errors={@growing} across={@across} up={@up}/>
@@ -133,8 +133,8 @@ view Line(errors: [F64], across: Scale, up: Scale, ...g) {
 }
 
 view Lowest() {
-  best = inputs.best_step else return
-  error = inputs.scores[best].held_aside else return
+  best = results.best_step else return
+  error = results.scores[best].held_aside else return
 
   <button
     class="small lowest-button"
@@ -142,6 +142,6 @@ view Lowest() {
     on.click={player.go_to(best)}
   >
     <Icon name={icons.circle}/>
-    "Lowest held aside: {words.about_dollars(error)} with {words.leaves(inputs.scores[best].leaves)}"
+    "Lowest held aside: {words.about_dollars(error)} with {words.leaves(results.scores[best].leaves)}"
   </button>
 }

@@ -2,8 +2,8 @@
 import ../drawing/labels
 import ../drawing/plot { Mark, Plot }
 import ../drawing/scale { Scale, polyline }
-import ../player
 import ../rules/sale { Sale }
+import ../state/player
 import ../words
 
 const width = 320.0

@@ -1,8 +1,9 @@
 // The form for a new listing.
 import icons { Icon }
-import ../inputs
-import ../listing
 import ../rules/sale { Age, Area, Home, Rooms }
+import ../state/listing
+import ../state/results
+import ../state/saved_sales
 import ../words
 
 // These outlast the form, which goes whenever another panel is showing.
@@ -11,7 +12,7 @@ var age: Age? = none
 var rooms: Rooms? = none
 var neighborhood = ""
 
-live sales = inputs.current?.all_sales() else []
+live sales = results.current?.all_sales() else []
 
 // These go by the sold prices, so that a change in the market doesn't clear the form.
 live cheapest_first = @sales.sorted_by(sold => sold.sold_for).map(sold => sold.home)
@@ -19,7 +20,7 @@ live cheapest_first = @sales.sorted_by(sold => sold.sold_for).map(sold => sold.h
 // The form starts with the listing that's in the tree, or else with a middling home.
 task fill_in {
   run while not @cheapest_first.is_empty()
-  restart on listing.home, listing.trace_count, inputs.source, @cheapest_first
+  restart on listing.home, listing.trace_count, saved_sales.source, @cheapest_first
 
   home = listing.home else @cheapest_first[@cheapest_first.size / 2]
   (@area, @age, @rooms, @neighborhood) =

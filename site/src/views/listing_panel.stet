@@ -1,12 +1,14 @@
 // A listing's path through the tree, its price, and the sales that the price comes from.
 import icons { Icon }
-import ../inputs
-import ../listing
-import ../player
 import ../rules/appraisal { Appraisal }
 import ../rules/sale { Home }
 import ../rules/study { Study }
 import ../rules/tree { Group, Turn }
+import ../state/adjustment
+import ../state/inputs
+import ../state/listing
+import ../state/player
+import ../state/results
 import ../words
 import ./fork_sides { ForkSides }
 import ./listing_form { ListingForm }
@@ -61,7 +63,7 @@ fn answer(turn: Turn, home: Home) -> Text {
 
 fn skip_ahead(home: Home) {
   player.go_to(
-    if inputs.best_step is some(best) and inputs.scores[best].leaves > 1 {
+    if results.best_step is some(best) and results.scores[best].leaves > 1 {
       best
     } else {
       player.fully_grown_step
@@ -78,13 +80,15 @@ view Verdict(found: Appraisal, home: Home) {
       <p>
         <small>"Suggested price"</small>
         <strong>{words.dollars(found.leaf.price)}</strong>
-        if inputs.market_used is some(market) { <span class="terms">{words.terms(market)}</span> }
+        if adjustment.market_used is some(market) {
+          <span class="terms">{words.terms(market)}</span>
+        }
       </p>
       <p class="basis muted">
         "The average of {prices.size.with_noun("comparable sale", "comparable sales")}, "
         if inputs.has_dates { "adjusted to prices " }
         "from {words.dollars(prices.min() else 0)} to {words.dollars(prices.max() else 0)}."
-        if inputs.scores.get(player.step)?.held_aside is some(error) {
+        if results.scores.get(player.step)?.held_aside is some(error) {
           " On sales held aside, this tree typically misses by {words.about_dollars(error)}."
         }
         if player.judged is some(judged) {

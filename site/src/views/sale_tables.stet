@@ -2,12 +2,12 @@
 import fields
 import icons { Icon }
 import extra/data_table { Column, Query, column }
-import ../inputs
-import ../listing
-import ../player
 import ../rules/sale { Sale }
 import ../rules/study { Study }
 import ../rules/tree { OpenForks }
+import ../state/inputs
+import ../state/listing
+import ../state/player
 import ../words
 
 const comparables_per_page = 5

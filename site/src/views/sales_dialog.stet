@@ -2,10 +2,10 @@
 import icons { Icon }
 import uploads
 import widgets/dialog
-import ../inputs
 import ../rules/paste/header { Header }
 import ../rules/pasted { Reading }
 import ../rules/typed_date
+import ../state/saved_sales
 import ../words
 
 const example =
@@ -17,7 +17,7 @@ type Outcome = read(Reading) | unreadable(reason: Text)
 // lose a long paste.
 var unused_text: Text? = none
 
-live draft: Text = @unused_text else inputs.last_paste else ""
+live draft: Text = @unused_text else saved_sales.last_paste else ""
 
 fn outcome_of(text: Str) -> Outcome {
   :read(pasted.read(text) catch problem { return :unreadable(problem.reason) })
@@ -25,7 +25,7 @@ fn outcome_of(text: Str) -> Outcome {
 
 pub view SalesDialog(on.close) {
   var file_problem = ""
-  var has_copies = not inputs.keys_of_copies().is_empty()
+  var has_copies = not saved_sales.keys_of_copies().is_empty()
   live outcome = outcome_of(@draft)
   live usable = if @outcome is :read(reading) { reading.sales.size } else { 0 }
 
@@ -46,13 +46,13 @@ pub view SalesDialog(on.close) {
   }
 
   fn use_draft() {
-    inputs.use_pasted(@draft)
+    saved_sales.use_pasted(@draft)
     @unused_text = none
     on.close()
   }
 
   fn make_up_town() {
-    inputs.make_up_town()
+    saved_sales.make_up_town()
     on.close()
   }
 
@@ -68,7 +68,7 @@ pub view SalesDialog(on.close) {
     )
     if not is_sure { return }
 
-    inputs.forget_sales()
+    saved_sales.forget()
     @has_copies = false
     @unused_text = none
     @file_problem = ""
@@ -116,7 +116,7 @@ pub view SalesDialog(on.close) {
         <Icon name={icons.file_up}/>"Open a file"
       </uploads.FileButton>
       <button on.click={make_up_town()}><Icon name={icons.dices}/>"Make up a town"</button>
-      if inputs.has_saved_sales or @has_copies {
+      if saved_sales.has_any or @has_copies {
         <button on.click={ask_to_forget()}><Icon name={icons.eraser}/>"Forget my sales"</button>
       }
       <button class="ghost cancel" on.click={on.close()}>"Cancel"</button>

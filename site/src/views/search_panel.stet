@@ -1,8 +1,8 @@
 // The search for the best split of one fork or leaf.
 import ../drawing/plot
 import ../drawing/scale
-import ../player
 import ../rules/tree { Limits, Node, NodeId, Tree }
+import ../state/player
 import ../words
 import ./feature_card { FeatureCard }
 import ./fork_sides { ForkSides }

@@ -1,27 +1,29 @@
 // The limits on growth, which sales are held aside, and how dated sales are adjusted.
 import icons { Icon }
 import time { YearMonth }
-import ../inputs
 import ../rules/market { Market, change_of }
 import ../rules/split { MinLeaf }
 import ../rules/study { HeldBy }
 import ../rules/tree { Limits }
 import ../rules/typed_setting { change_advice, min_leaf_advice, read_change, read_min_leaf }
+import ../state/adjustment
+import ../state/inputs
+import ../state/saved_settings
 import ../words
 import ./number_field { NumberField, turn_down }
 
 pub view SettingsBar() {
-  live limits = inputs.settings.limits
+  live limits = saved_settings.settings.limits
 
   fn enter_min_leaf(written: Str) {
     min_leaf =
       read_min_leaf(written) else return turn_down("Smallest leaf", written, min_leaf_advice)
-    inputs.set_limits(Limits { ..@limits, min_leaf })
+    saved_settings.set_limits(Limits { ..@limits, min_leaf })
   }
 
   fn step_min_leaf(direction: Int) {
     min_leaf = MinLeaf.of(Int(@limits.min_leaf).checked_add(direction) else return) else return
-    inputs.set_limits(Limits { ..@limits, min_leaf })
+    saved_settings.set_limits(Limits { ..@limits, min_leaf })
   }
 
   <div class="settings">
@@ -39,14 +41,17 @@ pub view SettingsBar() {
       "Most questions"
       <select
         value={@limits.max_depth}
-        on.change={inputs.set_limits(Limits { ..@limits, max_depth: value })}
+        on.change={saved_settings.set_limits(Limits { ..@limits, max_depth: value })}
       >
         for depth in 1..=7 { <option value={depth}>{depth}</option> }
       </select>
     </label>
     <label data-tip="These sales only check the tree, and never shape it">
       "Held aside"
-      <select value={inputs.settings.held_percent} on.change={inputs.hold_aside(value)}>
+      <select
+        value={saved_settings.settings.held_percent}
+        on.change={saved_settings.hold_aside(value)}
+      >
         for percent in 0..=50 by 5 { <option value={percent}>"{percent}%"</option> }
       </select>
     </label>
@@ -54,8 +59,8 @@ pub view SettingsBar() {
       class="icon ghost"
       aria-label="Hold other sales aside"
       data-tip="Hold other sales aside"
-      disabled={inputs.settings.held_percent == 0 or inputs.held_by is :latest}
-      on.click={inputs.draw_again()}
+      disabled={saved_settings.settings.held_percent == 0 or inputs.held_by is :latest}
+      on.click={saved_settings.draw_again()}
     >
       <Icon name={icons.shuffle}/>
     </button>
@@ -65,12 +70,12 @@ pub view SettingsBar() {
 pub view DatedSettingsBar(market: Market) {
   fn enter_change(written: Str) {
     change = read_change(written) else return turn_down("Market change", written, change_advice)
-    inputs.set_market_change(change)
+    saved_settings.set_market_change(change)
   }
 
   fn step_change(tenths: Int) {
-    now = inputs.market_used?.change else return
-    if change_of(now.units + tenths) is some(change) { inputs.set_market_change(change) }
+    now = adjustment.market_used?.change else return
+    if change_of(now.units + tenths) is some(change) { saved_settings.set_market_change(change) }
   }
 
   <div class="settings dated">
@@ -80,7 +85,7 @@ pub view DatedSettingsBar(market: Market) {
         label="Market change"
         aria-describedby="market-change-unit"
         shown={market.change.text()}
-        is_disabled={inputs.is_change_from_sales}
+        is_disabled={adjustment.is_from_sales}
         on.enter={enter_change(value)}
         on.step={step_change(value)}
       />
@@ -89,8 +94,8 @@ pub view DatedSettingsBar(market: Market) {
     <label data-tip="Works out the change from each neighborhood's older and newer sales">
       <input
         type="checkbox"
-        checked={inputs.is_change_from_sales}
-        on.change={inputs.take_change_from_sales(checked)}
+        checked={adjustment.is_from_sales}
+        on.change={saved_settings.take_change_from_sales(checked)}
       />
       "From the sales"
     </label>
@@ -102,25 +107,25 @@ pub view DatedSettingsBar(market: Market) {
         placeholder="YYYY-MM"
         max="9999-12"
         value="{market.as_of}"
-        on.change={if YearMonth.parse(value) is some(month) { inputs.price_as_of(month) }}
+        on.change={if YearMonth.parse(value) is some(month) { saved_settings.price_as_of(month) }}
       />
     </label>
     <label data-tip="The latest sales show how the tree would do on new listings">
       "Hold sales aside"
-      <select value={inputs.held_by} on.change={inputs.hold_aside_by(value)}>
+      <select value={inputs.held_by} on.change={saved_settings.hold_aside_by(value)}>
         for choice in HeldBy.all { <option value={choice.name}>{choice.label}</option> }
       </select>
     </label>
     <p class="limited warning" role="status">
-      if inputs.limited_count > 0 {
-        "{words.sales(inputs.limited_count)} {if inputs.limited_count == 1 { "was" } else { "were" }} limited "
+      if adjustment.limited_count > 0 {
+        "{words.sales(adjustment.limited_count)} {if adjustment.limited_count == 1 { "was" } else { "were" }} limited "
         "to half or double the sold price, or to the highest price allowed."
       }
     </p>
     <p class="trend" role="status">
-      if inputs.trend_used is some(found) {
+      if adjustment.trend_used is some(found) {
         <span class.warning={found.finding is not :shown}>{words.finding(found)}</span>
-        if inputs.settings.held_percent > 0 { " Sales held aside have no say in it." }
+        if saved_settings.settings.held_percent > 0 { " Sales held aside have no say in it." }
       }
     </p>
   </div>

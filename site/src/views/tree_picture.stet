@@ -1,12 +1,12 @@
 // The tree, with a dot for each sale in the leaf where it sits.
 import icons { Icon }
 import extra/zoomable { Zoomable }
-import ../bench
 import ../drawing/layout { Limb }
 import ../drawing/scale { Scale }
-import ../listing
-import ../player
 import ../rules/tree { NodeId, Tree }
+import ../state/bench
+import ../state/listing
+import ../state/player
 import ../words
 
 const height = 376.0

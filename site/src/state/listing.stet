@@ -1,10 +1,12 @@
 // The listing that has been dropped into the tree, and how far along its path it has got.
+import ../rules/appraisal
+import ../rules/sale { Home, Sale }
+import ../rules/tree { NodeId }
+import ./adjustment
 import ./bench
-import ./inputs
 import ./player
-import ./rules/appraisal
-import ./rules/sale { Home, Sale }
-import ./rules/tree { NodeId }
+import ./results
+import ./saved_sales
 
 const time_at_each_fork = 700ms
 
@@ -12,13 +14,14 @@ var dropped_home: Home? = none
 
 // Holding other sales aside can change how a neighborhood is spelled.
 pub live home =
-  @dropped_home.map(dropped => inputs.current?.spellings.respell(dropped) else dropped)
+  @dropped_home.map(dropped => results.current?.spellings.respell(dropped) else dropped)
 
 // The past sale that the listing was copied from, if it was.
 pub var traced_sale: Sale? = none
 
 // What that sale counts for now, since the market may have been changed after it was traced.
-pub live traced_price: Int? = if @traced_sale is some(sold) and inputs.market_used is some(market) {
+pub live traced_price: Int? = if @traced_sale is some(sold)
+    and adjustment.market_used is some(market) {
   market.adjust([sold])[0].price
 } else {
   none
@@ -31,7 +34,7 @@ pub var trace_count = 0
 var turns_taken: Size? = none
 
 // The listing is priced by whichever tree is showing.
-pub live appraised = if inputs.current is some(study) and @home is some(home) {
+pub live appraised = if results.current is some(study) and @home is some(home) {
   appraisal.appraise(study.tree, home, player.now.open)
 } else {
   none
@@ -50,7 +53,7 @@ pub live place: NodeId? = if bench.showing is :listing {
 }
 
 task forget {
-  restart on inputs.source
+  restart on saved_sales.source
 
   @dropped_home = none
   @traced_sale = none

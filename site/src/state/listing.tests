@@ -1,6 +1,6 @@
 import test_tabs { BrowserTab, css, role, wait }
-import ./rules/samples { eight_rows }
-import ./visits { drop_listing, leaf_labels, open_eight_sales, open_sales, paste_sales }
+import ../rules/samples { eight_rows }
+import ../visits { drop_listing, leaf_labels, open_eight_sales, open_sales, paste_sales }
 
 with test_tabs
 

@@ -1,6 +1,6 @@
 import test_tabs { BrowserTab, TabStorageArea, css, open_tab, wait }
-import ./rules/samples { eight_rows, elm_rows }
-import ./visits {
+import ../rules/samples { eight_rows, elm_rows }
+import ../visits {
   hold_none_aside, leaf_prices, open_eight_sales, paste_sales, rewrite_saved, set_smallest_leaf,
   step_forward,
 }

@@ -1,7 +1,7 @@
 import random
 import test_tabs { BrowserTab, css, open_tab, role, wait }
-import ./rules/samples { eight_rows }
-import ./visits {
+import ../rules/samples { eight_rows }
+import ../visits {
   leaf_labels, leaf_prices, open_eight_sales, open_sales, open_ticked, paste_sales,
   set_smallest_leaf, step_forward,
 }

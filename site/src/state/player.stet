@@ -1,10 +1,14 @@
 // Which step of growing and pruning is showing, and the animation that leads to the next.
+import ../rules/history { Step }
+import ../rules/judgment
+import ../rules/sale { Feature }
+import ../rules/tree { NodeId }
+import ./adjustment
 import ./bench
 import ./inputs
-import ./rules/history { Step }
-import ./rules/judgment
-import ./rules/sale { Feature }
-import ./rules/tree { NodeId }
+import ./results
+import ./saved_sales
+import ./saved_settings
 
 const search_time = 3_600ms
 const shortest_search_time = 600ms
@@ -25,14 +29,14 @@ var has_growth_begun = false
 // The fork or leaf that the analyst has clicked since the last step.
 var picked: NodeId? = none
 
-live steps = inputs.current?.steps else []
+live steps = results.current?.steps else []
 
 pub live last_step = max(0, @steps.size - 1)
 pub live fully_grown_step = @steps.count(taken => taken.move is :split(_))
 pub live now = @steps.get(@step) else Step { move: :plant, open: Set() }
 pub live next_move = @steps.get(@step + 1)?.move
 
-pub live judged = if inputs.current is some(study) {
+pub live judged = if results.current is some(study) {
   judgment.judge(study, @now.open)
 } else {
   none
@@ -54,7 +58,7 @@ pub fn share_searched(feature: Feature) -> F64 {
 }
 
 task start_over {
-  restart on inputs.source
+  restart on saved_sales.source
 
   @has_growth_begun = false
   go_to(0)
@@ -62,7 +66,7 @@ task start_over {
 
 // The old step means nothing in the new tree, so this shows all that the new settings allow.
 task regrow {
-  restart on inputs.settings, inputs.market_used, inputs.held_by
+  restart on saved_settings.settings, adjustment.market_used, inputs.held_by
 
   go_to(if @has_growth_begun { @fully_grown_step } else { 0 })
 }
@@ -127,7 +131,7 @@ action play() {
     // Each search is quicker than the last, since the idea is clear after the first few.
     await take_step(max(shortest_search_time, search_time / (@step + 1)))
     if @step == @fully_grown_step or @step == @last_step { return }
-    if @step > @fully_grown_step and inputs.best_step == @step { return }
+    if @step > @fully_grown_step and results.best_step == @step { return }
     await sleep(rest_time)
   }
 }
