@@ -36,6 +36,9 @@ pub live fully_grown_step = @steps.count(taken => taken.move is :split(_))
 pub live now = @steps.get(@step) else Step { move: :plant, open: Set() }
 pub live next_move = @steps.get(@step + 1)?.move
 
+pub live score = results.scores.get(@step)
+pub live score_before = results.scores.get(@step - 1)
+
 pub live judged = if results.current is some(study) {
   judgment.judge(study, @now.open)
 } else {

@@ -47,13 +47,11 @@ pub view Controls(study: Study) {
 
 // In one column the errors' panel is far below, so this stays in view with the buttons.
 view HeldError() {
-  error = results.scores.get(player.step)?.held_aside else return
+  error = player.score?.held_aside else return
 
   <p class="held-error">
     "Held-aside error " <b>{words.about_dollars(error)}</b>
-    if results.scores.get(player.step - 1)?.held_aside is some(before) {
-      ", {words.error_change(before, error)}"
-    }
+    if player.score_before?.held_aside is some(before) { ", {words.error_change(before, error)}" }
   </p>
 }
 

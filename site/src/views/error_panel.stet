@@ -15,8 +15,8 @@ const plot_top = 20.0
 const plot_bottom = 180.0
 
 pub view ErrorPanel(study: Study) {
-  now = results.scores.get(player.step) else return
-  before = results.scores.get(player.step - 1)
+  now = player.score else return
+  before = player.score_before
 
   <section class="panel errors" aria-label="Pricing error">
     <h2>"Typical pricing error " <small>"with {words.leaves(now.leaves)}"</small></h2>

@@ -23,7 +23,8 @@ h3 { margin: 0 0 0.3rem; font: 600 0.85rem var(--font-sans); }
 .path li:last-child b { font-weight: 700; }
 .path + p { margin-block: 0.5rem; font-size: 0.85rem; }
 
-.verdict { display: grid; grid-template-columns: minmax(0, 1fr); align-content: start; gap: 0.5rem; animation: arrive 0.5s both; }
+.outcome, .verdict { display: grid; grid-template-columns: minmax(0, 1fr); align-content: start; gap: 0.5rem; }
+.verdict { animation: arrive 0.5s both; }
 .verdict p { margin: 0; font-size: 0.85rem; }
 .summary { display: flex; flex-wrap: wrap; align-items: end; gap: 0.2rem 1.25rem; }
 .summary small { display: block; color: inherit; font-size: inherit; font-weight: 600; }
@@ -31,6 +32,8 @@ h3 { margin: 0 0 0.3rem; font: 600 0.85rem var(--font-sans); }
 .terms { display: block; }
 .basis { flex: 1 1 14rem; }
 
+/* With dates or addresses, the comparables don't fit beside the path, so they get a row of the panel. */
+.outcome.detailed { display: contents; }
 .full-width { grid-column: 1 / -1; }
 
 @keyframes arrive { from { opacity: 0; translate: 0 0.4rem; } }
@@ -38,7 +41,7 @@ h3 { margin: 0 0 0.3rem; font: 600 0.85rem var(--font-sans); }
 @media (max-width: 72rem) {
   .listing { grid-template-columns: 18rem minmax(0, 1fr); }
   .invitation { grid-column: auto; }
-  .verdict { grid-column: 1 / -1; }
+  .outcome, .verdict { grid-column: 1 / -1; }
 }
 
 @media (max-width: 40rem) {

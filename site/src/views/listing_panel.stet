@@ -73,6 +73,15 @@ fn skip_ahead(home: Home) {
 }
 
 view Verdict(found: Appraisal, home: Home) {
+  <div class="outcome" class.detailed={inputs.has_details}>
+    <SuggestedPrice found={found} home={home}/>
+    <div class="verdict full-width">
+      <Comparables key={(found.leaf.id, home)} sales={found.comparables}/>
+    </div>
+  </div>
+}
+
+view SuggestedPrice(found: Appraisal, home: Home) {
   prices = found.comparables.map(sold => sold.price)
 
   <div class="verdict">
@@ -88,7 +97,7 @@ view Verdict(found: Appraisal, home: Home) {
         "The average of {prices.size.with_noun("comparable sale", "comparable sales")}, "
         if inputs.has_dates { "adjusted to prices " }
         "from {words.dollars(prices.min() else 0)} to {words.dollars(prices.max() else 0)}."
-        if results.scores.get(player.step)?.held_aside is some(error) {
+        if player.score?.held_aside is some(error) {
           " On sales held aside, this tree typically misses by {words.about_dollars(error)}."
         }
         if player.judged is some(judged) {
@@ -111,15 +120,5 @@ view Verdict(found: Appraisal, home: Home) {
         "Take care: this is beyond every sale that grew the tree ({traits})."
       </p>
     }
-    if not inputs.has_details {
-      <Comparables key={(found.leaf.id, home)} sales={found.comparables}/>
-    }
   </div>
-
-  // With dates or addresses, the comparables don't fit beside the path.
-  if inputs.has_details {
-    <div class="verdict full-width">
-      <Comparables key={(found.leaf.id, home)} sales={found.comparables}/>
-    </div>
-  }
 }
