@@ -89,6 +89,11 @@ pub fn drop_listing(tab: BrowserTab, area: Str, age: Str, neighborhood: Str, roo
   tab.click("Drop it in")
 }
 
+pub fn ask_to_forget(tab: BrowserTab, answer: Str) {
+  tab.click("Forget my sales")
+  tab.click(answer)
+}
+
 // The page hears this as it would hear another tab's save.
 pub fn rewrite_saved(tab: BrowserTab, from: Str, to: Str) {
   saved = saved_text(tab)

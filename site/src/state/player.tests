@@ -2,7 +2,7 @@ import random
 import test_tabs { BrowserTab, css, open_tab, role, wait }
 import ../rules/samples { eight_rows }
 import ../visits {
-  leaf_labels, leaf_prices, open_eight_sales, open_sales, open_ticked, paste_sales,
+  leaf_labels, leaf_prices, make_up_town, open_eight_sales, open_sales, open_ticked, paste_sales,
   set_smallest_leaf, step_forward,
 }
 
@@ -127,6 +127,25 @@ test "the keys step and play, but not while a field is being typed in" {
   tab.press("p")
   wait(10s)
   expect title(tab) == "Fully grown"
+}
+
+test "new settings regrow a tree that had started, and new sales start over" {
+  tab = open_eight_sales()
+  step_forward(tab, 1)
+  set_smallest_leaf(tab, "1")
+  expect leaf_prices(tab).size == 8
+  tab.type("Most questions", "1")
+  expect leaf_prices(tab) == ["$160k", "$610k"]
+
+  make_up_town(tab)
+  expect leaf_prices(tab).size == 1 and tab.count(css(".dot")) == 200
+}
+
+test "sales that are pasted in another tab start this one over" {
+  (first, second) = (open_tab("/"), open_tab("/"))
+  step_forward(first, 5)
+  paste_sales(second, eight_rows)
+  expect leaf_prices(first).size == 1 and first.count(css(".dot")) == 6
 }
 
 test "correcting a setting that allowed no tree, or no split, brings back the grown tree" {

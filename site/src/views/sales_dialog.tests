@@ -2,8 +2,11 @@ import random { Rng }
 import test_tabs { BrowserTab, css, open_tab, wait }
 import ../rules/pasted
 import ../rules/sale { Sale }
-import ../rules/samples { elm_rows, half_dated_rows }
-import ../visits { hold_none_aside, leaf_labels, open_dated, open_sales }
+import ../rules/samples { eight_rows, elm_rows, half_dated_rows }
+import ../visits {
+  ask_to_forget, hold_none_aside, leaf_labels, leaf_prices, open_dated, open_eight_sales,
+  open_sales, paste_sales, rewrite_saved,
+}
 
 with test_tabs
 
@@ -12,6 +15,80 @@ fn open_with(text: Str) -> BrowserTab {
   tab.click("Change the sales")
   tab.paste("Your sales", text)
   tab
+}
+
+test "bad rows are listed, and a paste that's canceled is kept but not used" {
+  tab = open_tab("/")
+  tab.click("Change the sales")
+  expect tab.is_disabled("Use these sales")
+  tab.type("Your sales", "900.5,1,3,Mill,5000\n" + "900,1,3,Mill,\n".repeat(7))
+  expect tab.texts(css(".report p"))
+    == ["Found 1 sale. In 1, a fraction is rounded to a whole number. 7 rows will be left out:"]
+  expect tab.texts(css(".report li")) == List.filled_by(7, i => "Line {i + 2}: It has no price.")
+
+  tab.press("escape")
+  expect tab.count(css(".dot")) == 150
+  tab.click("Change the sales")
+  expect not tab.is_disabled("Use 1 sale")
+  tab.type("Your sales", "area,age,rooms,price\n900,1,3,5000")
+  expect tab.is_visible("The first row has no column called “neighborhood”.")
+  expect tab.is_disabled("Use these sales")
+}
+
+test "sales that are pasted in another tab don't replace what she's typing" {
+  (first, second) = (open_tab("/"), open_tab("/"))
+  first.click("Change the sales")
+  first.type("Your sales", "900,1,3,Fen,5000")
+  paste_sales(second, eight_rows)
+  expect first.value("Your sales") == "900,1,3,Fen,5000"
+}
+
+test "a file can be dropped, unless it isn't text" {
+  set_time_limit(120s)
+  tab = open_tab("/")
+  tab.add_file("sales.csv", "text/csv", eight_rows.bytes)
+  tab.add_file("sales.xlsx", "application/zip", [0xff, 0xfe, 0x80])
+  tab.click("Change the sales")
+  tab.drop_files("Your sales", ["sales.xlsx"])
+  expect tab.has_text(css(".report"), "isn't plain text")
+  tab.drop_files("Your sales", ["sales.csv"])
+  expect tab.texts(css(".report p")) == ["Found 8 sales."]
+}
+
+test "a spreadsheet's CSV file gives all its sales, whether it's pasted or opened" {
+  text = "\u{feff}\"Sq Ft\",Age,Beds,Neighborhood,Sale Price,$/SqFt\r\n"
+    + "1450,32,3,Old Town,\"$412,000\",284\r\n2100,8,4,Lakeside,\"$790,000\",376\r\n"
+  tab = open_tab("/")
+  tab.add_file("sales.csv", "text/csv", text.bytes)
+  tab.click("Change the sales")
+  if each(true, false) {
+    tab.paste("Your sales", text)
+  } else {
+    tab.type(css("input[type=file]"), "sales.csv")
+  }
+
+  expect tab.texts(css(".report p")) == ["Found 2 sales."]
+  tab.click("Use 2 sales")
+  hold_none_aside(tab)
+  expect leaf_prices(tab) == ["$601k"]
+}
+
+test "undo can't bring forgotten sales back into the text box" {
+  set_time_limit(120s)
+  tab = open_eight_sales()
+  tab.click("Change the sales")
+
+  // This moves the test to Chromium, which has an undo history.
+  _ = tab.bounding_box("Your sales")
+  for key in ["ctrl+a", "backspace", "ctrl+z"] { tab.press(key) }
+  expect tab.value("Your sales") == eight_rows
+
+  for key in ["ctrl+a", "backspace"] { tab.press(key) }
+  ask_to_forget(tab, "Forget them")
+  for _ in 0..3 {
+    tab.press("ctrl+z")
+    expect tab.value("Your sales") == ""
+  }
 }
 
 test "every row that's left out is listed, with no word of quotes between tabs" {
@@ -164,6 +241,36 @@ test "with the most undated sales, the last can be reached and the buttons stay 
   tab = open_with("area,age,rooms,zip,price,date\n" + "900,1,3,Mill,5000,x\n1\n".repeat(10_000))
   expect_buttons_in_view(tab)
   expect last_of_long_list(tab, ".undated") == "Line 20000 is undated."
+}
+
+test "the analyst is told when more than one column could be the price" {
+  tab = open_tab("/")
+  tab.click("Change the sales")
+  tab.type("Your sales", "area,age,rooms,zip,Price,Sold for\n900,1,3,Mill,5500,5000")
+  expect tab.texts(css(".report p"))
+    == ["Found 1 sale. The price column is “Sold for”, and not “Price”."]
+  tab.type("Your sales", "area,age,rooms,zip,Price (asked),Price (paid)\n900,1,3,Mill,5500,5000")
+  expect tab.has_text(css(".report"), "Both “Price (asked)” and “Price (paid)” could be the price.")
+  expect tab.is_disabled("Use these sales")
+}
+
+test "sales in another unit can't be used, and if they were saved their text is kept" {
+  tab = open_eight_sales()
+  in_millions = eight_rows.replace("price", "Price ($M)")
+  if each(true, false) {
+    tab.click("Change the sales")
+    tab.type("Your sales", in_millions)
+  } else {
+    rewrite_saved(tab, "price", "Price ($M)")
+    tab.reload()
+    expect tab.count(css(".leaf")) == 0
+    tab.click("Change the sales")
+  }
+
+  expect tab.texts(css(".report p")) == [
+    "The header “Price ($M)” on line 1 may give another unit, but the price has to be in dollars. Rename the column once its numbers are in dollars.",
+  ]
+  expect tab.value("Your sales") == in_millions and tab.is_disabled("Use these sales")
 }
 
 const service_rows = """

@@ -3,11 +3,33 @@ import test_tabs { BrowserTab, css, open_blank_tab, open_tab, wait }
 import time
 import ../rules/samples { eight_rows, export_rows, half_dated_rows, quarter_rows, rising_rows }
 import ../visits {
-  fill_in_listing, leaf_labels, make_up_town, open_dated, open_export, open_latest, open_rising,
-  open_sales, open_ticked, paste_sales, rewrite_saved, saved_text, set_market, set_smallest_leaf,
+  fill_in_listing, leaf_labels, leaf_prices, make_up_town, open_dated, open_eight_sales,
+  open_export, open_latest, open_rising, open_sales, open_ticked, paste_sales, rewrite_saved,
+  saved_text, set_market, set_smallest_leaf, step_forward,
 }
 
 with test_tabs
+
+test "a smallest leaf that makes no sense is turned down, and one that's too large is explained" {
+  tab = open_eight_sales()
+  set_smallest_leaf(tab, each("0", "-3", "2.5", ""))
+  step_forward(tab, 3)
+  expect leaf_prices(tab).size == 4
+
+  set_smallest_leaf(tab, "9")
+  expect tab.has_text(css(".empty"), "The smallest leaf needs 9 sales that aren't held aside.")
+  set_smallest_leaf(tab, "8")
+  expect leaf_prices(tab) == ["$385k"] and tab.is_disabled(css(".next"))
+}
+
+test "holding other sales aside changes the tree, and not how many it has" {
+  tab = open_tab("/")
+  step_forward(tab, 1)
+  tab.type("Most questions", "2")
+  before = leaf_prices(tab)
+  tab.click("Hold other sales aside")
+  expect leaf_prices(tab) != before and tab.count(css(".dot")) == 150
+}
 
 test "with no market change, an export grows its tree from the sold prices" {
   tab = open_sales(export_rows)
