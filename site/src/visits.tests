@@ -32,6 +32,9 @@ pub fn open_latest(change: Str) -> BrowserTab {
 
 pub fn open_rising() -> BrowserTab { open_dated(rising_rows, "2", smallest_leaf: "3") }
 
+// The leaves that `open_rising` shows.
+pub const rising_leaves: List<Text> = ["3 sales at $231,360", "3 sales at $590,047"]
+
 pub fn open_ticked() -> BrowserTab {
   tab = open_rising()
   tab.click("From the sales")
@@ -117,6 +120,11 @@ pub fn leaf_labels(tab: BrowserTab) -> List<Text> {
 }
 
 pub fn leaf_prices(tab: BrowserTab) -> List<Text> { tab.texts(css(".leaf text")) }
+
+pub fn held_aside(tab: BrowserTab) -> List<Text> {
+  tab.click("All the sales")
+  tab.texts(css(".sales tr:has(.held) td:first-child"))
+}
 
 // A number in an attribute of a drawing, to the nearest whole one.
 pub fn coordinate(tab: BrowserTab, target: Str, name: Str) -> Text? {
