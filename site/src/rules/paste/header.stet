@@ -38,6 +38,12 @@ pub fn format_named_by(first: Row, separator: Separator) -> Format? fails Unread
 // Returns none if the row isn't a header. One that is may move only the columns that a sale doesn't
 // need from where `above` has them.
 pub fn Header.of(row: Row, above: Format) -> Header? fails Unreadable {
+  // The names that the dialog gives are the row's own cells.
+  claim if succeeds and result is some(header) {
+    header.names.size == row.cells.size
+      and every at, cell in row.cells { header.name_at(at) == cell.text }
+  }
+
   // A row that has a price is no header.
   if typed_number.read(above.cell(row.cells, :price)) is not none { return none }
 
