@@ -113,6 +113,8 @@ pub fn Study.all_sales(self) -> List<Sale> {
 
 // The same sales are held aside from both, and only those may differ.
 pub spec fn differ_only_aside(a: [Sale], b: [Sale], held: Set<Int>, still_held: Set<Int>) -> Bool {
+  opaque
+
   a.size == b.size and every i, sold in a {
     sold.id == b[i].id
       and held.has(sold.id) == still_held.has(sold.id)
